@@ -1,0 +1,47 @@
+// Who is calling, and which rows they may reach. A statement takes each table from one of these
+// functions, so a handler can reach only what its kind of caller may.
+
+import json { Json }
+import keys
+import sql { Everyone, Row, Writable }
+import server/auth
+import server/http
+import server/row_ids
+import server/tables
+
+// ## Callers
+
+// In order of rank, since the library knows a role by its number.
+pub type Role = judge | member | secretary
+pub Role is Json
+pub Role is Row
+
+pub type Secretary = http.Staff<Text>
+
+// The first migration adds this account, which is a secretary's.
+const admin_id: Str = "1"
+
+// The first secretary's token is a setting.
+pub fn sign_in(request: http.SignInRequest, admin_token: keys.Key) -> auth.SignIn<Text> {
+  proof = auth.verify_key("ADMIN_TOKEN", request.bearer(), admin_token) catch e {
+    return auth.key_unavailable(e)
+  }
+
+  auth.by_proof_lookup(proof, _ => :found(copy admin_id, Int(Role.secretary)))
+}
+
+// ## Accounts
+
+pub type Accounts {}
+
+Accounts is tables.Shared {
+  name = "account"
+  fixed = ["role"]
+}
+
+pub Accounts is row_ids.Table {
+  Key = Int
+  fn column() -> row_ids.Column { Accounts.whole().ids_in("id") }
+}
+
+pub fn accounts(_: Secretary) -> Writable<Accounts, Everyone> { Accounts.rows() }

@@ -1,0 +1,28 @@
+// The tables, and the rules that the database keeps whichever route writes to them.
+import server/db
+import server/idempotency_sql
+
+pub type Migrations {}
+
+// At startup the server runs any of these that it hasn't run before. To change a table, add a step
+// at the end, and never edit one that has run.
+pub Migrations is db.Schema {
+  steps = [
+    db.app_id("40641036a929377c"),
+    idempotency_sql.create_table,
+    db.step(
+      "create_account",
+      """
+        create table account (
+          id bigserial primary key,
+          name text not null,
+          name_key text not null,
+          role text not null check (role in ('judge', 'member', 'secretary')),
+          born bigint,
+          token_hash bytea unique,
+          unique (role, name_key));
+        insert into account (name, name_key, role) values ('Secretary', 'secretary', 'secretary')
+        """,
+    ),
+  ]
+}
