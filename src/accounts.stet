@@ -3,6 +3,7 @@ import error
 import json { Json }
 import sql { Row }
 import unicode
+import server/auth
 import server/db { Tx }
 import server/http { Created }
 import server/row
@@ -12,7 +13,14 @@ import ./access { Accounts, Role, Secretary }
 import ./fields { Name, Year }
 import ./quota
 
-pub fn add_routes(edit router: http.Router<Text>) { router.change("POST /accounts", add_account) }
+pub fn add_routes(edit router: http.Router<Text>) {
+  router.change("POST /accounts", add_account)
+  router.read("GET /accounts", list_accounts)
+  router.change("PUT /accounts/:id", correct_account)
+
+  // A token is never stored, so a retry can't be sent the same one. It gets a new one.
+  router.change("POST /accounts/:id/token", replace_token, key: :ignored)
+}
 
 data Account is Json, Row { id: Id<Accounts>, name: Text, role: Role, born: Int? }
 data NewAccount is Json { name: Name, role: Role, born: Year? }
@@ -29,4 +37,28 @@ fn add_account(secretary: Secretary, edit tx: Tx, new: NewAccount) -> Created<Ac
       """)
       else fail error.conflict("That name is taken.", code: "name_taken")
   )
+}
+
+fn list_accounts(secretary: Secretary) -> List<Account> {
+  db.all<Account>("select * from {access.accounts(secretary)} order by id")
+}
+
+// The role can't be changed, or a member who has seen the names could go on to judge.
+data Correction is Json { name: Name, born: Year? }
+
+fn correct_account(secretary: Secretary, edit tx: Tx, id: Int, new: Correction) {
+  tx.must_change("""
+    update {access.accounts(secretary)}
+    set name = {new.name}, name_key = {unicode.name_key(new.name)}, born = {new.born}
+    where id = {id}
+    """)
+}
+
+// The account's last token stops working.
+fn replace_token(secretary: Secretary, edit tx: Tx, id: Int) -> http.Response {
+  token = auth.new_token()
+  tx.must_change(
+    "update {access.accounts(secretary)} set token_hash = {token.hash} where id = {id}"
+  )
+  http.json_with_token(201, "token", token)
 }

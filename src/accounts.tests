@@ -1,6 +1,6 @@
 import keys
 import server/scenarios { anonymous }
-import ./scenes { is_conflict, secretary, with_server }
+import ./scenes { add_person, is_conflict, secretary, with_server }
 
 with scenarios, Keys, keys.KeyChecks = scenes.server_keys()
 
@@ -19,5 +19,28 @@ test "a member can't be added twice, however the name is typed" {
     again = secretary().post("/accounts", `{"name":" ZOË ","role":"member"}`)
     expect is_conflict(again, "name_taken")
     expect secretary().post("/accounts", `{"name":"Zoë","role":"secretary"}`).status() == 201
+  })
+}
+
+test "only a secretary hands out tokens, and a new token ends the last one" {
+  with_server(() => {
+    (ann, sam) = (add_person("Ann"), add_person("Sam", "secretary"))
+    expect ann.client.post("/accounts/{ann.id}/token", "").status() == 403
+    expect sam.client.get("/accounts").int_at("size") == 3
+    expect secretary().post("/accounts/{sam.id}/token", "").status() == 201
+    expect sam.client.get("/accounts").status() == 401
+    expect secretary().post("/accounts/99/token", "").status() == 404
+  })
+}
+
+test "a name and a year of birth can be corrected, but not a role" {
+  with_server(() => {
+    (ann, _) = (add_person("An"), add_person("Bo"))
+    path = "/accounts/{ann.id}"
+    expect secretary().put(path, `{"name":"Ann","born":2015}`).status() == 204
+    expect secretary().put(path, `{"name":"Ann","role":"judge"}`).status() == 400
+    expect secretary().put(path, `{"name":"bo"}`).status() == 409
+    expect secretary().get("/accounts").json_at("1")
+      == `{"id":2,"name":"Ann","role":"member","born":2015}`
   })
 }

@@ -1,4 +1,5 @@
 // Steps for the tests that run the real server beside an empty database.
+import json
 import keys { FakeKeys }
 import server/db { Schema }
 import server/scenarios { Reply, TestClient, as_user }
@@ -23,4 +24,13 @@ pub fn secretary() -> TestClient { with_token("secretary", admin_token) }
 
 pub fn is_conflict(reply: Reply, code: Str) -> Bool {
   reply.status() == 409 and reply.text_at("code") == code
+}
+
+pub data Person { id: Int, client: TestClient }
+
+pub fn add_person(name: Str, role: Str = "member") -> Person {
+  body = json.object().put("name", name).put("role", role).finish()
+  id = secretary().post("/accounts", body).int_at("id")
+  token = secretary().post("/accounts/{id}/token", "").text_at("token")
+  Person { id, client: with_token(name, token) }
 }
