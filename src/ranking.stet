@@ -16,6 +16,10 @@ pub spec fn beats(a: Score, b: Score) -> Bool {
   a.thirds > b.thirds
 }
 
+pub spec fn is_unbeaten(tally: Tally, tallies: [Tally]) -> Bool {
+  every other in tallies { not beats(other.score, tally.score) }
+}
+
 fn is_ahead(a: Score, b: Score) -> Bool {
   claim result == beats(a, b)
 
@@ -34,6 +38,7 @@ pub fn rank(tallies: [Tally]) -> List<Ranked> {
     line.rank == 1 + tallies.count(other => beats(other.score, line.tally.score))
   }
 
+  claim every line in result { (line.rank == 1) == is_unbeaten(line.tally, tallies) }
   claim every i in 1..result.size { not beats(result[i].tally.score, result[i - 1].tally.score) }
 
   // Nobody takes a cup from someone with more points, and a cup that's contested is won.

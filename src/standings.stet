@@ -1,0 +1,138 @@
+// Works out one cup from its terms and a year's placings. Nothing here reads the database.
+import json { Json }
+import ./eligibility { Bar, Limits, Win, is_eligible, won_before }
+import ./fields { Year }
+import ./money { Money, Prize }
+import ./ranking { Ranked, Tally, TieBreak, is_unbeaten }
+import ./scoring { Counting, Placing }
+
+pub data Terms { class_ids: Set<Int>, counting: Counting, limits: Limits, purse: Prize }
+
+pub data Exhibitor { id: Int, name: Text, born: Year?, placings: List<Placing> }
+
+// `wins` has the cups that have been won in any year.
+pub data Season { year: Year, exhibitors: List<Exhibitor>, wins: List<Win> }
+
+// A member who has been placed in one of a cup's classes. They're eligible if they have no `bars`.
+pub data Candidate is Json { bars: List<Bar>, tally: Tally }
+
+pub data Winner is Json { member_id: Int, name: Text, points: Int, prize: Money }
+
+pub data Standings is Json {
+  winners: List<Winner>,
+  tie_breaks: List<TieBreak>,
+  ranked: List<Ranked>,
+  ineligible: List<Candidate>,
+}
+
+pub fn standings(terms: Terms, season: Season) -> Standings {
+  // Nobody who won a cup in an earlier year takes a novice cup.
+  claim if terms.limits.novices_only {
+    every winner in result.winners { not won_before(season.wins, winner.member_id, season.year) }
+  }
+
+  // The winners are exactly the eligible candidates whom no other one beats.
+  claim are_winners_among(result.winners, eligible_tallies(candidates(terms, season)))
+  claim result.winners.sum(winner => winner.prize.units) <= terms.purse.units
+  claim ranking.explains_every_tie(result.tie_breaks, result.ranked)
+
+  everyone = candidates(terms, season)
+  ranked = ranking.rank(eligible_tallies(everyone))
+  Standings {
+    winners: winners(ranked, terms.purse),
+    tie_breaks: ranking.tie_breaks(ranked),
+    ranked,
+    ineligible: everyone.filter(each => not each.bars.is_empty()),
+  }
+}
+
+spec fn are_winners_among(chosen: [Winner], tallies: [Tally]) -> Bool {
+  (every winner in chosen {
+    any tally in tallies {
+      tally.member_id == winner.member_id and is_unbeaten(tally, tallies)
+    }
+  })
+    and every tally in tallies {
+      if is_unbeaten(tally, tallies) {
+        any winner in chosen { winner.member_id == tally.member_id }
+      }
+    }
+}
+
+fn candidates(terms: Terms, season: Season) -> List<Candidate> {
+  claim if terms.limits.novices_only {
+    every each in result {
+      if each.bars.is_empty() {
+        not won_before(season.wins, each.tally.member_id, season.year)
+      }
+    }
+  }
+
+  earlier_winners = eligibility.earlier_winners(season.wins, season.year)
+  season.exhibitors.filter_map(member => {
+    candidate(terms, season.year, member, earlier_winners.has(member.id))
+  })
+}
+
+fn eligible_tallies(everyone: [Candidate]) -> List<Tally> {
+  everyone.filter(each => each.bars.is_empty()).map(each => each.tally)
+}
+
+fn candidate(terms: Terms, year: Year, member: Exhibitor, has_won_before: Bool) -> Candidate? {
+  claim (result is not none) == member.placings.any(each => terms.class_ids.has(each.class_id))
+  claim if result is some(found) {
+    results =
+      scoring.best_in_each_class(member.placings.filter(each => terms.class_ids.has(each.class_id)))
+    found.tally.member_id == member.id
+      and scoring.is_score_of(found.tally.score, results, terms.counting)
+      and found.bars.is_empty()
+        == is_eligible(terms.limits, eligibility.facts(has_won_before, member.born, year, results))
+  }
+
+  placings = member.placings.filter(each => terms.class_ids.has(each.class_id))
+  if placings.is_empty() { return none }
+
+  results = scoring.best_in_each_class(placings)
+  Candidate {
+    bars: eligibility.bars(
+      terms.limits,
+      eligibility.facts(has_won_before, member.born, year, results),
+    ),
+    tally: Tally {
+      member_id: member.id,
+      name: member.name,
+      score: scoring.score(results, terms.counting),
+      counted: scoring.counted(results, terms.counting.best_results),
+    },
+  }
+}
+
+fn winners(ranked: [Ranked], purse: Prize) -> List<Winner> {
+  claim every winner in result {
+    any line in ranked { line.rank == 1 and line.tally.member_id == winner.member_id }
+  }
+
+  claim every line in ranked {
+    if line.rank == 1 {
+      any winner in result { winner.member_id == line.tally.member_id }
+    }
+  }
+
+  // The purse is shared equally, and less than a penny for each winner is left over.
+  claim every winner in result {
+    0 <= purse.units - winner.prize.units * result.size < result.size
+  }
+
+  claim result.sum(winner => winner.prize.units) <= purse.units
+
+  top = ranked.filter(line => line.rank == 1)
+  if top.is_empty() { return [] }
+
+  prize = money.share(purse, top.size)
+  top.map(line => Winner {
+    member_id: line.tally.member_id,
+    name: line.tally.name,
+    points: line.tally.score.points,
+    prize,
+  })
+}
