@@ -1,4 +1,5 @@
-import ./scoring { Place, Scale }
+import sim
+import ./scoring { Place, Positive, Scale }
 
 const open_cup: Terms = Terms {
   class_ids: Set.of([1, 2, 3]),
@@ -53,4 +54,107 @@ test "a cup that nobody is eligible for has no winner" {
     season_with([]),
   )
   expect found.winners.is_empty() and found.ineligible.size == 3
+}
+
+// ## A plain model
+// It's written from the spec's words, and calls none of the code. The club is tiny, so that ties
+// are common: three members, and two shows with four classes in two sections.
+
+// For each show, class and place, whose exhibit took it. The place was withheld if that's 3.
+type Card = [[[Int; 3]; 4]; 2]
+
+fn random_card() -> Card {
+  var card: Card = [[[3; 3]; 4]; 2]
+  for edit show in card {
+    for edit class in show {
+      for edit taker in class { taker = Sim.below(4) }
+    }
+  }
+
+  card
+}
+
+fn random_terms() -> Terms {
+  (third, gap, lead) = (1 + Sim.below(2), Sim.below(2), Sim.below(2))
+  Terms {
+    class_ids: Set.of([0, 1, 2, 3].filter(_ => Sim.below(4) > 0)),
+    counting: Counting {
+      scale: Scale { first: third + gap + lead, second: third + gap, third },
+      best_results: Positive.of(Sim.below(5)),
+      ties_on: if Sim.below(2) == 0 { :counted_results } else { :all_results },
+    },
+    limits: Limits {
+      novices_only: Sim.below(2) == 0,
+      max_age: if Sim.below(4) == 0 { 16 } else { none },
+      min_classes: 1 + Sim.below(3),
+      min_sections: 1 + Sim.below(2),
+    },
+    purse: 10,
+  }
+}
+
+const births: [Year?; 3] = [2011, 2010, none]
+
+fn season_of(card: Card, wins: List<Win>) -> Season {
+  var exhibitors =
+    List.filled_by(3, id => Exhibitor { id, name: "{id}", born: births[id], placings: [] })
+  for show_id, show in card {
+    for class_id, class in show {
+      for at, taker in reverse class {
+        if taker == 3 { continue }
+        placing = Placing { show_id, class_id, section: "{class_id / 2}", place: Place.all[at] }
+        exhibitors[taker].placings.push(placing)
+      }
+    }
+  }
+
+  Season { year: 2027, exhibitors, wins }
+}
+
+// Returns the member's points, firsts, seconds and thirds, or none if they can't take the cup.
+fn plain_score(terms: Terms, card: Card, wins: [Win], member: Int) -> List<Int>? {
+  var places = List<Int>(), classes = Set<Int>(), sections = Set<Int>()
+  for show in card {
+    for class_id in terms.class_ids {
+      places.push(show[class_id].find(member) else continue)
+      classes.add(class_id)
+      sections.add(class_id / 2)
+    }
+  }
+
+  limits = terms.limits
+  if classes.size < limits.min_classes or sections.size < limits.min_sections { return none }
+  if limits.max_age is not none and member != 0 { return none }
+  if limits.novices_only and wins.any(win => win.member_id == member and win.year <= 2026) {
+    return none
+  }
+
+  places.sort()
+  best = places.first_items(terms.counting.best_results else places.size)
+  scale = terms.counting.scale
+  compared = if terms.counting.ties_on is :all_results { places[..] } else { best }
+  [best.sum(at => [scale.first, scale.second, scale.third][at])]
+    + [0, 1, 2].map(place => compared.count(at => at == place))
+}
+
+test "the standings agree with a plain model" (_seed: u64) {
+  for _ in 0..20 {
+    (terms, card) = (random_terms(), random_card())
+    wins = List.filled_by(2, _ => Win { member_id: Sim.below(3), year: 2025 + Sim.below(4) })
+    scores = [0, 1, 2].filter_map(member => (member, try plain_score(terms, card, wins, member)))
+    expected = scores.map(((member, score)) => {
+      (1 + scores.count(other => other.1 > score), member, score)
+    })
+
+    found = standings(terms, season_of(card, wins))
+    expect expected.sorted() == found.ranked.map(line => {
+      score = line.tally.score
+      numbers: List<Int> = [score.points, score.firsts, score.seconds, score.thirds]
+      (line.rank, line.tally.member_id, numbers)
+    })
+
+    expect found.winners.map(winner => winner.member_id)
+      == expected.filter(line => line.0 == 1).map(line => line.1)
+    expect found.tie_breaks.size == scores.size - Set.of(scores.map(each => each.1[0])).size
+  }
 }
