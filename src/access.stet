@@ -3,7 +3,7 @@
 
 import json { Json }
 import keys
-import sql { Everyone, Row, Writable }
+import sql { Everyone, Row, Rows, Writable }
 import server/auth
 import server/http
 import server/row_ids
@@ -15,6 +15,9 @@ import server/tables
 pub type Role = judge | member | secretary
 pub Role is Json
 pub Role is Row
+
+// Anyone who has signed in, including a judge.
+pub type User = http.SignedIn<Text>
 
 pub type Secretary = http.Staff<Text>
 
@@ -54,3 +57,16 @@ pub Accounts is row_ids.Table {
 }
 
 pub fn accounts(_: Secretary) -> Writable<Accounts, Everyone> { Accounts.rows() }
+
+// ## Classes
+
+pub type Classes {}
+Classes is tables.Shared { name = "class" }
+
+pub Classes is row_ids.Table {
+  Key = Int
+  fn column() -> row_ids.Column { Classes.whole().ids_in("id") }
+}
+
+pub fn classes() -> Rows<Classes> { Classes.rows().read_only() }
+pub fn editable_classes(_: Secretary) -> Writable<Classes, Everyone> { Classes.rows() }

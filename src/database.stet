@@ -24,5 +24,16 @@ pub Migrations is db.Schema {
         insert into account (name, name_key, role) values ('Secretary', 'secretary', 'secretary')
         """,
     ),
+    db.step(
+      "create_class",
+      """
+        create table class (
+          id bigserial primary key,
+          name text not null,
+          name_key text not null unique,
+          section text not null,
+          section_key text not null)
+        """,
+    ),
   ]
 }

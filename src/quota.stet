@@ -3,6 +3,7 @@
 import error
 
 pub const accounts = 2000
+pub const classes = 1000
 
 // Call this before adding one more to the `stored` that there already are.
 pub fn check_room(stored: Int, most: Int) {

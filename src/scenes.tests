@@ -34,3 +34,8 @@ pub fn add_person(name: Str, role: Str = "member") -> Person {
   token = secretary().post("/accounts/{id}/token", "").text_at("token")
   Person { id, client: with_token(name, token) }
 }
+
+pub fn add_class(name: Str, section: Str = "Vegetables") -> Int {
+  body = json.object().put("name", name).put("section", section).finish()
+  secretary().post("/classes", body).int_at("id")
+}
