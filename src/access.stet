@@ -70,3 +70,26 @@ pub Classes is row_ids.Table {
 
 pub fn classes() -> Rows<Classes> { Classes.rows().read_only() }
 pub fn editable_classes(_: Secretary) -> Writable<Classes, Everyone> { Classes.rows() }
+
+// ## Shows
+
+pub type Shows {}
+Shows is tables.Shared { name = "show" }
+
+pub Shows is row_ids.Table {
+  Key = Int
+  fn column() -> row_ids.Column { Shows.whole().ids_in("id") }
+}
+
+pub fn shows() -> Rows<Shows> { Shows.rows().read_only() }
+pub fn editable_shows(_: Secretary) -> Writable<Shows, Everyone> { Shows.rows() }
+
+pub type ShowClasses {}
+
+ShowClasses is tables.Shared {
+  name = "show_class"
+  fixed = ["show_id", "class_id"]
+}
+
+pub fn show_classes() -> Rows<ShowClasses> { ShowClasses.rows().read_only() }
+pub fn editable_show_classes(_: Secretary) -> Writable<ShowClasses, Everyone> { ShowClasses.rows() }

@@ -35,5 +35,25 @@ pub Migrations is db.Schema {
           section_key text not null)
         """,
     ),
+    db.step(
+      "create_show",
+      """
+        create table show (
+          id bigserial primary key,
+          name text not null,
+          held_on date not null,
+          year bigint not null generated always as (extract(year from held_on)) stored,
+          stage text not null default 'entries'
+            check (stage in ('entries', 'judging', 'published')));
+        create index on show (year);
+        create table show_class (
+          show_id bigint not null references show on delete cascade,
+          class_id bigint not null references class,
+          first_prize numeric(9, 2) not null,
+          second_prize numeric(9, 2) not null,
+          third_prize numeric(9, 2) not null,
+          primary key (show_id, class_id))
+        """,
+    ),
   ]
 }

@@ -4,6 +4,8 @@ import error
 
 pub const accounts = 2000
 pub const classes = 1000
+pub const shows_in_a_year = 100
+pub const show_classes_in_a_year = 2000
 
 // Call this before adding one more to the `stored` that there already are.
 pub fn check_room(stored: Int, most: Int) {

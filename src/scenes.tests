@@ -39,3 +39,15 @@ pub fn add_class(name: Str, section: Str = "Vegetables") -> Int {
   body = json.object().put("name", name).put("section", section).finish()
   secretary().post("/classes", body).int_at("id")
 }
+
+// Each class pays 3.00, 2.00 and 0.50.
+pub fn add_show(held_on: Str, class_ids: [Int]) -> Int {
+  body = json.object().put("name", "Summer Show").put("held_on", held_on).finish()
+  id = secretary().post("/shows", body).int_at("id")
+  for class_id in class_ids {
+    prizes = `{"first_prize":3,"second_prize":2,"third_prize":0.50}`
+    expect secretary().put("/shows/{id}/classes/{class_id}", prizes).status() == 204
+  }
+
+  id
+}

@@ -1,0 +1,121 @@
+// The year's shows, and the schedule of classes and prizes at each.
+import error
+import json { Json }
+import sql { Row }
+import time { Date }
+import server/db { Tx }
+import server/http { Created }
+import server/row
+import server/row_ids { Id }
+import server/verbs { Verbs }
+import ./access { Secretary, Shows, User }
+import ./fields { Name, Year }
+import ./money { Money, Prize }
+import ./quota
+
+pub fn add_routes(edit router: http.Router<Text>) {
+  router.read("GET /years/:year/shows", list_shows)
+  router.change("POST /shows", add_show)
+  router.change("PUT /shows/:id", correct_show)
+  router.change("DELETE /shows/:id", cancel_show)
+  router.query("GET /shows/:id/classes", list_schedule)
+  router.change("PUT /shows/:id/classes/:class_id", schedule_class)
+  router.change("DELETE /shows/:id/classes/:class_id", drop_class)
+}
+
+pub type Stage = entries | judging | published
+pub Stage is Json
+pub Stage is Row
+
+pub data Show is Json, Row { id: Id<Shows>, name: Text, held_on: Date, year: Int, stage: Stage }
+
+pub fn find(edit tx: Tx, id: Int) -> Show { error.found(tx.find<Show>(access.shows(), id)) }
+
+pub fn Show.require_stage(self, allowed: [Stage]) {
+  if not allowed.has(@stage) {
+    fail error.conflict("That can't be done at this stage of the show.", code: "wrong_stage")
+  }
+}
+
+fn list_shows(_: User, year: Year) -> List<Show> {
+  db.all<Show>("select * from {access.shows()} where year = {year} order by held_on, id")
+}
+
+type ShowDate = Date where Year.of(it.year) is not none, "must be in a year from 1 to 9999"
+data NewShow is Json { name: Name, held_on: ShowDate }
+
+fn add_show(secretary: Secretary, edit tx: Tx, new: NewShow) -> Created<Show> {
+  shows = access.editable_shows(secretary)
+  stored = tx.one<Int>("select count(*) from {shows} where year = {new.held_on.year}")
+  quota.check_room(row.required(stored), quota.shows_in_a_year)
+  Created(row.required(tx.execute_one<Show>("""
+    insert into {shows} (name, held_on) values ({new.name}, {new.held_on}) returning *
+    """)))
+}
+
+fn correct_show(secretary: Secretary, edit tx: Tx, id: Int, new: NewShow) {
+  if new.held_on.year != find(edit tx, id).year {
+    fail error.conflict("A show can't move to another year.", code: "another_year")
+  }
+
+  tx.must_change("""
+    update {access.editable_shows(secretary)} set name = {new.name}, held_on = {new.held_on}
+    where id = {id}
+    """)
+}
+
+fn cancel_show(secretary: Secretary, edit tx: Tx, id: Int) {
+  find(edit tx, id).require_stage([:entries])
+  tx.must_change("delete from {access.editable_shows(secretary)} where id = {id}")
+}
+
+// ## The schedule
+
+data ScheduledClass is Json, Row {
+  class_id: Int,
+  name: Text,
+  section: Text,
+  first_prize: Money,
+  second_prize: Money,
+  third_prize: Money,
+}
+
+fn list_schedule(_: User, edit tx: Tx, id: Int) -> List<ScheduledClass> {
+  _ = find(edit tx, id)
+  tx.all<ScheduledClass>("""
+    select show_class.*, class.name, class.section
+    from {access.show_classes()} join {access.classes()} on class.id = class_id
+    where show_id = {id} order by class_id
+    """)
+}
+
+data Prizes is Json { first_prize: Prize = 0, second_prize: Prize = 0, third_prize: Prize = 0 }
+
+// Adds the class to the show, or changes its prizes.
+fn schedule_class(secretary: Secretary, edit tx: Tx, id: Int, class_id: Int, prizes: Prizes) {
+  show = find(edit tx, id)
+  show.require_stage([:entries, :judging])
+  _ = error.found(tx.one<Int>("select id from {access.classes()} where id = {class_id}"))
+
+  schedule = access.editable_show_classes(secretary)
+  others = tx.one<Int>("""
+    select count(*) from {schedule} join {access.shows()} on show.id = show_id
+    where year = {show.year} and (show_id, class_id) <> ({id}, {class_id})
+    """)
+  quota.check_room(row.required(others), quota.show_classes_in_a_year)
+
+  tx.execute("""
+    insert into {schedule} (show_id, class_id, first_prize, second_prize, third_prize)
+    values ({id}, {class_id}, {prizes.first_prize}, {prizes.second_prize}, {prizes.third_prize})
+    on conflict (show_id, class_id) do update set first_prize = excluded.first_prize,
+      second_prize = excluded.second_prize, third_prize = excluded.third_prize
+    """)
+}
+
+fn drop_class(secretary: Secretary, edit tx: Tx, id: Int, class_id: Int) {
+  find(edit tx, id).require_stage([:entries, :judging])
+  tx.must_change("""
+    delete from {access.editable_show_classes(secretary)}
+    where show_id = {id} and class_id = {class_id}
+    """)
+}
