@@ -1,6 +1,7 @@
 // Who is calling, and which rows they may reach. A statement takes each table from one of these
 // functions, so a handler can reach only what its kind of caller may.
 
+import error
 import json { Json }
 import keys
 import sql { Everyone, Row, Rows, Writable }
@@ -8,6 +9,7 @@ import server/auth
 import server/http
 import server/row_ids
 import server/tables
+import server/verbs
 
 // ## Callers
 
@@ -20,6 +22,18 @@ pub Role is Row
 pub type User = http.SignedIn<Text>
 
 pub type Secretary = http.Staff<Text>
+
+// A member or a secretary. These are the people who may be shown whose an exhibit is.
+pub check Insider { id: Int, is_secretary: Bool }
+
+pub Insider is verbs.Caller<Text> {
+  checks = ["not a judge"]
+  role = Int(Role.member)
+  fn admit(take by: User, _given: (), edit _tx: verbs.NoDatabase) -> Insider {
+    id = by.id.to_int() else panic("sign_in gives an account's id")
+    Insider { id, is_secretary: by.role == Int(Role.secretary) }
+  }
+}
 
 // The first migration adds this account, which is a secretary's.
 const admin_id: Str = "1"
@@ -58,6 +72,13 @@ pub Accounts is row_ids.Table {
 
 pub fn accounts(_: Secretary) -> Writable<Accounts, Everyone> { Accounts.rows() }
 
+pub data Member is Row { id: Int, name: Text, born: Int? }
+
+// Only members exhibit.
+pub fn members(_: Insider) -> Rows<Member> {
+  "select id, name, born from {Accounts.rows()} where role = 'member'"
+}
+
 // ## Classes
 
 pub type Classes {}
@@ -93,3 +114,35 @@ ShowClasses is tables.Shared {
 
 pub fn show_classes() -> Rows<ShowClasses> { ShowClasses.rows().read_only() }
 pub fn editable_show_classes(_: Secretary) -> Writable<ShowClasses, Everyone> { ShowClasses.rows() }
+
+// ## Exhibits
+
+pub type Exhibits {}
+
+Exhibits is tables.Shared {
+  name = "exhibit"
+  fixed = ["show_id", "class_id", "number", "member_id"]
+}
+
+pub fn all_exhibits(_: Secretary) -> Writable<Exhibits, Everyone> { Exhibits.rows() }
+
+// A member's own, or everyone's for a secretary.
+pub fn exhibits(insider: Insider) -> Writable<Exhibits, Everyone> {
+  if insider.is_secretary { return Exhibits.rows() }
+  Exhibits.rows().restrict_to("member_id = {insider.id}")
+}
+
+// Whom an entry is for. Members enter for themselves, and a secretary for whoever is `named`.
+pub fn entrant(insider: Insider, named: Int?) -> Int {
+  if insider.is_secretary { return error.check_field("member_id", named, "is needed") }
+  if named is some(id) and id != insider.id { fail error.forbidden() }
+  insider.id
+}
+
+// Takes a class's next number. This is the only change that a member can make to a schedule.
+pub fn take_number(_: Insider, show_id: Int, class_id: Int) -> sql.Statement<sql.Returning<Int>> {
+  """
+    update {ShowClasses.rows()} set last_number = last_number + 1
+    where show_id = {show_id} and class_id = {class_id} returning last_number
+    """
+}

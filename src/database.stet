@@ -55,5 +55,19 @@ pub Migrations is db.Schema {
           primary key (show_id, class_id))
         """,
     ),
+    db.step(
+      "create_exhibit",
+      """
+        alter table show_class add last_number bigint not null default 0;
+        create table exhibit (
+          show_id bigint not null,
+          class_id bigint not null,
+          number bigint not null,
+          member_id bigint not null references account,
+          primary key (show_id, class_id, number),
+          foreign key (show_id, class_id) references show_class);
+        create index on exhibit (member_id, show_id, class_id)
+        """,
+    ),
   ]
 }

@@ -12,12 +12,14 @@ import ./access { Role }
 import ./accounts
 import ./classes
 import ./database
+import ./exhibits
 import ./shows
 
 fn add_routes(edit router: http.Router<Text>) {
   accounts.add_routes(edit router)
   classes.add_routes(edit router)
   shows.add_routes(edit router)
+  exhibits.add_routes(edit router)
   router.health("/healthz", () => true)
 }
 

@@ -6,6 +6,7 @@ pub const accounts = 2000
 pub const classes = 1000
 pub const shows_in_a_year = 100
 pub const show_classes_in_a_year = 2000
+pub const own_exhibits_in_a_class = 20
 
 // Call this before adding one more to the `stored` that there already are.
 pub fn check_room(stored: Int, most: Int) {

@@ -51,3 +51,7 @@ pub fn add_show(held_on: Str, class_ids: [Int]) -> Int {
 
   id
 }
+
+pub fn Person.enter(self, show_id: Int, class_id: Int) -> Reply {
+  @client.post("/shows/{show_id}/classes/{class_id}/exhibits", "\{}")
+}

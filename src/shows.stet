@@ -66,6 +66,7 @@ fn correct_show(secretary: Secretary, edit tx: Tx, id: Int, new: NewShow) {
 
 fn cancel_show(secretary: Secretary, edit tx: Tx, id: Int) {
   find(edit tx, id).require_stage([:entries])
+  tx.execute("delete from {access.all_exhibits(secretary)} where show_id = {id}")
   tx.must_change("delete from {access.editable_shows(secretary)} where id = {id}")
 }
 
@@ -112,6 +113,7 @@ fn schedule_class(secretary: Secretary, edit tx: Tx, id: Int, class_id: Int, pri
     """)
 }
 
+// The exhibits' foreign key refuses this with 409 while the class has any.
 fn drop_class(secretary: Secretary, edit tx: Tx, id: Int, class_id: Int) {
   find(edit tx, id).require_stage([:entries, :judging])
   tx.must_change("""
