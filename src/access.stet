@@ -35,6 +35,17 @@ pub Insider is verbs.Caller<Text> {
   }
 }
 
+pub check Judge {}
+
+// A higher rank isn't enough, since members and secretaries can see names.
+pub Judge is verbs.Caller<Text> {
+  checks = ["judge"]
+  fn admit(take by: User, _given: (), edit _tx: verbs.NoDatabase) -> Judge {
+    if by.role != Int(Role.judge) { fail error.forbidden() }
+    Judge {}
+  }
+}
+
 // The first migration adds this account, which is a secretary's.
 const admin_id: Str = "1"
 
@@ -139,10 +150,43 @@ pub fn entrant(insider: Insider, named: Int?) -> Int {
   insider.id
 }
 
-// Takes a class's next number. This is the only change that a member can make to a schedule.
+// Takes a class's next number. If this is a late entry, the class has to be judged again.
 pub fn take_number(_: Insider, show_id: Int, class_id: Int) -> sql.Statement<sql.Returning<Int>> {
   """
-    update {ShowClasses.rows()} set last_number = last_number + 1
+    update {ShowClasses.rows()} set last_number = last_number + 1, is_judged = false
     where show_id = {show_id} and class_id = {class_id} returning last_number
     """
 }
+
+// ## Judging
+
+pub data Numbered is Row { show_id: Int, class_id: Int, number: Int }
+
+// This is all that a judge can read of the exhibits.
+pub fn numbers(_: Judge) -> Rows<Numbered> {
+  "select show_id, class_id, number from {Exhibits.rows()}"
+}
+
+pub data Unjudged is Row { show_id: Int, class_id: Int }
+
+// The classes that have exhibits, and are waiting for a judge.
+pub fn unjudged() -> Rows<Unjudged> {
+  """
+    select show_id, class_id from {ShowClasses.rows()}
+    where not is_judged and exists (
+      select 1 from {Exhibits.rows()}
+      where exhibit.show_id = show_class.show_id and exhibit.class_id = show_class.class_id)
+    """
+}
+
+pub fn mark_judged(_: Judge, show_id: Int, class_id: Int) -> sql.Statement {
+  """
+    update {ShowClasses.rows()} set is_judged = true
+    where show_id = {show_id} and class_id = {class_id}
+    """
+}
+
+pub type Placed {}
+Placed is tables.Shared { name = "placed" }
+
+pub fn placed(_: Judge) -> Writable<Placed, Everyone> { Placed.rows() }

@@ -69,5 +69,19 @@ pub Migrations is db.Schema {
         create index on exhibit (member_id, show_id, class_id)
         """,
     ),
+    db.step(
+      "create_placed",
+      """
+        alter table show_class add is_judged boolean not null default false;
+        create table placed (
+          show_id bigint not null,
+          class_id bigint not null,
+          place text not null check (place in ('first', 'second', 'third')),
+          number bigint not null,
+          primary key (show_id, class_id, place),
+          unique (show_id, class_id, number),
+          foreign key (show_id, class_id, number) references exhibit)
+        """,
+    ),
   ]
 }

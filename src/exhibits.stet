@@ -54,7 +54,8 @@ fn enter(insider: Insider, edit tx: Tx, id: Int, class_id: Int, entry: Entry) ->
   Created(exhibit)
 }
 
-// Another member's exhibit gets 404, as if it didn't exist.
+// Another member's exhibit gets 404, as if it didn't exist. The placings' foreign key refuses a
+// placed one with 409.
 fn withdraw(insider: Insider, edit tx: Tx, id: Int, class_id: Int, number: Int) {
   shows.find(edit tx, id).require_stage([:entries])
   tx.must_change("""

@@ -13,6 +13,7 @@ import ./accounts
 import ./classes
 import ./database
 import ./exhibits
+import ./judging
 import ./shows
 
 fn add_routes(edit router: http.Router<Text>) {
@@ -20,6 +21,7 @@ fn add_routes(edit router: http.Router<Text>) {
   classes.add_routes(edit router)
   shows.add_routes(edit router)
   exhibits.add_routes(edit router)
+  judging.add_routes(edit router)
   router.health("/healthz", () => true)
 }
 

@@ -55,3 +55,7 @@ pub fn add_show(held_on: Str, class_ids: [Int]) -> Int {
 pub fn Person.enter(self, show_id: Int, class_id: Int) -> Reply {
   @client.post("/shows/{show_id}/classes/{class_id}/exhibits", "\{}")
 }
+
+pub fn set_stage(show_id: Int, stage: Str) -> Reply {
+  secretary().put("/shows/{show_id}/stage", json.object().put("stage", stage).finish())
+}

@@ -18,6 +18,7 @@ pub fn add_routes(edit router: http.Router<Text>) {
   router.change("POST /shows", add_show)
   router.change("PUT /shows/:id", correct_show)
   router.change("DELETE /shows/:id", cancel_show)
+  router.change("PUT /shows/:id/stage", set_stage)
   router.query("GET /shows/:id/classes", list_schedule)
   router.change("PUT /shows/:id/classes/:class_id", schedule_class)
   router.change("DELETE /shows/:id/classes/:class_id", drop_class)
@@ -64,10 +65,25 @@ fn correct_show(secretary: Secretary, edit tx: Tx, id: Int, new: NewShow) {
     """)
 }
 
+// The placings' foreign key refuses this with 409 if any exhibit has been placed.
 fn cancel_show(secretary: Secretary, edit tx: Tx, id: Int) {
   find(edit tx, id).require_stage([:entries])
   tx.execute("delete from {access.all_exhibits(secretary)} where show_id = {id}")
   tx.must_change("delete from {access.editable_shows(secretary)} where id = {id}")
+}
+
+data NewStage is Json { stage: Stage }
+
+// A show may go back, for a late entry or to correct a placing.
+fn set_stage(secretary: Secretary, edit tx: Tx, id: Int, new: NewStage) {
+  unjudged = tx.one<Int>("select class_id from {access.unjudged()} where show_id = {id} limit 1")
+  if new.stage is :published and unjudged is not none {
+    fail error.conflict("Some classes haven't been judged.", code: "not_judged")
+  }
+
+  tx.must_change(
+    "update {access.editable_shows(secretary)} set stage = {new.stage} where id = {id}"
+  )
 }
 
 // ## The schedule
@@ -79,12 +95,16 @@ data ScheduledClass is Json, Row {
   first_prize: Money,
   second_prize: Money,
   third_prize: Money,
+  awaits_judging: Bool,
 }
 
 fn list_schedule(_: User, edit tx: Tx, id: Int) -> List<ScheduledClass> {
   _ = find(edit tx, id)
   tx.all<ScheduledClass>("""
-    select show_class.*, class.name, class.section
+    select show_class.*, class.name, class.section,
+      class_id in (
+        select waiting.class_id from {access.unjudged()} waiting where waiting.show_id = {id}
+      ) as awaits_judging
     from {access.show_classes()} join {access.classes()} on class.id = class_id
     where show_id = {id} order by class_id
     """)

@@ -29,7 +29,7 @@ test "the secretary sets a show's classes and their prizes" {
     expect secretary().delete("{schedule}/{leeks}").status() == 204
     expect secretary().get(schedule).body
       == `[{"class_id":1,"name":"Onions","section":"Vegetables",`
-        + `"first_prize":7.25,"second_prize":0.00,"third_prize":0.00}]`
+        + `"first_prize":7.25,"second_prize":0.00,"third_prize":0.00,"awaits_judging":false}]`
 
     expect secretary().put("{schedule}/99", "\{}").status() == 404
     for prize in ["-1", "0.001", "1000000.01"] {

@@ -1,0 +1,80 @@
+import keys
+import tasks
+import server/scenarios { TestClient }
+import ./scenes {
+  Person, add_class, add_person, add_show, is_conflict, secretary, set_stage, with_server,
+}
+
+with scenarios, Keys, keys.KeyChecks = scenes.server_keys()
+
+const onions: Str = "/shows/1/classes/1/judging"
+
+// Show 1 is being judged. Ann has exhibits 1 to 3 in class 1, and class 2 has none.
+fn with_bench(scene: fn(TestClient, Person)) {
+  with_server(() => {
+    (judge, ann) = (add_person("Jo", "judge").client, add_person("Ann"))
+    _ = add_show("2027-08-14", [add_class("Onions"), add_class("Leeks")])
+    for _ in 0..3 { _ = ann.enter(1, 1) }
+    expect is_conflict(judge.get(onions), "wrong_stage")
+    expect set_stage(1, "judging").status() == 204
+    scene(judge, ann)
+  })
+}
+
+test "a judge places numbers, and may think again or withhold a place" {
+  with_bench((judge, _) => {
+    expect judge.get(onions).body == `{"numbers":[1,2,3],"placings":{}}`
+    expect judge.put(onions, `{"first":3,"second":1,"third":2}`).status() == 204
+    expect judge.get(onions).json_at("placings") == `{"first":3,"second":1,"third":2}`
+    expect judge.put(onions, `{"second":3}`).status() == 204
+    expect judge.put(onions, `{"first":4}`).text_at("code") == "no_such_exhibit"
+    expect judge.put(onions, `{"first":1,"third":1}`).text_at("code") == "placed_twice"
+    expect judge.get(onions).json_at("placings") == `{"second":3}`
+    expect judge.put("/shows/1/classes/9/judging", "\{}").status() == 404
+  })
+}
+
+test "nobody who can see names can place an exhibit" {
+  with_bench((_, ann) => {
+    for client in [ann.client, secretary()] {
+      expect client.put(onions, `{"first":1}`).status() == 403
+    }
+  })
+}
+
+test "entries close when judging begins, and placings when the show is published" {
+  with_bench((judge, ann) => {
+    expect is_conflict(ann.enter(1, 1), "wrong_stage")
+    expect is_conflict(ann.client.delete("/shows/1/classes/1/exhibits/1"), "wrong_stage")
+    expect is_conflict(secretary().delete("/shows/1"), "wrong_stage")
+    expect judge.put(onions, "\{}").status() == 204
+    expect set_stage(1, "published").status() == 204
+    expect is_conflict(judge.put(onions, `{"first":1}`), "wrong_stage")
+    expect is_conflict(secretary().put("/shows/1/classes/1", `{"first_prize":9}`), "wrong_stage")
+    expect is_conflict(secretary().delete("/shows/1/classes/2"), "wrong_stage")
+  })
+}
+
+test "a show isn't published while an exhibit, even a late one, hasn't been judged" {
+  with_bench((judge, ann) => {
+    expect is_conflict(set_stage(1, "published"), "not_judged")
+    expect judge.get("/shows/1/classes").json_at("0.awaits_judging") == "true"
+    _ = judge.put(onions, `{"first":1}`)
+    expect judge.get("/shows/1/classes").json_at("0.awaits_judging") == "false"
+
+    _ = set_stage(1, "entries")
+    expect ann.client.delete("/shows/1/classes/1/exhibits/1").status() == 409  // It's placed.
+    expect secretary().delete("/shows/1").status() == 409
+    expect ann.enter(1, 1).status() == 201
+    expect is_conflict(set_stage(1, "published"), "not_judged")
+  })
+}
+
+test "when two judges place a class at once, one's placings stand whole" {
+  with_bench((judge, _) => {
+    judges = [judge, add_person("Kit", "judge").client]
+    bodies = [`{"first":1,"second":2}`, `{"first":2,"third":3}`]
+    expect tasks.map_index(2, i => judges[i].put(onions, bodies[i]).status()) == [204, 204]
+    expect bodies.has(judge.get(onions).json_at("placings"))
+  })
+}
