@@ -10,6 +10,8 @@ import server/http
 import server/row_ids
 import server/tables
 import server/verbs
+import ./money { Money }
+import ./scoring { Place }
 
 // ## Callers
 
@@ -190,3 +192,30 @@ pub type Placed {}
 Placed is tables.Shared { name = "placed" }
 
 pub fn placed(_: Judge) -> Writable<Placed, Everyone> { Placed.rows() }
+
+// ## Results
+
+pub data Result is Row {
+  year: Int,
+  show_id: Int,
+  class_id: Int,
+  place: Place,
+  number: Int,
+  member_id: Int,
+  prize: Money,
+}
+
+// Who took each place at the shows that have been published, and what it paid.
+pub fn results(_: Insider) -> Rows<Result> {
+  """
+    select year, show_id, class_id, place, number, member_id,
+      case place
+        when 'first' then first_prize when 'second' then second_prize else third_prize
+      end as prize
+    from {Placed.rows()}
+      join {Exhibits.rows()} using (show_id, class_id, number)
+      join {ShowClasses.rows()} using (show_id, class_id)
+      join {Shows.rows()} on show.id = show_id
+    where stage = 'published'
+    """
+}

@@ -1,6 +1,7 @@
 import keys
 import tasks
 import server/scenarios { TestClient }
+import server/two_worlds
 import ./scenes {
   Person, add_class, add_person, add_show, is_conflict, secretary, set_stage, with_server,
 }
@@ -76,5 +77,27 @@ test "when two judges place a class at once, one's placings stand whole" {
     bodies = [`{"first":1,"second":2}`, `{"first":2,"third":3}`]
     expect tasks.map_index(2, i => judges[i].put(onions, bodies[i]).status()) == [204, 204]
     expect bodies.has(judge.get(onions).json_at("placings"))
+  })
+}
+
+// The scene is played twice, once for each entrant. The judge then calls every route, including any
+// that's added later, and has to get the same replies both times.
+test "a judge can't tell whose an exhibit is" {
+  set_time_limit(5m)
+  last_stage = each("judging", "published")
+  two_worlds.run(with_server, worlds => {
+    (judge, ann, bo) = (add_person("Jo", "judge").client, add_person("Ann"), add_person("Bo"))
+    _ = add_show("2027-08-14", [add_class("Onions")])
+    _ = ann.enter(1, 1)
+    _ = worlds.secretly_either(
+      owner: secretary(),
+      outsiders: [judge],
+      () => ann.enter(1, 1),
+      () => bo.enter(1, 1),
+    )
+    expect judge.delete("/shows/1/classes/1/exhibits/2").status() == 403
+    _ = set_stage(1, "judging")
+    expect judge.put(onions, `{"first":2,"second":1}`).status() == 204
+    expect set_stage(1, last_stage).status() == 204
   })
 }

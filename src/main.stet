@@ -14,6 +14,7 @@ import ./classes
 import ./database
 import ./exhibits
 import ./judging
+import ./results
 import ./shows
 
 fn add_routes(edit router: http.Router<Text>) {
@@ -22,6 +23,7 @@ fn add_routes(edit router: http.Router<Text>) {
   shows.add_routes(edit router)
   exhibits.add_routes(edit router)
   judging.add_routes(edit router)
+  results.add_routes(edit router)
   router.health("/healthz", () => true)
 }
 

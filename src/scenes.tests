@@ -59,3 +59,25 @@ pub fn Person.enter(self, show_id: Int, class_id: Int) -> Reply {
 pub fn set_stage(show_id: Int, stage: Str) -> Reply {
   secretary().put("/shows/{show_id}/stage", json.object().put("stage", stage).finish())
 }
+
+// Runs a whole show. Each class is listed with the members who take its places, first to third.
+pub fn hold_show(judge: Person, held_on: Str, classes: [(Int, List<Person>)]) -> Int {
+  id = add_show(held_on, classes.map(class => class.0))
+  for (class_id, placed) in classes {
+    for member in placed { expect member.enter(id, class_id).status() == 201 }
+  }
+
+  _ = set_stage(id, "judging")
+  for (class_id, placed) in classes {
+    var placings = json.object()
+    for at in 0..placed.size {
+      placings = placings.put(["first", "second", "third"][at], at + 1)
+    }
+
+    path = "/shows/{id}/classes/{class_id}/judging"
+    expect judge.client.put(path, placings.finish()).status() == 204
+  }
+
+  expect set_stage(id, "published").status() == 204
+  id
+}
