@@ -219,3 +219,17 @@ pub fn results(_: Insider) -> Rows<Result> {
     where stage = 'published'
     """
 }
+
+// ## Cups
+
+pub type Cups {}
+Cups is tables.Shared { name = "cup" }
+
+pub fn cups(_: Insider) -> Rows<Cups> { Cups.rows().read_only() }
+pub fn editable_cups(_: Secretary) -> Writable<Cups, Everyone> { Cups.rows() }
+
+pub type CupClasses {}
+CupClasses is tables.Shared { name = "cup_class" }
+
+pub fn cup_classes(_: Insider) -> Rows<CupClasses> { CupClasses.rows().read_only() }
+pub fn editable_cup_classes(_: Secretary) -> Writable<CupClasses, Everyone> { CupClasses.rows() }

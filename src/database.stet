@@ -83,5 +83,28 @@ pub Migrations is db.Schema {
           foreign key (show_id, class_id, number) references exhibit)
         """,
     ),
+    db.step(
+      "create_cup",
+      """
+        create table cup (
+          id bigserial primary key,
+          name text not null,
+          name_key text not null unique,
+          first_points bigint not null,
+          second_points bigint not null,
+          third_points bigint not null,
+          best_results bigint,
+          ties_on text not null,
+          min_classes bigint not null,
+          min_sections bigint not null,
+          novices_only boolean not null,
+          max_age bigint,
+          purse numeric(9, 2) not null);
+        create table cup_class (
+          cup_id bigint not null references cup on delete cascade,
+          class_id bigint not null references class,
+          primary key (cup_id, class_id))
+        """,
+    ),
   ]
 }

@@ -11,6 +11,7 @@ import server/http
 import ./access { Role }
 import ./accounts
 import ./classes
+import ./cups
 import ./database
 import ./exhibits
 import ./judging
@@ -24,6 +25,7 @@ fn add_routes(edit router: http.Router<Text>) {
   exhibits.add_routes(edit router)
   judging.add_routes(edit router)
   results.add_routes(edit router)
+  cups.add_routes(edit router)
   router.health("/healthz", () => true)
 }
 

@@ -15,6 +15,12 @@ pub type Points = Int where 1 <= it <= 1000
 pub data Scale is Json { first: Points, second: Points, third: Points }
   where first >= second >= third, "can't give a lower place more points"
 
+pub Scale is Row {
+  first as "first_points"
+  second as "second_points"
+  third as "third_points"
+}
+
 pub type Positive = Int where it >= 1
 
 // The results whose firsts, seconds and thirds break a tie.

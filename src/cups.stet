@@ -1,0 +1,103 @@
+// The secretary defines each cup. Its terms carry on from year to year until they're changed.
+import error
+import format
+import json { Json }
+import sql { Row }
+import unicode { name_key }
+import server/db { Tx }
+import server/http { Created }
+import server/row
+import server/verbs { Verbs }
+import ./access { Insider, Secretary }
+import ./eligibility { Age }
+import ./fields { Name }
+import ./money { Prize }
+import ./quota
+import ./scoring { Positive, Scale, TieBasis }
+
+pub fn add_routes(edit router: http.Router<Text>) {
+  router.query("GET /cups", all)
+  router.change("POST /cups", add_cup)
+  router.change("PUT /cups/:id", redefine_cup)
+  router.change("DELETE /cups/:id", remove_cup)
+}
+
+pub data Definition is Json, Row {
+  name: Name,
+  class_ids: List<Int>,
+  points: Scale = Scale { first: 3, second: 2, third: 1 },
+  best_results: Positive? = none,
+  ties_on: TieBasis = :counted_results,
+  min_classes: Positive = 1,
+  min_sections: Positive = 1,
+  novices_only: Bool = false,
+  max_age: Age? = none,
+  purse: Prize = 0,
+}
+
+pub data Cup is Json, Row { id: Int, definition: format.Flat<Definition> }
+
+pub fn all(insider: Insider, edit tx: Tx) -> List<Cup> {
+  tx.all<Cup>("""
+    select cup.*, array(
+      select class_id from {access.cup_classes(insider)} where cup_id = cup.id order by class_id
+    ) as class_ids
+    from {access.cups(insider)} order by id
+    """)
+}
+
+data Added is Json { id: Int }
+
+fn add_cup(secretary: Secretary, edit tx: Tx, cup: Definition) -> Created<Added> {
+  cups = access.editable_cups(secretary)
+  quota.check_room(row.required(tx.one<Int>("select count(*) from {cups}")), quota.cups)
+  id = tx.execute_one<Int>("""
+    insert into {cups} (name, name_key, first_points, second_points, third_points, best_results,
+      ties_on, min_classes, min_sections, novices_only, max_age, purse)
+    values ({cup.name}, {name_key(cup.name)}, {cup.points.first}, {cup.points.second},
+      {cup.points.third}, {cup.best_results}, {cup.ties_on}, {cup.min_classes}, {cup.min_sections},
+      {cup.novices_only}, {cup.max_age}, {cup.purse})
+    on conflict (name_key) do nothing returning id
+    """)
+    else fail error.conflict("That name is taken.", code: "name_taken")
+  set_classes(secretary, edit tx, id, cup)
+  Created(Added { id })
+}
+
+fn redefine_cup(secretary: Secretary, edit tx: Tx, id: Int, cup: Definition) {
+  tx.must_change("""
+    update {access.editable_cups(secretary)}
+    set name = {cup.name}, name_key = {name_key(cup.name)}, first_points = {cup.points.first},
+      second_points = {cup.points.second}, third_points = {cup.points.third},
+      best_results = {cup.best_results}, ties_on = {cup.ties_on}, min_classes = {cup.min_classes},
+      min_sections = {cup.min_sections}, novices_only = {cup.novices_only},
+      max_age = {cup.max_age}, purse = {cup.purse}
+    where id = {id}
+    """)
+  set_classes(secretary, edit tx, id, cup)
+}
+
+fn remove_cup(secretary: Secretary, edit tx: Tx, id: Int) {
+  tx.must_change("delete from {access.editable_cups(secretary)} where id = {id}")
+}
+
+data CupClass is Row { cup_id: Int, class_id: Int }
+
+fn set_classes(secretary: Secretary, edit tx: Tx, cup_id: Int, cup: Definition) {
+  sections =
+    tx.all<Text>("select section_key from {access.classes()} where id = any({cup.class_ids})")
+  error.check(
+    sections.size == cup.class_ids.size,
+    "A class doesn't exist, or is listed twice.",
+    code: "bad_classes",
+  )
+  error.check(
+    cup.min_classes <= sections.size and cup.min_sections <= Set.of(sections).size,
+    "The cup has too few classes or sections for anyone to win it.",
+    code: "unwinnable",
+  )
+
+  classes = access.editable_cup_classes(secretary)
+  tx.execute("delete from {classes} where cup_id = {cup_id}")
+  _ = tx.insert_all(classes, cup.class_ids.map(class_id => CupClass { cup_id, class_id }))
+}

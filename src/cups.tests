@@ -1,0 +1,59 @@
+import keys
+import server/scenarios
+import ./scenes { add_class, add_person, is_conflict, secretary, with_server }
+
+with scenarios, Keys, keys.KeyChecks = scenes.server_keys()
+
+const plain: Str = `{"name":"Onion Cup","class_ids":[1]}`
+
+const every_term: Str = `"name":"Junior Bowl","class_ids":[1,2,3],`
+  + `"points":{"first":7,"second":5,"third":4},"best_results":6,"ties_on":"all_results",`
+  + `"min_classes":3,"min_sections":2,"novices_only":true,"max_age":16,"purse":12.50`
+
+fn with_classes(scene: fn()) {
+  with_server(() => {
+    _ = (add_class("Onions"), add_class("Leeks", "VEGETABLES "), add_class("Roses", "Flowers"))
+    scene()
+  })
+}
+
+test "a cup has defaults, and keeps each term that it's given" {
+  with_classes(() => {
+    ann = add_person("Ann").client
+    expect ann.post("/cups", plain).status() == 403
+    expect secretary().post("/cups", plain).body == `{"id":1}`
+    expect ann.get("/cups").json_at("0")
+      == `{"id":1,"name":"Onion Cup","class_ids":[1],`
+        + `"points":{"first":3,"second":2,"third":1},"ties_on":"counted_results",`
+        + `"min_classes":1,"min_sections":1,"novices_only":false,"purse":0.00}`
+
+    expect secretary().put("/cups/1", "\{{every_term}}").status() == 204
+    expect ann.get("/cups").body == "[\{\"id\":1,{every_term}}]"
+    expect secretary().delete("/cups/1").status() == 204
+    expect secretary().put("/cups/1", plain).status() == 404
+
+    expect secretary().post("/cups", "\{{every_term}}").status() == 201
+    expect ann.get("/cups").body == "[\{\"id\":2,{every_term}}]"
+    expect is_conflict(secretary().post("/cups", "\{{every_term}}"), "name_taken")
+  })
+}
+
+test "terms that make no sense are refused" {
+  with_classes(() => {
+    refused = [
+      `"class_ids":[]`,
+      `"class_ids":[9]`,
+      `"class_ids":[1,1]`,
+      `"class_ids":[1,2],"min_classes":3`,
+      `"class_ids":[1,2],"min_sections":2`,
+      `"class_ids":[1],"best_results":0`,
+      `"class_ids":[1],"points":{"first":1,"second":2,"third":1}`,
+      `"class_ids":[1],"novice_only":true`,
+    ]
+    for terms in refused {
+      expect secretary().post("/cups", "\{\"name\":\"Cup\",{terms}}").status() == 400
+    }
+
+    expect secretary().get("/cups").body == "[]"
+  })
+}
