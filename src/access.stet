@@ -233,3 +233,11 @@ CupClasses is tables.Shared { name = "cup_class" }
 
 pub fn cup_classes(_: Insider) -> Rows<CupClasses> { CupClasses.rows().read_only() }
 pub fn editable_cup_classes(_: Secretary) -> Writable<CupClasses, Everyone> { CupClasses.rows() }
+
+// ## Winners
+
+pub type Winners {}
+Winners is tables.Shared { name = "winner" }
+
+pub fn winners(_: Insider) -> Rows<Winners> { Winners.rows().read_only() }
+pub fn editable_winners(_: Secretary) -> Writable<Winners, Everyone> { Winners.rows() }

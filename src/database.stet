@@ -106,5 +106,17 @@ pub Migrations is db.Schema {
           primary key (cup_id, class_id))
         """,
     ),
+    db.step(
+      "create_winner",
+      """
+        create table winner (
+          id bigserial primary key,
+          year bigint not null,
+          cup text not null,
+          member_id bigint not null references account,
+          unique (member_id, year, cup));
+        create index on winner (year, id)
+        """,
+    ),
   ]
 }

@@ -17,6 +17,7 @@ import ./exhibits
 import ./judging
 import ./results
 import ./shows
+import ./winners
 
 fn add_routes(edit router: http.Router<Text>) {
   accounts.add_routes(edit router)
@@ -26,6 +27,7 @@ fn add_routes(edit router: http.Router<Text>) {
   judging.add_routes(edit router)
   results.add_routes(edit router)
   cups.add_routes(edit router)
+  winners.add_routes(edit router)
   router.health("/healthz", () => true)
 }
 

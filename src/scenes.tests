@@ -81,3 +81,8 @@ pub fn hold_show(judge: Person, held_on: Str, classes: [(Int, List<Person>)]) ->
   expect set_stage(id, "published").status() == 204
   id
 }
+
+pub fn record_win(member: Person, year: Int) -> Reply {
+  body = json.object().put("year", year).put("cup", "Old Cup").put("member_id", member.id).finish()
+  secretary().post("/winners", body)
+}

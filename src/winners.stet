@@ -1,0 +1,53 @@
+// Everyone who has ever won a cup, which decides who is still a novice. The secretary records those
+// who won before the club had this service. A cup is named by text, since it may no longer exist.
+import error
+import json { Json }
+import sql { Row }
+import server/db { Page, Tx }
+import server/http { Created }
+import server/owned
+import server/row
+import server/verbs { Verbs }
+import ./access { Insider, Secretary }
+import ./fields { Name, Year }
+
+pub fn add_routes(edit router: http.Router<Text>) {
+  router.read("GET /winners", list_winners)
+  router.change("POST /winners", add_win)
+  router.change("DELETE /winners/:id", remove_win)
+}
+
+data Listed is Json, Row { id: Int, year: Int, cup: Text, member_id: Int, name: Text }
+
+fn list_winners(insider: Insider, paging: owned.Wanted<1000>) -> Page<Listed> {
+  rows: sql.Rows<Listed> = """
+    select winner.id, year, cup, member_id, member.name
+    from {access.winners(insider)} join {access.members(insider)} member on member.id = member_id
+    """
+  db.page<Listed>(rows, "year desc, id desc", paging.page())
+}
+
+data PastWin is Json { year: Year, cup: Name, member_id: Int }
+data Added is Json, Row { id: Int }
+
+fn add_win(secretary: Secretary, edit tx: Tx, win: PastWin) -> Created<Added> {
+  _ = error.found(
+    tx.one<Int>(
+      "select id from {access.accounts(secretary)} where id = {win.member_id} and role = 'member'"
+    )
+  )
+
+  // A mistyped year that's still to come would leave the member a novice.
+  this_year =
+    row.required(tx.one<Int>("select extract(year from now() at time zone 'UTC')::bigint"))
+  error.check(win.year <= this_year, "That year hasn't begun.", code: "future_year")
+
+  Created(row.required(tx.execute_one<Added>("""
+    insert into {access.editable_winners(secretary)} (year, cup, member_id)
+    values ({win.year}, {win.cup}, {win.member_id}) returning id
+    """)))
+}
+
+fn remove_win(secretary: Secretary, edit tx: Tx, id: Int) {
+  tx.must_change("delete from {access.editable_winners(secretary)} where id = {id}")
+}

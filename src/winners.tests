@@ -1,0 +1,22 @@
+import keys
+import server/scenarios
+import ./scenes { add_person, record_win, secretary, with_server }
+
+with scenarios, Keys, keys.KeyChecks = scenes.server_keys()
+
+// The clock starts in 2027.
+test "the secretary records and removes past winners" {
+  with_server(() => {
+    (ann, jo) = (add_person("Ann"), add_person("Jo", "judge"))
+    id = record_win(ann, 1998).int_at("id")
+    expect record_win(ann, 1998).status() == 409
+    expect record_win(ann, 2028).text_at("code") == "future_year"
+    expect record_win(jo, 1998).status() == 404
+    expect ann.client.get("/winners").json_at("items")
+      == `[{"id":1,"year":1998,"cup":"Old Cup","member_id":2,"name":"Ann"}]`
+
+    expect ann.client.delete("/winners/{id}").status() == 403
+    expect secretary().delete("/winners/{id}").status() == 204
+    expect ann.client.get("/winners").int_at("items.size") == 0
+  })
+}
