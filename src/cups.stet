@@ -9,11 +9,12 @@ import server/http { Created }
 import server/row
 import server/verbs { Verbs }
 import ./access { Insider, Secretary }
-import ./eligibility { Age }
+import ./eligibility { Age, Limits }
 import ./fields { Name }
 import ./money { Prize }
 import ./quota
-import ./scoring { Positive, Scale, TieBasis }
+import ./scoring { Counting, Positive, Scale, TieBasis }
+import ./standings { Terms }
 
 pub fn add_routes(edit router: http.Router<Text>) {
   router.query("GET /cups", all)
@@ -36,6 +37,21 @@ pub data Definition is Json, Row {
 }
 
 pub data Cup is Json, Row { id: Int, definition: format.Flat<Definition> }
+
+pub fn Cup.terms(self) -> Terms {
+  cup = @definition.value
+  Terms {
+    class_ids: Set.of(cup.class_ids),
+    counting: Counting { scale: cup.points, best_results: cup.best_results, ties_on: cup.ties_on },
+    limits: Limits {
+      novices_only: cup.novices_only,
+      max_age: cup.max_age,
+      min_classes: cup.min_classes,
+      min_sections: cup.min_sections,
+    },
+    purse: cup.purse,
+  }
+}
 
 pub fn all(insider: Insider, edit tx: Tx) -> List<Cup> {
   tx.all<Cup>("""

@@ -17,6 +17,7 @@ import ./exhibits
 import ./judging
 import ./results
 import ./shows
+import ./trophies
 import ./winners
 
 fn add_routes(edit router: http.Router<Text>) {
@@ -28,6 +29,7 @@ fn add_routes(edit router: http.Router<Text>) {
   results.add_routes(edit router)
   cups.add_routes(edit router)
   winners.add_routes(edit router)
+  trophies.add_routes(edit router)
   router.health("/healthz", () => true)
 }
 

@@ -86,3 +86,36 @@ pub fn record_win(member: Person, year: Int) -> Reply {
   body = json.object().put("year", year).put("cup", "Old Cup").put("member_id", member.id).finish()
   secretary().post("/winners", body)
 }
+
+pub data Club { judge: Person, ann: Person, bo: Person, cy: Person }
+
+// Classes 1 and 2 are vegetables, and 3 is flowers.
+pub fn with_club(scene: fn(Club)) {
+  with_server(() => {
+    _ = (add_class("Onions"), add_class("Leeks", "vegetables"), add_class("Sweet peas", "Flowers"))
+    scene(Club {
+      judge: add_person("Jo", "judge"),
+      ann: add_person("Ann"),
+      bo: add_person("Bo"),
+      cy: add_person("Cy"),
+    })
+  })
+}
+
+// `terms` are more of the JSON object's fields.
+pub fn add_cup(name: Str, terms: Str) -> Int {
+  secretary().post("/cups", "\{\"name\":{json.quote(name)},{terms}}").int_at("id")
+}
+
+// Each cup's winners, as in "Ann | Bo & Cy | ", where nobody has won the third cup.
+pub fn winners_of(year: Int) -> Text {
+  table = secretary().get("/years/{year}/cups")
+  List
+    .filled_by(table.int_at("cups.size"), cup => {
+      winners = "cups.{cup}.winners"
+      List
+        .filled_by(table.int_at("{winners}.size"), at => table.text_at("{winners}.{at}.name"))
+        .join(" & ")
+    })
+    .join(" | ")
+}

@@ -8,7 +8,7 @@ pub Place is Json
 pub Place is Row
 
 // One placed exhibit. A class's `section` is spelled the same way for every class in it.
-pub data Placing is Json { show_id: Int, class_id: Int, section: Text, place: Place }
+pub data Placing is Json, Row { show_id: Int, class_id: Int, section: Text, place: Place }
 
 pub type Points = Int where 1 <= it <= 1000
 

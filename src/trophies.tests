@@ -1,0 +1,77 @@
+import keys
+import server/scenarios
+import ./scenes { Club, add_cup, hold_show, secretary, set_stage, winners_of, with_club }
+
+with scenarios, Keys, keys.KeyChecks = scenes.server_keys()
+
+// At 3, 2 and 1 points, Ann has 7 from two firsts and a third, and her second in onions earns
+// nothing. Bo has 7 from a first, a second and two thirds, and Cy 7 from a first and two seconds.
+fn hold_two_shows(club: Club) {
+  Club { judge, ann, bo, cy } = club
+  _ = hold_show(judge, "2027-06-12", [(1, [ann, ann, bo]), (3, [cy, bo, bo])])
+  _ = hold_show(judge, "2027-09-04", [(1, [ann, cy, bo]), (2, [bo, cy, ann])])
+}
+
+test "a cup's table has everyone's points, and explains each tie" {
+  with_club(club => {
+    hold_two_shows(club)
+    id = add_cup("Banksian", `"class_ids":[1,2,3],"purse":20`)
+    table = club.bo.client.get("/years/2027/cups/{id}")
+    expect table.json_at("winners") == `[{"member_id":3,"name":"Ann","points":7,"prize":20.00}]`
+    expect table.text_at("tie_breaks.0.explanation")
+      == "Ann and Cy each have 7 points. Ann is ahead on firsts, 2 to 1."
+    expect table.text_at("tie_breaks.1.explanation")
+      == "Cy and Bo each have 7 points and 1 first. Cy is ahead on seconds, 2 to 1."
+    expect table.int_at("ranked.2.rank") == 3
+    expect table.json_at("ranked.2.tally.score") == `{"points":7,"firsts":1,"seconds":1,"thirds":2}`
+    expect table.json_at("ranked.2.tally.counted.0")
+      == `{"show_id":2,"class_id":2,"section":"vegetables","place":"first"}`
+
+    expect secretary().get("/years/2027/cups").json_at("cups.0.tie_breaks")
+      == table.json_at("tie_breaks")
+    expect secretary().get("/years/2027/cups/99").status() == 404
+  })
+}
+
+test "the same placings give each cup to someone else, by its own terms" {
+  with_club(club => {
+    hold_two_shows(club)
+    _ = scenes.record_win(club.ann, 2026)
+    _ = secretary().put("/accounts/{club.bo.id}", `{"name":"Bo","born":2011}`)
+    cups = [
+      (`"class_ids":[2]`, "Bo"),
+      (`"class_ids":[1,2,3],"points":{"first":3,"second":3,"third":3}`, "Bo"),
+      (`"class_ids":[1,2,3],"best_results":1`, "Ann & Bo & Cy"),
+      (`"class_ids":[1,2,3],"best_results":1,"ties_on":"all_results"`, "Ann"),
+      (`"class_ids":[1,2,3],"min_classes":3`, "Cy"),
+      (`"class_ids":[1,3],"min_sections":2`, "Cy"),
+      (`"class_ids":[1,2,3],"novices_only":true`, "Cy"),
+      (`"class_ids":[1,2,3],"max_age":16`, "Bo"),
+      (`"class_ids":[1,2,3],"max_age":15`, ""),
+    ]
+    for at, (terms, _) in cups { _ = add_cup("Cup {at}", terms) }
+    expect winners_of(2027) == cups.map(cup => cup.1).join(" | ")
+    expect secretary().get("/years/2027/cups/7").json_at("ineligible.0.bars") == `["not_a_novice"]`
+  })
+}
+
+test "only the year's published shows count" {
+  with_club(club => {
+    _ = add_cup("Onion Cup", `"class_ids":[1]`)
+    _ = hold_show(club.judge, "2026-12-31", [(1, [club.cy])])
+    _ = hold_show(club.judge, "2027-01-01", [(1, [club.ann, club.bo])])
+    late = hold_show(club.judge, "2027-12-31", [(1, [club.bo])])
+    expect winners_of(2026) == "Cy" and winners_of(2027) == "Bo" and winners_of(2028) == ""
+    _ = set_stage(late, "judging")
+    expect winners_of(2027) == "Ann"
+  })
+}
+
+test "the trophy table leaves out a tie that didn't decide the cup" {
+  with_club(club => {
+    id = add_cup("Onion Cup", `"class_ids":[1,2]`)
+    _ = hold_show(club.judge, "2027-06-12", [(1, [club.ann, club.bo]), (2, [club.ann, club.cy])])
+    expect secretary().get("/years/2027/cups").json_at("cups.0.tie_breaks") == "[]"
+    expect secretary().get("/years/2027/cups/{id}").text_at("tie_breaks.0.decided_by") == "shared"
+  })
+}
