@@ -32,10 +32,15 @@ pub Insider is verbs.Caller<Text> {
   checks = ["not a judge"]
   role = Int(Role.member)
   fn admit(take by: User, _given: (), edit _tx: verbs.NoDatabase) -> Insider {
-    id = by.id.to_int() else panic("sign_in gives an account's id")
-    Insider { id, is_secretary: by.role == Int(Role.secretary) }
+    Insider { id: account_id(by.id), is_secretary: by.role == Int(Role.secretary) }
   }
 }
+
+pub fn as_insider(secretary: Secretary) -> Insider {
+  Insider { id: account_id(secretary.id), is_secretary: true }
+}
+
+fn account_id(caller_id: Str) -> Int { caller_id.to_int() else panic("sign_in gives a number") }
 
 pub check Judge {}
 
@@ -241,3 +246,20 @@ Winners is tables.Shared { name = "winner" }
 
 pub fn winners(_: Insider) -> Rows<Winners> { Winners.rows().read_only() }
 pub fn editable_winners(_: Secretary) -> Writable<Winners, Everyone> { Winners.rows() }
+
+// ## Awards
+
+pub type AwardedYears {}
+AwardedYears is tables.Shared { name = "awarded_year" }
+
+pub fn awarded_years() -> Rows<AwardedYears> { AwardedYears.rows().read_only() }
+
+pub fn editable_awarded_years(_: Secretary) -> Writable<AwardedYears, Everyone> {
+  AwardedYears.rows()
+}
+
+pub type AwardedCups {}
+AwardedCups is tables.Shared { name = "awarded_cup" }
+
+pub fn awarded_cups(_: Insider) -> Rows<AwardedCups> { AwardedCups.rows().read_only() }
+pub fn editable_awarded_cups(_: Secretary) -> Writable<AwardedCups, Everyone> { AwardedCups.rows() }

@@ -1,5 +1,6 @@
 // The tables, and the rules that the database keeps whichever route writes to them.
 import server/db
+import server/db_rules
 import server/idempotency_sql
 
 pub type Migrations {}
@@ -117,6 +118,40 @@ pub Migrations is db.Schema {
           unique (member_id, year, cup));
         create index on winner (year, id)
         """,
+    ),
+    db.step(
+      "create_awards",
+      """
+        create table awarded_year (year bigint primary key);
+        create table awarded_cup (
+          year bigint not null references awarded_year on delete cascade,
+          cup_id bigint not null,
+          trophy text not null,
+          cup_table text not null,
+          primary key (year, cup_id));
+        alter table winner
+          add awarded_year bigint references awarded_year on delete cascade
+            check (awarded_year = year),
+          add is_novice_cup boolean not null default false,
+          drop constraint winner_member_id_year_cup_key;
+        create index on winner (member_id, year);
+        create unique index on winner (member_id, year, cup) where awarded_year is null
+        """,
+    ),
+    db_rules.always(
+      "novice_cups_go_to_novices",
+      "winner",
+      """
+        not is_novice_cup or not exists (
+          select 1 from winner earlier
+          where earlier.member_id = winner.member_id and earlier.year < winner.year)
+        """,
+      message: "That member was awarded a novice cup in a later year. Reopen that year first.",
+    ),
+    db_rules.always(
+      "awarded_shows_stay_published",
+      "show",
+      "stage = 'published' or not exists (select 1 from awarded_year where year = show.year)",
     ),
   ]
 }

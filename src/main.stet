@@ -10,6 +10,7 @@ import server/db { Db }
 import server/http
 import ./access { Role }
 import ./accounts
+import ./awards
 import ./classes
 import ./cups
 import ./database
@@ -30,6 +31,7 @@ fn add_routes(edit router: http.Router<Text>) {
   cups.add_routes(edit router)
   winners.add_routes(edit router)
   trophies.add_routes(edit router)
+  awards.add_routes(edit router)
   router.health("/healthz", () => true)
 }
 

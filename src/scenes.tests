@@ -119,3 +119,5 @@ pub fn winners_of(year: Int) -> Text {
     })
     .join(" | ")
 }
+
+pub fn award(year: Int) -> Reply { secretary().post("/years/{year}/awards", "") }

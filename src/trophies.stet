@@ -1,7 +1,8 @@
-// A year's trophy table, and each cup's full standings.
+// A year's trophy table, and each cup's full standings. They're worked out afresh for each request
+// until the year's cups are awarded, and after that they're read as they were saved.
 import error
 import format { Flat }
-import json { Json }
+import json { AsText, Json }
 import server/db { Tx }
 import server/http
 import server/verbs { Verbs }
@@ -47,17 +48,39 @@ pub fn CupTable.trophy(self) -> Trophy {
   }
 }
 
-pub data TrophyTable is Json { cups: List<Trophy> }
+data TrophyTable is Json { is_final: Bool, cups: List<Trophy> }
 
-pub fn trophy_table(insider: Insider, edit tx: Tx, year: Year) -> TrophyTable {
-  so_far = season.load(insider, edit tx, year)
-  TrophyTable { cups: cups.all(insider, edit tx).map(cup => work_out(cup, so_far).trophy()) }
+fn trophy_table(insider: Insider, edit tx: Tx, year: Year) -> TrophyTable {
+  TrophyTable { is_final: is_awarded(edit tx, year), cups: of_year(insider, edit tx, year) }
 }
 
-fn cup_table(insider: Insider, edit tx: Tx, year: Year, id: Int) -> CupTable {
+pub fn is_awarded(edit tx: Tx, year: Year) -> Bool {
+  tx.one<Int>("select year from {access.awarded_years()} where year = {year}") is not none
+}
+
+pub fn of_year(insider: Insider, edit tx: Tx, year: Year) -> List<Trophy> {
+  if is_awarded(edit tx, year) {
+    saved = tx.all<AsText<Trophy>>(
+      "select trophy from {access.awarded_cups(insider)} where year = {year} order by cup_id"
+    )
+    return saved.map(trophy => trophy.value)
+  }
+
+  so_far = season.load(insider, edit tx, year)
+  cups.all(insider, edit tx).map(cup => work_out(cup, so_far).trophy())
+}
+
+data CupReply is Json { is_final: Bool, cup_table: Flat<CupTable> }
+
+fn cup_table(insider: Insider, edit tx: Tx, year: Year, id: Int) -> CupReply {
+  if is_awarded(edit tx, year) {
+    saved = error.found(tx.one<AsText<CupTable>>("""
+      select cup_table from {access.awarded_cups(insider)} where year = {year} and cup_id = {id}
+      """))
+    return CupReply { is_final: true, cup_table: Flat(saved.value) }
+  }
+
   every_cup = cups.all(insider, edit tx)
-  work_out(
-    error.found(every_cup.first_where(cup => cup.id == id)),
-    season.load(insider, edit tx, year),
-  )
+  cup = error.found(every_cup.first_where(each => each.id == id))
+  CupReply { is_final: false, cup_table: Flat(work_out(cup, season.load(insider, edit tx, year))) }
 }

@@ -49,5 +49,10 @@ fn add_win(secretary: Secretary, edit tx: Tx, win: PastWin) -> Created<Added> {
 }
 
 fn remove_win(secretary: Secretary, edit tx: Tx, id: Int) {
-  tx.must_change("delete from {access.editable_winners(secretary)} where id = {id}")
+  winners = access.editable_winners(secretary)
+  if error.found(tx.one<Bool>("select awarded_year is not null from {winners} where id = {id}")) {
+    fail error.conflict("That cup was awarded here. Reopen its year instead.", code: "year_closed")
+  }
+
+  tx.must_change("delete from {winners} where id = {id}")
 }

@@ -1,0 +1,101 @@
+// Awarding a year's cups saves their tables as they stand, and records their winners. Years are
+// awarded in order and reopened in reverse, since each one's winners decide who is a novice in the
+// next.
+import error
+import json { AsText }
+import sql { Row }
+import server/db { Tx }
+import server/http
+import server/verbs { Verbs }
+import ./access { Secretary }
+import ./cups
+import ./fields { Year }
+import ./season
+import ./shows { Stage }
+import ./trophies { CupTable, Trophy }
+
+pub fn add_routes(edit router: http.Router<Text>) {
+  router.change("POST /years/:year/awards", award)
+  router.change("DELETE /years/:year/awards", reopen)
+}
+
+data AwardedCup is Row {
+  year: Int,
+  cup_id: Int,
+  trophy: AsText<Trophy>,
+  cup_table: AsText<CupTable>,
+}
+
+data AwardedWin is Row {
+  year: Int,
+  awarded_year: Int,
+  cup: Text,
+  member_id: Int,
+  is_novice_cup: Bool,
+}
+
+fn award(secretary: Secretary, edit tx: Tx, year: Year) {
+  require_ready(edit tx, year)
+  insider = access.as_insider(secretary)
+  whole_year = season.load(insider, edit tx, year)
+  tx.execute("insert into {access.editable_awarded_years(secretary)} (year) values ({year})")
+
+  for cup in cups.all(insider, edit tx) {
+    cup_table = trophies.work_out(cup, whole_year)
+    trophy = cup_table.trophy()
+    wins = trophy.winners.map(winner => AwardedWin {
+      year,
+      awarded_year: year,
+      cup: trophy.name,
+      member_id: winner.member_id,
+      is_novice_cup: cup.definition.value.novices_only,
+    })
+
+    tx.insert(access.editable_awarded_cups(secretary), AwardedCup {
+      year,
+      cup_id: cup.id,
+      trophy: AsText(trophy),
+      cup_table: AsText(cup_table),
+    })
+
+    _ = tx.insert_all(access.editable_winners(secretary), wins)
+  }
+}
+
+fn require_ready(edit tx: Tx, year: Year) {
+  if trophies.is_awarded(edit tx, year) {
+    fail error.conflict("That year's cups are already awarded.", code: "year_closed")
+  }
+
+  stages = tx.all<Stage>("select stage from {access.shows()} where year = {year}")
+  if stages.is_empty() {
+    fail error.conflict("That year has no shows.", code: "no_shows")
+  }
+
+  if stages.any(stage => stage is not :published) {
+    fail error.conflict("Some of the year's shows aren't published.", code: "not_published")
+  }
+
+  earlier = tx.one<Int>("""
+    select id from {access.shows()}
+    where year < {year} and year not in (select awarded_year.year from {access.awarded_years()})
+    limit 1
+    """)
+  if earlier is not none {
+    fail error.conflict(
+      "An earlier year's cups have to be awarded first.",
+      code: "earlier_year_open",
+    )
+  }
+}
+
+// The year's saved tables and winners are deleted with it.
+fn reopen(secretary: Secretary, edit tx: Tx, year: Year) {
+  years = access.editable_awarded_years(secretary)
+  if not trophies.is_awarded(edit tx, year) { fail error.not_found() }
+  if tx.one<Int>("select year from {years} where year > {year} limit 1") is not none {
+    fail error.conflict("A later year has to be reopened first.", code: "later_year_closed")
+  }
+
+  tx.must_change("delete from {years} where year = {year}")
+}

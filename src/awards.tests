@@ -1,0 +1,88 @@
+import keys
+import tasks
+import server/scenarios
+import ./scenes {
+  Club, add_cup, hold_show, is_conflict, record_win, secretary, set_stage, winners_of, with_club,
+}
+
+with scenarios, Keys, keys.KeyChecks = scenes.server_keys()
+
+// Cup 1 is open and cup 2 is for novices. At show 1, in 2026, Ann beats Bo.
+fn with_cups(scene: fn(Club)) {
+  with_club(club => {
+    _ = add_cup("Open Cup", `"class_ids":[1,2],"purse":5`)
+    _ = add_cup("Novice Cup", `"class_ids":[1],"novices_only":true`)
+    _ = hold_show(club.judge, "2026-08-15", [(1, [club.ann, club.bo])])
+    scene(club)
+  })
+}
+
+fn count_winners() -> Int { secretary().get("/winners").int_at("items.size") }
+
+test "a cup that's awarded, even a share of one, bars its winner from later novice cups" {
+  with_cups(club => {
+    Club { judge, ann, bo, cy } = club
+    _ = hold_show(judge, "2026-09-12", [(2, [bo, ann])])
+    expect scenes.award(2026).status() == 204
+    expect winners_of(2026) == "Ann & Bo | Ann"
+
+    _ = hold_show(judge, "2027-08-14", [(1, [bo, ann, cy])])
+    expect scenes.award(2027).status() == 204
+    expect winners_of(2027) == "Bo | Cy" and count_winners() == 5
+  })
+}
+
+test "an awarded year doesn't change" {
+  with_cups(club => {
+    paths = ["/years/2026/cups", "/years/2026/cups/1", "/years/2026/cups/2"]
+    before = paths.map(path => club.bo.client.get(path).body)
+    _ = scenes.award(2026)
+
+    expect is_conflict(set_stage(1, "judging"), "year_closed")
+    expect is_conflict(secretary().delete("/winners/1"), "year_closed")
+    for held_on in ["2026-12-01", "2025-12-01"] {
+      body = json.object().put("name", "Forgotten").put("held_on", held_on).finish()
+      expect is_conflict(secretary().post("/shows", body), "year_closed")
+    }
+
+    expect secretary().put("/cups/1", `{"name":"Leek Cup","class_ids":[2]}`).status() == 204
+    expect secretary().delete("/cups/2").status() == 204
+    _ = add_cup("New Cup", `"class_ids":[1]`)
+    expect paths.map(path => club.bo.client.get(path).body)
+      == before.map(body => body.replace(`"is_final":false`, `"is_final":true`))
+    expect secretary().get("/years/2026/cups/3").status() == 404
+  })
+}
+
+test "years are awarded in order once their shows are published, and reopened in reverse" {
+  with_cups(club => {
+    expect is_conflict(scenes.award(2027), "no_shows")
+    id = hold_show(club.judge, "2027-08-14", [(1, [club.ann])])
+    expect is_conflict(scenes.award(2027), "earlier_year_open")
+    expect scenes.award(2026).status() == 204
+    expect is_conflict(scenes.award(2026), "year_closed")
+    _ = set_stage(id, "judging")
+    expect is_conflict(scenes.award(2027), "not_published")
+    _ = set_stage(id, "published")
+    expect scenes.award(2027).status() == 204
+
+    expect is_conflict(secretary().delete("/years/2026/awards"), "later_year_closed")
+    for year in [2027, 2026] {
+      expect secretary().delete("/years/{year}/awards").status() == 204
+    }
+
+    expect secretary().delete("/years/2026/awards").status() == 404
+    expect count_winners() == 0
+  })
+}
+
+test "an old win that comes to light can't be recorded until the novice cup is taken back" {
+  with_cups(club => {
+    _ = scenes.award(2026)
+    expect record_win(club.ann, 2025).status() == 409
+    _ = secretary().delete("/years/2026/awards")
+    expect record_win(club.ann, 2025).status() == 201
+    expect scenes.award(2026).status() == 204
+    expect winners_of(2026) == "Ann | Bo"
+  })
+}
