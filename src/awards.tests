@@ -1,6 +1,7 @@
 import keys
 import tasks
-import server/scenarios
+import server/scenarios { becomes_true, wait }
+import server/test_db
 import ./scenes {
   Club, add_cup, hold_show, is_conflict, record_win, secretary, set_stage, winners_of, with_club,
 }
@@ -84,5 +85,62 @@ test "an old win that comes to light can't be recorded until the novice cup is t
     expect record_win(club.ann, 2025).status() == 201
     expect scenes.award(2026).status() == 204
     expect winners_of(2026) == "Ann | Bo"
+  })
+}
+
+// ## Races and failures
+
+test "two secretaries who award at once record the winners once" {
+  with_cups(_ => {
+    expect tasks.map_index(2, _ => scenes.award(2026).status()).sorted() == [204, 409]
+    expect count_winners() == 2
+  })
+}
+
+test "an old win that's recorded during the award is either heeded or refused" {
+  with_cups(club => {
+    head_start = each(0ms, 1ms, 5ms)
+    statuses = tasks.map_index(2, i => {
+      if i == 0 { return scenes.award(2026).status() }
+      wait(head_start)
+      record_win(club.ann, 2025).status()
+    })
+
+    expect [([204, 201], "Ann | Bo"), ([204, 409], "Ann | Ann")].any(((answers, winners)) => {
+      statuses == answers and winners_of(2026) == winners
+    })
+  })
+}
+
+test "a show can't be sent back to its judges while its year is being awarded" {
+  with_cups(_ => {
+    statuses = tasks.map_index(2, i => {
+      if i == 0 { scenes.award(2026).status() } else { set_stage(1, "judging").status() }
+    })
+
+    expect statuses.sorted() == [204, 409]
+    expect count_winners() == if statuses[0] == 204 { 2 } else { 0 }
+  })
+}
+
+test "whatever fails during an award, it's saved whole or not at all" {
+  set_time_limit(5m)
+  with_cups(_ => {
+    _ = simulate(() => scenes.award(2026))
+    expect becomes_true(5m, () => secretary().get("/years/2026/cups").end is :status(200))
+    is_final = secretary().get("/years/2026/cups").json_at("is_final") == "true"
+    expect count_winners() == if is_final { 2 } else { 0 }
+    expect scenes.award(2026).status() == if is_final { 409 } else { 204 }
+    expect winners_of(2026) == "Ann | Ann" and count_winners() == 2
+  })
+}
+
+test "the database itself keeps an awarded year's shows published" {
+  with_cups(_ => {
+    _ = scenes.award(2026)
+    with db.Pool = db.new_pool(), db.Db = test_db.of_scene() {
+      expect db.execute("update show set name = 'Renamed'") == 1
+      expect db.execute("update show set stage = 'judging'") fails error.Error { status: 500, .. }
+    }
   })
 }
