@@ -16,6 +16,7 @@ import ./cups
 import ./database
 import ./exhibits
 import ./judging
+import ./prize_money
 import ./results
 import ./shows
 import ./trophies
@@ -32,6 +33,7 @@ fn add_routes(edit router: http.Router<Text>) {
   winners.add_routes(edit router)
   trophies.add_routes(edit router)
   awards.add_routes(edit router)
+  prize_money.add_routes(edit router)
   router.health("/healthz", () => true)
 }
 

@@ -1,0 +1,83 @@
+// What the treasurer puts in each member's envelope.
+import json { Json }
+import sql { Row }
+import server/db { Tx }
+import server/http
+import server/verbs { Verbs }
+import ./access { Insider }
+import ./fields { Year }
+import ./money { Money }
+import ./trophies
+
+pub fn add_routes(edit router: http.Router<Text>) {
+  router.query("GET /years/:year/prize-money", prize_money)
+}
+
+// One prize, from either a class or a cup.
+data Won is Row { member_id: Int, name: Text, from_class: Money, from_cup: Money }
+
+data Payout is Json {
+  member_id: Int,
+  name: Text,
+  from_classes: Money,
+  from_cups: Money,
+  total: Money,
+}
+
+data PrizeMoney is Json { is_final: Bool, total: Money, members: List<Payout> }
+
+fn prize_money(insider: Insider, edit tx: Tx, year: Year) -> PrizeMoney {
+  var prizes = tx.all<Won>("""
+    select member_id, name, prize as from_class, 0 as from_cup
+    from {access.results(insider)} result
+      join {access.members(insider)} member on member.id = member_id
+    where year = {year} order by member_id
+    """)
+  for trophy in trophies.of_year(insider, edit tx, year) {
+    for winner in trophy.winners {
+      prizes.push(Won {
+        member_id: winner.member_id,
+        name: winner.name,
+        from_class: 0,
+        from_cup: winner.prize,
+      })
+    }
+  }
+
+  members = payouts(prizes)
+  PrizeMoney {
+    is_final: trophies.is_awarded(edit tx, year),
+    total: members.sum(each => each.total),
+    members,
+  }
+}
+
+fn payouts(prizes: [Won]) -> List<Payout> {
+  // Everyone who won a prize is listed once, and is paid their own prizes and no others.
+  claim every won in prizes {
+    any payout in result { payout.member_id == won.member_id }
+  }
+
+  claim every i in 0..result.size {
+    every j in 0..i { result[i].member_id != result[j].member_id }
+  }
+
+  claim every payout in result {
+    own = prizes.filter(won => won.member_id == payout.member_id)
+    payout.from_classes == own.sum(won => won.from_class)
+      and payout.from_cups == own.sum(won => won.from_cup)
+      and payout.total == payout.from_classes + payout.from_cups
+  }
+
+  prizes.group_by(won => won.member_id).map((member_id, own) => {
+    from_classes = own.sum(won => won.from_class)
+    from_cups = own.sum(won => won.from_cup)
+    Payout {
+      member_id,
+      name: own[0].name,
+      from_classes,
+      from_cups,
+      total: from_classes + from_cups,
+    }
+  })
+}
