@@ -99,5 +99,6 @@ test "a judge can't tell whose an exhibit is" {
     _ = set_stage(1, "judging")
     expect judge.put(onions, `{"first":2,"second":1}`).status() == 204
     expect set_stage(1, last_stage).status() == 204
+    expect judge.post("/years/2027/awards", "").status() == 403
   })
 }

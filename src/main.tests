@@ -1,0 +1,66 @@
+// Tests that find every route by themselves, including any that's added later.
+import keys
+import server/access_test { Customer }
+import server/request_search
+import server/scenarios { TestClient }
+import server/test_db
+import ./scenes { add_class, add_person, add_show, secretary, set_stage, with_server }
+
+with scenarios, Keys, keys.KeyChecks = scenes.server_keys()
+
+const secretary_writes: Str = "POST PUT DELETE /accounts/* /classes/* /cups/* /winners/* /years/*"
+
+const judge_routes: Str = "/healthz /classes /years/:year/shows /shows/:id/classes "
+  + "/shows/:id/classes/:class_id/judging"
+
+// Everyone is in the one club, so these tests are about roles. This leaves a show at each stage.
+fn set_up(name: Str) -> Customer {
+  (judge, member) = (add_person("{name} the judge", "judge"), add_person("{name} the member"))
+  (rival, class_id) = (add_person("{name} the rival"), add_class("{name}'s onions"))
+  _ = scenes.add_cup("{name}'s cup", "\"class_ids\":[{class_id}],\"novices_only\":true")
+  _ = scenes.record_win(rival, 2020)
+  _ = scenes.hold_show(judge, "2026-08-15", [(class_id, [rival, member])])
+
+  (judged, open) = (add_show("2027-06-12", [class_id]), add_show("2027-08-14", [class_id]))
+  for show_id in [judged, open] {
+    _ = (member.enter(show_id, class_id), rival.enter(show_id, class_id))
+  }
+
+  withdrawn = rival.enter(open, class_id).int_at("number")
+  _ = secretary().delete("/shows/{open}/classes/{class_id}/exhibits/{withdrawn}")
+  spare = "/shows/{open}/classes/{add_class("{name}'s leeks")}"
+  _ = (secretary().put(spare, "\{}"), secretary().delete(spare), secretary().put(spare, "\{}"))
+  _ = set_stage(judged, "judging")
+  _ = judge.client.put("/shows/{judged}/classes/{class_id}/judging", `{"first":1}`)
+  _ = judge.client.get("/shows/{judged}/classes/{class_id}/judging")
+  _ = (scenes.award(2026), secretary().delete("/years/2026/awards"))
+
+  others: List<TestClient> = [member.client, judge.client]
+  Customer {
+    people: [secretary(), member.client, judge.client],
+    refused: [
+      (member.client, secretary_writes),
+      (member.client, "GET /accounts"),
+      (judge.client, "/* except {judge_routes}"),
+      (judge.client, secretary_writes),
+    ],
+    never_sees: [([judge.client], "select name from account where role = 'member'")],
+    never_changes: [
+      ([secretary(), member.client], "select * from placed"),
+      ([member.client], "select * from exhibit where member_id <> {member.id}"),
+      (others, "select * from show"),
+      (others, "select show_id, class_id, first_prize, second_prize, third_prize from show_class"),
+    ],
+  }
+}
+
+test "each role can do only its own job" {
+  set_time_limit(10m)
+  access_test.run(with_server, set_up, [:shared("/*")], read_rows: test_db.rows)
+}
+
+// A search makes hundreds of calls to Postgres for each request, so this is one short search.
+test "no run of requests panics or breaks one of the database's rules" {
+  set_time_limit(5m)
+  request_search.run(with_server, 0, set_up, requests: 250)
+}
