@@ -31,9 +31,15 @@ fn add_routes(edit router: http.Router<Text>) {
   results.add_routes(edit router)
   cups.add_routes(edit router)
   winners.add_routes(edit router)
-  trophies.add_routes(edit router)
-  awards.add_routes(edit router)
-  prize_money.add_routes(edit router)
+
+  // These work out every cup. That's quick for a real club, but not for the largest that the quotas
+  // allow (test/largest_club.py).
+  router.with(http.Options { cpu: 10s, time_limit: 2m, memory: 1 << 30 }, group => {
+    trophies.add_routes(edit group)
+    awards.add_routes(edit group)
+    prize_money.add_routes(edit group)
+  })
+
   router.health("/healthz", () => true)
 }
 

@@ -4,7 +4,7 @@ import error
 
 pub const accounts = 2000
 pub const classes = 1000
-pub const cups = 100
+pub const cups = 50
 pub const shows_in_a_year = 100
 pub const show_classes_in_a_year = 2000
 pub const own_exhibits_in_a_class = 20

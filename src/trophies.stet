@@ -3,6 +3,7 @@
 import error
 import format { Flat }
 import json { AsText, Json }
+import tasks
 import server/db { Tx }
 import server/http
 import server/verbs { Verbs }
@@ -67,7 +68,11 @@ pub fn of_year(insider: Insider, edit tx: Tx, year: Year) -> List<Trophy> {
   }
 
   so_far = season.load(insider, edit tx, year)
-  cups.all(insider, edit tx).map(cup => work_out(cup, so_far).trophy())
+  cups.all(insider, edit tx).map(cup => {
+    // Other requests on this core get a turn between cups.
+    if not tasks.yield_now() { fail error.unavailable("the request was canceled") }
+    work_out(cup, so_far).trophy()
+  })
 }
 
 data CupReply is Json { is_final: Bool, cup_table: Flat<CupTable> }
