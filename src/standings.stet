@@ -33,8 +33,9 @@ pub fn standings(terms: Terms, season: Season) -> Standings {
 
   // The winners are exactly the eligible candidates whom no other one beats.
   claim are_winners_among(result.winners, eligible_tallies(candidates(terms, season)))
-  claim result.winners.sum(winner => winner.prize.units) <= terms.purse.units
+  claim result.ranked == ranking.rank(eligible_tallies(candidates(terms, season)))
   claim ranking.explains_every_tie(result.tie_breaks, result.ranked)
+  claim shares_out(terms.purse, result.winners)
 
   everyone = candidates(terms, season)
   ranked = ranking.rank(eligible_tallies(everyone))
@@ -59,7 +60,19 @@ spec fn are_winners_among(chosen: [Winner], tallies: [Tally]) -> Bool {
     }
 }
 
+// The purse is never overspent. It's shared equally, with less than a penny for each winner left
+// over.
+spec fn shares_out(purse: Prize, chosen: [Winner]) -> Bool {
+  chosen.sum(winner => winner.prize.units) <= purse.units and every winner in chosen {
+    0 <= purse.units - winner.prize.units * chosen.size < chosen.size
+  }
+}
+
 fn candidates(terms: Terms, season: Season) -> List<Candidate> {
+  claim result == season.exhibitors.filter_map(member => {
+    candidate(terms, season.year, member, won_before(season.wins, member.id, season.year))
+  })
+
   claim if terms.limits.novices_only {
     every each in result {
       if each.bars.is_empty() {
@@ -75,6 +88,14 @@ fn candidates(terms: Terms, season: Season) -> List<Candidate> {
 }
 
 fn eligible_tallies(everyone: [Candidate]) -> List<Tally> {
+  claim every each in everyone {
+    if each.bars.is_empty() { result.has(each.tally) }
+  }
+
+  claim every tally in result {
+    any each in everyone { each.bars.is_empty() and each.tally == tally }
+  }
+
   everyone.filter(each => each.bars.is_empty()).map(each => each.tally)
 }
 
@@ -118,12 +139,7 @@ fn winners(ranked: [Ranked], purse: Prize) -> List<Winner> {
     }
   }
 
-  // The purse is shared equally, and less than a penny for each winner is left over.
-  claim every winner in result {
-    0 <= purse.units - winner.prize.units * result.size < result.size
-  }
-
-  claim result.sum(winner => winner.prize.units) <= purse.units
+  claim shares_out(purse, result)
 
   top = ranked.filter(line => line.rank == 1)
   if top.is_empty() { return [] }
