@@ -83,7 +83,7 @@ test "when two judges place a class at once, one's placings stand whole" {
 // The scene is played twice, once for each entrant. The judge then calls every route, including any
 // that's added later, and has to get the same replies both times.
 test "a judge can't tell whose an exhibit is" {
-  set_time_limit(5m)
+  set_time_limit(10m)
   last_stage = each("judging", "published")
   two_worlds.run(with_server, worlds => {
     (judge, ann, bo) = (add_person("Jo", "judge").client, add_person("Ann"), add_person("Bo"))

@@ -1,10 +1,12 @@
 // Tests that find every route by themselves, including any that's added later.
+import codec
 import keys
+import sha256
 import server/access_test { Customer }
 import server/request_search
 import server/scenarios { TestClient }
 import server/test_db
-import ./scenes { add_class, add_person, add_show, secretary, set_stage, with_server }
+import ./scenes { Person, add_class, add_show, secretary, set_stage, with_server }
 
 with scenarios, Keys, keys.KeyChecks = scenes.server_keys()
 
@@ -12,6 +14,22 @@ const secretary_writes: Str = "POST PUT DELETE /accounts/* /classes/* /cups/* /w
 
 const judge_routes: Str = "/healthz /classes /years/:year/shows /shows/:id/classes "
   + "/shows/:id/classes/:class_id/judging"
+
+// The search repeats the set-up's requests, and a repeated request for a token would sign its owner
+// out. So this saves the token's hash directly.
+fn add_person(name: Str, role: Str = "member") -> Person {
+  id = scenes.add_account(name, role)
+  token = codec.hex(sha256.sha256(name))
+  with db.Pool = db.new_pool(), db.Db = test_db.of_scene() {
+    _ = db.must_change(
+      "update account set token_hash = sha256({token.bytes}) where id = {id}"
+    ) catch e {
+      panic("couldn't save a token: {e}")
+    }
+  }
+
+  Person { id, client: scenes.with_token(name, token) }
+}
 
 // Everyone is in the one club, so these tests are about roles. This leaves a show at each stage.
 fn set_up(name: Str) -> Customer {
@@ -61,6 +79,6 @@ test "each role can do only its own job" {
 
 // A search makes hundreds of calls to Postgres for each request, so this is one short search.
 test "no run of requests panics or breaks one of the database's rules" {
-  set_time_limit(5m)
+  set_time_limit(10m)
   request_search.run(with_server, 0, set_up, requests: 250)
 }

@@ -16,7 +16,7 @@ pub fn server_keys() -> FakeKeys {
 
 pub fn with_server(scene: fn()) { test_db.run(main.main, database.Migrations.steps, scene) }
 
-fn with_token(name: Str, token: Str) -> TestClient {
+pub fn with_token(name: Str, token: Str) -> TestClient {
   as_user(name).with_header("authorization", "Bearer {token}")
 }
 
@@ -28,9 +28,13 @@ pub fn is_conflict(reply: Reply, code: Str) -> Bool {
 
 pub data Person { id: Int, client: TestClient }
 
-pub fn add_person(name: Str, role: Str = "member") -> Person {
+pub fn add_account(name: Str, role: Str) -> Int {
   body = json.object().put("name", name).put("role", role).finish()
-  id = secretary().post("/accounts", body).int_at("id")
+  secretary().post("/accounts", body).int_at("id")
+}
+
+pub fn add_person(name: Str, role: Str = "member") -> Person {
+  id = add_account(name, role)
   token = secretary().post("/accounts/{id}/token", "").text_at("token")
   Person { id, client: with_token(name, token) }
 }
