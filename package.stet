@@ -7,4 +7,9 @@ limits src/main.stet
 
   // One file says which rows a statement can reach. Plain SQL can reach any.
   only src/access may use server/tables
+
+  // The cups' tables and winners are written only where a year's rules are checked.
+  only src/awards may use src/access.editable_awarded_years, src/access.editable_awarded_cups
+  only src/awards, src/winners may use src/access.editable_winners
+
   nobody may use db.unchecked
