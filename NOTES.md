@@ -13,3 +13,24 @@
 4. A judge never learns from the service whose an exhibit is, and only a judge places exhibits.
 5. Everyone gets the prize money that they won, and a cup never pays out more than its purse.
 6. Once a year's cups are awarded, they don't change unless the secretary reopens the year.
+
+## Other rules
+- Only members exhibit, and an account's role never changes. A secretary who exhibits has a member's account too.
+- Two accounts in one role, two classes or two cups can't have the same name, ignoring case and outer spaces. Sections are compared in the same way.
+- A show belongs to the calendar year of its date, and can't move to another.
+- Exhibits are entered and withdrawn only at a show's `entries` stage, and are seen and placed by judges only at `judging`. A schedule can change until the show is published.
+- Exhibits are numbered from 1 within a class at a show, and a withdrawn number isn't used again.
+- Any judge may place any class, and may withhold a place. The last placings sent replace the earlier ones.
+- A show can't be published until every class with exhibits has been judged. It can go back to an earlier stage, and a late entry then has its class judged again.
+- A placed exhibit can't be withdrawn, and a class with exhibits can't be dropped. A show can be canceled, with its entries, only at the `entries` stage and with nothing placed.
+- Only published shows count toward cups and prize money.
+- Nobody moves up a place because the exhibit above theirs earned no points, or its owner was ineligible.
+- Every place earns from 1 to 1,000 points, and never more than the place above it. A prize or a purse is at most 1,000,000.00.
+- A cup is refused if its own classes can't meet its variety. A cup that nobody is eligible for has no winner, and pays nothing.
+- A member with no year of birth can't take a cup that has an age limit.
+- A shared win ends a member's time as a novice. A win in the same year doesn't.
+- Until a year is awarded, its tables say `"is_final": false`, follow the cups' current terms, and know only the wins that have been recorded or awarded.
+- A year is awarded once it has a show, all of its shows are published, and every earlier year with shows is awarded. No show can then be added to it or to an earlier year.
+- An awarded year keeps its cups' terms and the names in their tables as they were. Only the latest awarded year can be reopened, and it then takes the current terms.
+- A past win can't be recorded for a year that hasn't begun, or while its winner holds a later year's novice cup. A win that was awarded here is removed only by reopening its year.
+- A club may have 2,000 accounts, 1,000 classes and 50 cups. A year may have 100 shows, with 2,000 classes among them, and a member 20 exhibits in a class.

@@ -1,3 +1,82 @@
 # Garden Show Trophy Table
 
-An HTTP service on Postgres that turns a gardening club's class placings into trophy winners.
+An HTTP service on Postgres for a gardening club. Members enter classes, judges place numbered exhibits without seeing names, and the secretary defines the cups. The service works out each cup's standings, the prize money and an explanation of every tie-break. NOTES.md has the choices that were made where SPEC.md is silent.
+
+## Running it
+`stet build` writes tmp/main. It needs an empty database on Postgres 14 or later, and creates its own tables.
+
+    export ADMIN_TOKEN=$(openssl rand -hex 16)    # the first secretary's token
+    DATABASE_URL=postgres://club@localhost/club tmp/main &
+
+It listens on 127.0.0.1:8080, unless you set HOST and PORT. To try it on a development database, run `kit/bin/with-database tmp/main &` instead. Then hold a show:
+
+    call() { curl -s -X "$1" "127.0.0.1:8080$2" -H "Authorization: Bearer ${TOKEN:-$ADMIN_TOKEN}" ${3:+--json "$3"}; }
+    call POST /accounts '{"name": "Ann", "role": "member"}'    # 2
+    call POST /accounts '{"name": "Bo", "role": "member"}'     # 3
+    call POST /accounts '{"name": "Jo", "role": "judge"}'      # 4
+    judge=$(call POST /accounts/4/token | cut -d'"' -f4)
+    call POST /classes '{"name": "Onions", "section": "Vegetables"}'
+    call POST /cups '{"name": "Onion Cup", "class_ids": [1], "purse": 10}'
+    call POST /shows '{"name": "Summer Show", "held_on": "2027-08-14"}'
+    call PUT /shows/1/classes/1 '{"first_prize": 3, "second_prize": 2}'
+    call POST /shows/1/classes/1/exhibits '{"member_id": 2}'
+    call POST /shows/1/classes/1/exhibits '{"member_id": 3}'
+    call PUT /shows/1/stage '{"stage": "judging"}'
+    TOKEN=$judge call PUT /shows/1/classes/1/judging '{"first": 2, "second": 1}'
+    call PUT /shows/1/stage '{"stage": "published"}'
+    call POST /years/2027/awards
+    call GET /years/2027/cups           # Bo wins
+    call GET /years/2027/prize-money    # Ann gets 2.00, and Bo 13.00
+
+## Routes
+"Club" means members and secretaries, but not judges.
+
+| Route | Who | What |
+|-|-|-|
+| `GET, POST /accounts`, `PUT /accounts/:id` | secretary | `name`, an optional year `born`, and for a new one its `role`: `member`, `judge` or `secretary` |
+| `POST /accounts/:id/token` | secretary | A new token, which ends the last one |
+| `GET /classes` | all | The club's classes |
+| `POST /classes`, `PUT /classes/:id` | secretary | `name` and `section` |
+| `GET /years/:year/shows`, `GET /shows/:id/classes` | all | The shows, and each one's schedule, with the classes that await judging |
+| `POST /shows`, `PUT, DELETE /shows/:id` | secretary | `name` and `held_on` |
+| `PUT, DELETE /shows/:id/classes/:class_id` | secretary | `first_prize`, `second_prize` and `third_prize` |
+| `PUT /shows/:id/stage` | secretary | `stage`: `entries`, `judging` or `published` |
+| `POST /shows/:id/classes/:class_id/exhibits` | club | A member sends `{}`, and a secretary a `member_id`. The reply has the exhibit's number |
+| `DELETE /shows/:id/classes/:class_id/exhibits/:number`, `GET /shows/:id/exhibits` | club | A member's own exhibits, or for a secretary everyone's |
+| `GET, PUT /shows/:id/classes/:class_id/judging` | judge | The numbers placed `first`, `second` and `third` |
+| `GET /shows/:id/results` | club | A published show's placings, with names |
+| `GET /cups`, `GET /winners` | club | The cups' terms, and everyone who has won a cup |
+| `POST /cups`, `PUT, DELETE /cups/:id` | secretary | The terms below |
+| `POST /winners`, `DELETE /winners/:id` | secretary | A win from before the service: `year`, `cup` and `member_id` |
+| `GET /years/:year/cups` | club | The trophy table: each cup's winners, and the tie-breaks among its leaders |
+| `GET /years/:year/cups/:id` | club | One cup's standings, with the results counted, every tie-break, and who is ineligible and why |
+| `GET /years/:year/prize-money` | club | What each member is owed |
+| `POST, DELETE /years/:year/awards` | secretary | Makes the year's cups final, or reopens them |
+| `GET /healthz` | anyone | Whether the server is up |
+
+A PUT replaces the whole record. Exhibits and winners come in pages, so pass a page's `next` as `?after=`. To retry an entry safely, send an `Idempotency-Key` header. A refusal is `{"error": "…"}`, often with a `code`.
+
+| A cup's term | Meaning | Default |
+|-|-|-|
+| `name`, `class_ids` | What it's called, and the classes that count at any of the year's shows | required |
+| `points` | For `first`, `second` and `third` | 3, 2 and 1 |
+| `best_results` | How many of a member's best results earn points | all |
+| `ties_on` | Whether ties look at `counted_results` or `all_results` | `counted_results` |
+| `min_classes`, `min_sections` | How many different ones a member has to be placed in | 1 |
+| `novices_only` | Bars anyone who won a cup in an earlier year | false |
+| `max_age` | The oldest that a member may become in that year | none |
+| `purse` | The prize money that goes with it | 0 |
+
+## What's proved and what's tested
+**Proved,** of the code that works out a cup from its terms, the year's placings and the list of past wins:
+- Only a member's best exhibit in a class earns points, and the points come from their best results.
+- The winners are exactly the eligible members whom no other beats on points, then firsts, seconds and thirds. Counting a member's classes, sections and age is only tested.
+- In a cup's standings, each member who is level on points with the next has a tie-break that names what decided it. Its wording is only tested.
+- Nobody listed as winning in an earlier year takes a novice cup.
+- Joint winners get equal shares that never add up to more than the purse, with less than a penny each left over.
+
+It's also proved that each member's prize money is the sum of their own prizes, among those that were found for the year.
+
+**Checked by the database at each commit:** no novice cup is recorded for an earlier winner, an awarded year's shows stay published, and in a class no exhibit takes two places and no place goes to two exhibits.
+
+**Only tested:** reading the placings, terms, wins and prizes from the database; that a judge can't tell whose an exhibit is, and each role can do only its own job; and that an awarded year stays as it was, even with races and crashes. The scripts in test/ run the built server, with many callers at once and with the largest club that the quotas allow. That club's cups take about 7 s and 600 MB to award.
