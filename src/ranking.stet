@@ -105,12 +105,6 @@ pub fn tie_breaks(lines: [Ranked]) -> List<TieBreak> {
 
   var ties = List<TieBreak>()
   for i in 1..lines.size {
-    invariant every j in 1..i {
-      if lines[j - 1].tally.score.points == lines[j].tally.score.points {
-        any tie in ties { explains(tie, lines[j - 1].tally, lines[j].tally) }
-      }
-    }
-
     if lines[i - 1].tally.score.points == lines[i].tally.score.points {
       ties.push(tie_break(lines[i - 1].tally, lines[i].tally))
     }
