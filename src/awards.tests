@@ -88,6 +88,16 @@ test "an old win that comes to light can't be recorded until the novice cup is t
   })
 }
 
+test "only a secretary awards or reopens a year" {
+  with_cups(club => {
+    others = [club.ann.client, club.judge.client]
+    for client in others { expect client.post("/years/2026/awards", "").status() == 403 }
+    expect scenes.award(2026).status() == 204
+    for client in others { expect client.delete("/years/2026/awards").status() == 403 }
+    expect count_winners() == 2
+  })
+}
+
 // ## Races and failures
 
 test "two secretaries who award at once record the winners once" {
