@@ -75,3 +75,32 @@ test "the trophy table leaves out a tie that didn't decide the cup" {
     expect secretary().get("/years/2027/cups/{id}").text_at("tie_breaks.0.decided_by") == "shared"
   })
 }
+
+test "an earlier win bars a member from a novice cup, whatever they have won since" {
+  with_club(club => {
+    Club { judge, ann, bo, cy } = club
+    _ = add_cup("Novice Cup", `"class_ids":[1],"novices_only":true`)
+    _ = hold_show(judge, "2026-08-15", [(1, [ann, bo, cy])])
+    wins = [(ann, 2025), (ann, 2026), (bo, 2027), (bo, 1999), (cy, 2026), (cy, 2027)]
+    for (member, year) in wins { expect scenes.record_win(member, year).status() == 201 }
+
+    expect winners_of(2026) == "Cy"
+    expect scenes.award(2026).status() == 204
+    expect winners_of(2026) == "Cy"
+  })
+}
+
+test "a class that's moved counts toward variety in its new section, and not its old one" {
+  with_club(club => {
+    Club { judge, ann, bo, .. } = club
+    _ = add_cup("All-round Cup", `"class_ids":[1,2,3],"min_sections":2`)
+    _ = hold_show(judge, "2027-08-14", [(1, [ann]), (2, [ann, bo]), (3, [bo])])
+    expect winners_of(2027) == "Bo"
+
+    expect secretary().put("/classes/2", `{"name":"Alliums","section":" FLOWERS"}`).status() == 204
+    expect winners_of(2027) == "Ann"
+    table = secretary().get("/years/2027/cups/1")
+    expect table.int_at("ineligible.0.tally.member_id") == bo.id
+    expect table.json_at("ineligible.0.bars") == `["too_few_sections"]`
+  })
+}
