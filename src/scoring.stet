@@ -37,13 +37,14 @@ pub spec fn same_class(a: Placing, b: Placing) -> Bool {
   a.show_id == b.show_id and a.class_id == b.class_id
 }
 
+spec fn is_one_per_class(placings: [Placing]) -> Bool {
+  placings.all_distinct(each => (each.show_id, each.class_id))
+}
+
 // Returns a member's results: their best exhibit in each class at each show.
 pub fn best_in_each_class(placings: [Placing]) -> List<Placing> {
   claim every kept in result { placings.has(kept) }
-  claim every i in 0..result.size {
-    every j in 0..i { not same_class(result[i], result[j]) }
-  }
-
+  claim is_one_per_class(result)
   claim every placing in placings {
     any kept in result {
       same_class(kept, placing) and Int(kept.place) <= Int(placing.place)
@@ -85,11 +86,40 @@ pub spec fn times_counted(results: [Placing], best_results: Positive?, place: Pl
   min(times(results, place), max(room - better, 0))
 }
 
+// Whether `shown` are the exhibits that should earn points, out of all of a member's `placings` in
+// a cup's classes. Each is their best in its class, and no class is there twice. A class is left
+// out only if the cup's best results are taken up by places that are as good.
+pub spec fn are_best_of(shown: [Placing], placings: [Placing], best_results: Positive?) -> Bool {
+  is_one_per_class(shown)
+    and (if best_results is some(most) { shown.size <= most })
+    and (every kept in shown {
+      placings.has(kept) and every other in placings {
+        if same_class(kept, other) { Int(kept.place) <= Int(other.place) }
+      }
+    })
+    and every placing in placings {
+      (any kept in shown { same_class(kept, placing) })
+        or is_crowded_out(placing, shown, best_results)
+    }
+}
+
+spec fn is_crowded_out(placing: Placing, shown: [Placing], best_results: Positive?) -> Bool {
+  best_results is some(most)
+    and shown.size == most
+    and every kept in shown { Int(kept.place) <= Int(placing.place) }
+}
+
 // Returns the results that earn points, best first.
 pub fn counted(results: [Placing], best_results: Positive?) -> List<Placing> {
   claim every kept in result { results.has(kept) }
   claim every place: Place {
     times(result, place) == times_counted(results, best_results, place)
+  }
+
+  claim if is_one_per_class(results) { is_one_per_class(result) }
+  claim if best_results is some(most) { result.size <= most }
+  claim every each in results {
+    result.has(each) or is_crowded_out(each, result, best_results)
   }
 
   proof each_has_one_place(results)
@@ -112,9 +142,20 @@ fn up_to(room: Int, results: [Placing], place: Place) -> List<Placing> {
     times(result, other) == if other == place { result.size } else { 0 }
   }
 
+  claim if is_one_per_class(results) { is_one_per_class(result) }
+  claim every each in results {
+    if each.place == place and times(results, place) <= room { result.has(each) }
+  }
+
   var kept = results.filter(each => each.place == place)
   kept.truncate(room)
   kept
+}
+
+pub spec fn worth(results: [Placing], scale: Scale) -> Int {
+  times(results, :first) * scale.first
+    + times(results, :second) * scale.second
+    + times(results, :third) * scale.third
 }
 
 pub spec fn is_score_of(score: Score, results: [Placing], counting: Counting) -> Bool {

@@ -110,6 +110,13 @@ fn candidate(terms: Terms, year: Year, member: Exhibitor, has_won_before: Bool) 
         == is_eligible(terms.limits, eligibility.facts(has_won_before, member.born, year, results))
   }
 
+  // The results that are shown are the member's best, and they add up to the points.
+  claim if result is some(found) {
+    in_cup = member.placings.filter(each => terms.class_ids.has(each.class_id))
+    scoring.are_best_of(found.tally.counted, in_cup, terms.counting.best_results)
+      and found.tally.score.points == scoring.worth(found.tally.counted, terms.counting.scale)
+  }
+
   placings = member.placings.filter(each => terms.class_ids.has(each.class_id))
   if placings.is_empty() { return none }
 

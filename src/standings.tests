@@ -56,6 +56,19 @@ test "a cup that nobody is eligible for has no winner" {
   expect found.winners.is_empty() and found.ineligible.size == 3
 }
 
+test "the results that are shown are only those that earned the points" {
+  best_two = Terms { ..open_cup, counting: Counting { ..open_cup.counting, best_results: 2 } }
+  ann = exhibitor(1, "Ann", [(1, :second), (1, :first), (2, :third), (3, :second), (4, :first)])
+  season = Season { year: 2027, exhibitors: [ann], wins: [] }
+  shown = [best_two, open_cup].map(terms => {
+    tally = standings(terms, season).ranked[0].tally
+    "{tally.score.points}: "
+      + tally.counted.map(each => "{each.place.name} in {each.class_id}").join(", ")
+  })
+
+  expect shown == ["5: first in 1, second in 3", "6: first in 1, second in 3, third in 2"]
+}
+
 // ## A plain model
 // It's written from the spec's words, and calls none of the code. The club is tiny, so that ties
 // are common: three members, and two shows with four classes in two sections.
