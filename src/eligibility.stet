@@ -25,19 +25,68 @@ pub fn earlier_winners(wins: [Win], year: Year) -> Set<Int> {
 // What a cup's limits ask about a member. Their `age` is the one that they reach in the cup's year.
 pub data Facts { has_won_before: Bool, age: Int?, classes: Size, sections: Size }
 
-pub fn facts(has_won_before: Bool, born: Year?, year: Year, results: [Placing]) -> Facts {
+pub fn facts(has_won_before: Bool, born: Year?, year: Year, placings: [Placing]) -> Facts {
+  claim result.has_won_before == has_won_before
+  claim match born {
+    none => result.age is none
+    some(born_in) => result.age is some(age) and born_in + age == year
+  }
+
+  claim result.classes == different(placings.map(each => each.class_id)).size
+  claim result.sections == different(placings.map(each => each.section)).size
+
   Facts {
     has_won_before,
     age: born.map(born_in => year - born_in),
-    classes: Set.of(results.map(each => each.class_id)).size,
-    sections: Set.of(results.map(each => each.section)).size,
+    classes: count_different(placings.map(each => each.class_id)),
+    sections: count_different(placings.map(each => each.section)),
   }
+}
+
+// The items, without their repeats.
+spec fn different<T: Exact>(items: [T]) -> [T] {
+  claim result.all_distinct(item => item)
+  claim every item in items { result.has(item) }
+  claim every item in result { items.has(item) }
+
+  last = items.last() else return []
+  earlier = different(items[..items.size - 1])
+  if earlier.has(last) { earlier } else { earlier + [last] }
+}
+
+fn count_different<T: Key + Copy>(items: [T]) -> Size {
+  claim result == different(items).size
+
+  found = Set.of(items)
+
+  // Neither has more than the other.
+  proof pigeonhole(found.keys(), item => item, different(items))
+  proof pigeonhole(different(items), item => item, found.keys())
+  found.size
 }
 
 pub type Bar = not_a_novice | too_old | age_unknown | too_few_classes | too_few_sections
 pub Bar is Json
 
-pub spec fn is_eligible(limits: Limits, member: Facts) -> Bool {
+// Whether `bar` keeps a cup from a member who has these `placings` in its classes.
+pub spec fn is_barred_by(
+  bar: Bar,
+  limits: Limits,
+  has_won_before: Bool,
+  born: Year?,
+  year: Year,
+  placings: [Placing],
+) -> Bool {
+  match bar {
+    :not_a_novice => limits.novices_only and has_won_before
+    :too_old => limits.max_age is some(most) and born is some(born_in) and born_in + most < year
+    :age_unknown => limits.max_age is not none and born is none
+    :too_few_classes => different(placings.map(each => each.class_id)).size < limits.min_classes
+    :too_few_sections => different(placings.map(each => each.section)).size < limits.min_sections
+  }
+}
+
+spec fn is_eligible(limits: Limits, member: Facts) -> Bool {
   not (limits.novices_only and member.has_won_before)
     and (if limits.max_age is some(most) { member.age is some(age) and age <= most })
     and member.classes >= limits.min_classes

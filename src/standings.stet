@@ -1,6 +1,6 @@
 // Works out one cup from its terms and a year's placings. Nothing here reads the database.
 import json { Json }
-import ./eligibility { Bar, Limits, Win, is_eligible, won_before }
+import ./eligibility { Bar, Limits, Win, is_barred_by, won_before }
 import ./fields { Year }
 import ./money { Money, Prize }
 import ./ranking { Ranked, Tally, TieBreak, is_unbeaten }
@@ -106,8 +106,15 @@ fn candidate(terms: Terms, year: Year, member: Exhibitor, has_won_before: Bool) 
       scoring.best_in_each_class(member.placings.filter(each => terms.class_ids.has(each.class_id)))
     found.tally.member_id == member.id
       and scoring.is_score_of(found.tally.score, results, terms.counting)
-      and found.bars.is_empty()
-        == is_eligible(terms.limits, eligibility.facts(has_won_before, member.born, year, results))
+  }
+
+  // The member is given every reason that bars them, and no other.
+  claim if result is some(found) {
+    in_cup = member.placings.filter(each => terms.class_ids.has(each.class_id))
+    every bar: Bar {
+      found.bars.has(bar)
+        == is_barred_by(bar, terms.limits, has_won_before, member.born, year, in_cup)
+    }
   }
 
   // The results that are shown are the member's best, and they add up to the points.
@@ -124,7 +131,7 @@ fn candidate(terms: Terms, year: Year, member: Exhibitor, has_won_before: Bool) 
   Candidate {
     bars: eligibility.bars(
       terms.limits,
-      eligibility.facts(has_won_before, member.born, year, results),
+      eligibility.facts(has_won_before, member.born, year, placings),
     ),
     tally: Tally {
       member_id: member.id,
