@@ -39,6 +39,21 @@ pub data Definition is Json, Row {
 pub data Cup is Json, Row { id: Int, definition: format.Flat<Definition> }
 
 pub fn Cup.terms(self) -> Terms {
+  // A cup is worked out by the terms that the secretary gave it.
+  spec given = @definition.value
+  claim every class_id: Int {
+    result.class_ids.has(class_id) == given.class_ids.has(class_id)
+  }
+
+  claim result.counting.scale == given.points
+    and result.counting.best_results == given.best_results
+    and result.counting.ties_on == given.ties_on
+    and result.limits.novices_only == given.novices_only
+    and result.limits.max_age == given.max_age
+    and result.limits.min_classes == given.min_classes
+    and result.limits.min_sections == given.min_sections
+    and result.purse == given.purse
+
   cup = @definition.value
   Terms {
     class_ids: Set.of(cup.class_ids),

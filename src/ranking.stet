@@ -20,6 +20,10 @@ pub spec fn is_unbeaten(tally: Tally, tallies: [Tally]) -> Bool {
   every other in tallies { not beats(other.score, tally.score) }
 }
 
+pub spec fn lists_each_once(lines: [Ranked]) -> Bool {
+  lines.all_distinct(line => line.tally.member_id)
+}
+
 fn is_ahead(a: Score, b: Score) -> Bool {
   claim result == beats(a, b)
 
@@ -33,6 +37,8 @@ pub fn rank(tallies: [Tally]) -> List<Ranked> {
   claim every tally in tallies {
     any line in result { line.tally == tally }
   }
+
+  claim if tallies.all_distinct(tally => tally.member_id) { lists_each_once(result) }
 
   claim every line in result {
     line.rank == 1 + tallies.count(other => beats(other.score, line.tally.score))

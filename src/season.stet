@@ -11,6 +11,8 @@ data PlacedMember is Row { id: Int, name: Text, born: Year?, placing: Placing }
 
 // Exhibitors are in order of id, so that joint winners are always listed the same way.
 pub fn load(insider: Insider, edit tx: Tx, year: Year) -> Season {
+  claim if succeeds { result.year == year and result.lists_each_once() }
+
   rows = tx.all<PlacedMember>("""
     select member.*, show_id, class_id, section_key as section, place
     from {access.results(insider)} result
@@ -19,8 +21,29 @@ pub fn load(insider: Insider, edit tx: Tx, year: Year) -> Season {
     where year = {year} order by member.id, show_id, class_id, place
     """)
 
+  // Only a member's first win matters to a novice cup.
+  wins = tx.all<Win>(
+    "select member_id, min(year) as year from {access.winners(insider)} group by member_id"
+  )
+  Season { year, exhibitors: by_member(rows), wins }
+}
+
+fn by_member(rows: [PlacedMember]) -> List<Exhibitor> {
+  // Everyone who was placed is listed once, with their own placings and no others.
+  claim result.all_distinct(member => member.id)
+  claim every row in rows {
+    any member in result { member.id == row.id }
+  }
+
+  claim every member in result { is_gathered_from(member, rows) }
+
   var exhibitors = Map<Int, Exhibitor>()
-  for row in rows {
+  for at, row in rows {
+    invariant every seen in rows[..at] { exhibitors.has(seen.id) }
+    invariant every id, member in exhibitors {
+      member.id == id and is_gathered_from(member, rows[..at])
+    }
+
     edit exhibitor = exhibitors.get_or_insert_by(row.id, () => {
       Exhibitor { id: row.id, name: row.name, born: row.born, placings: [] }
     })
@@ -28,9 +51,12 @@ pub fn load(insider: Insider, edit tx: Tx, year: Year) -> Season {
     exhibitor.placings.push(row.placing)
   }
 
-  // Only a member's first win matters to a novice cup.
-  wins = tx.all<Win>(
-    "select member_id, min(year) as year from {access.winners(insider)} group by member_id"
-  )
-  Season { year, exhibitors: exhibitors.values(), wins }
+  exhibitors.values()
+}
+
+spec fn is_gathered_from(member: Exhibitor, rows: [PlacedMember]) -> Bool {
+  member.placings == rows.filter(row => row.id == member.id).map(row => row.placing)
+    and any row in rows {
+      row.id == member.id and row.name == member.name and row.born == member.born
+    }
 }

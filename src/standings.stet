@@ -13,6 +13,8 @@ pub data Exhibitor { id: Int, name: Text, born: Year?, placings: List<Placing> }
 // `wins` has the cups that have been won in any year.
 pub data Season { year: Year, exhibitors: List<Exhibitor>, wins: List<Win> }
 
+pub spec fn Season.lists_each_once(self) -> Bool { @exhibitors.all_distinct(member => member.id) }
+
 // A member who has been placed in one of a cup's classes. They're eligible if they have no `bars`.
 pub data Candidate is Json { bars: List<Bar>, tally: Tally }
 
@@ -26,6 +28,8 @@ pub data Standings is Json {
 }
 
 pub fn standings(terms: Terms, season: Season) -> Standings {
+  proved require season.lists_each_once()
+
   // Nobody who won a cup in an earlier year takes a novice cup.
   claim if terms.limits.novices_only {
     every winner in result.winners { not won_before(season.wins, winner.member_id, season.year) }
@@ -36,6 +40,11 @@ pub fn standings(terms: Terms, season: Season) -> Standings {
   claim result.ranked == ranking.rank(eligible_tallies(candidates(terms, season)))
   claim ranking.explains_every_tie(result.tie_breaks, result.ranked)
   claim shares_out(terms.purse, result.winners)
+  claim result.ineligible == candidates(terms, season).filter(each => each.bars.size > 0)
+
+  // Nobody is ranked twice, or takes two shares of the purse.
+  claim ranking.lists_each_once(result.ranked)
+  claim result.winners.all_distinct(winner => winner.member_id)
 
   everyone = candidates(terms, season)
   ranked = ranking.rank(eligible_tallies(everyone))
@@ -47,11 +56,13 @@ pub fn standings(terms: Terms, season: Season) -> Standings {
   }
 }
 
+spec fn Winner.is_from(self, tally: Tally) -> Bool {
+  @member_id == tally.member_id and @name == tally.name and @points == tally.score.points
+}
+
 spec fn are_winners_among(chosen: [Winner], tallies: [Tally]) -> Bool {
   (every winner in chosen {
-    any tally in tallies {
-      tally.member_id == winner.member_id and is_unbeaten(tally, tallies)
-    }
+    any tally in tallies { winner.is_from(tally) and is_unbeaten(tally, tallies) }
   })
     and every tally in tallies {
       if is_unbeaten(tally, tallies) {
@@ -81,6 +92,8 @@ fn candidates(terms: Terms, season: Season) -> List<Candidate> {
     }
   }
 
+  claim if season.lists_each_once() { result.all_distinct(each => each.tally.member_id) }
+
   earlier_winners = eligibility.earlier_winners(season.wins, season.year)
   season.exhibitors.filter_map(member => {
     candidate(terms, season.year, member, earlier_winners.has(member.id))
@@ -96,6 +109,10 @@ fn eligible_tallies(everyone: [Candidate]) -> List<Tally> {
     any each in everyone { each.bars.is_empty() and each.tally == tally }
   }
 
+  claim if everyone.all_distinct(each => each.tally.member_id) {
+    result.all_distinct(tally => tally.member_id)
+  }
+
   everyone.filter(each => each.bars.is_empty()).map(each => each.tally)
 }
 
@@ -105,6 +122,7 @@ fn candidate(terms: Terms, year: Year, member: Exhibitor, has_won_before: Bool) 
     results =
       scoring.best_in_each_class(member.placings.filter(each => terms.class_ids.has(each.class_id)))
     found.tally.member_id == member.id
+      and found.tally.name == member.name
       and scoring.is_score_of(found.tally.score, results, terms.counting)
   }
 
@@ -144,7 +162,7 @@ fn candidate(terms: Terms, year: Year, member: Exhibitor, has_won_before: Bool) 
 
 fn winners(ranked: [Ranked], purse: Prize) -> List<Winner> {
   claim every winner in result {
-    any line in ranked { line.rank == 1 and line.tally.member_id == winner.member_id }
+    any line in ranked { line.rank == 1 and winner.is_from(line.tally) }
   }
 
   claim every line in ranked {
@@ -153,6 +171,7 @@ fn winners(ranked: [Ranked], purse: Prize) -> List<Winner> {
     }
   }
 
+  claim if ranking.lists_each_once(ranked) { result.all_distinct(winner => winner.member_id) }
   claim shares_out(purse, result)
 
   top = ranked.filter(line => line.rank == 1)

@@ -22,6 +22,9 @@ pub fn add_routes(edit router: http.Router<Text>) {
 pub data CupTable is Json { cup: Cup, standings: Flat<Standings> }
 
 pub fn work_out(cup: Cup, season: Season) -> CupTable {
+  proved require season.lists_each_once()
+  claim result.cup == cup and result.standings.value == standings.standings(cup.terms(), season)
+
   CupTable { cup, standings: Flat(standings.standings(cup.terms(), season)) }
 }
 
