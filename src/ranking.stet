@@ -24,6 +24,12 @@ pub spec fn lists_each_once(lines: [Ranked]) -> Bool {
   lines.all_distinct(line => line.tally.member_id)
 }
 
+pub spec fn is_in_order_of_points(lines: [Ranked]) -> Bool {
+  every i in 0..lines.size {
+    every j in 0..i { lines[i].tally.score.points <= lines[j].tally.score.points }
+  }
+}
+
 fn is_ahead(a: Score, b: Score) -> Bool {
   claim result == beats(a, b)
 
@@ -46,6 +52,7 @@ pub fn rank(tallies: [Tally]) -> List<Ranked> {
 
   claim every line in result { (line.rank == 1) == is_unbeaten(line.tally, tallies) }
   claim every i in 1..result.size { not beats(result[i].tally.score, result[i - 1].tally.score) }
+  claim is_in_order_of_points(result)
 
   // Nobody takes a cup from someone with more points, and a cup that's contested is won.
   claim every line in result {
@@ -100,6 +107,14 @@ pub spec fn explains_every_tie(ties: [TieBreak], lines: [Ranked]) -> Bool {
   }
 }
 
+// Whether it's a true account of two neighbors who are level on points.
+pub spec fn is_real_tie(tie: TieBreak, lines: [Ranked]) -> Bool {
+  any i in 1..lines.size {
+    lines[i - 1].tally.score.points == lines[i].tally.score.points
+      and explains(tie, lines[i - 1].tally, lines[i].tally)
+  }
+}
+
 // There's one for each pair of neighbors with the same points, so together they explain the whole
 // order.
 pub fn tie_breaks(lines: [Ranked]) -> List<TieBreak> {
@@ -108,6 +123,7 @@ pub fn tie_breaks(lines: [Ranked]) -> List<TieBreak> {
   }
 
   claim explains_every_tie(result, lines)
+  claim every tie in result { is_real_tie(tie, lines) }
 
   var ties = List<TieBreak>()
   for i in 1..lines.size {

@@ -27,6 +27,20 @@ pub data Standings is Json {
   ineligible: List<Candidate>,
 }
 
+// Nobody is ranked twice, the winners have the most points, and the tie-breaks are just those of
+// the ranking.
+pub spec fn Standings.is_consistent(self) -> Bool {
+  ranking.lists_each_once(@ranked)
+    and @winners.is_empty() == @ranked.is_empty()
+    and (if @ranked.size > 0 {
+      any winner in @winners { winner.member_id == @ranked[0].tally.member_id }
+    })
+    and (every winner in @winners { winner.points == @ranked[0].tally.score.points })
+    and ranking.is_in_order_of_points(@ranked)
+    and ranking.explains_every_tie(@tie_breaks, @ranked)
+    and every tie in @tie_breaks { ranking.is_real_tie(tie, @ranked) }
+}
+
 pub fn standings(terms: Terms, season: Season) -> Standings {
   proved require season.lists_each_once()
 
@@ -38,12 +52,11 @@ pub fn standings(terms: Terms, season: Season) -> Standings {
   // The winners are exactly the eligible candidates whom no other one beats.
   claim are_winners_among(result.winners, eligible_tallies(candidates(terms, season)))
   claim result.ranked == ranking.rank(eligible_tallies(candidates(terms, season)))
-  claim ranking.explains_every_tie(result.tie_breaks, result.ranked)
+  claim result.is_consistent()
   claim shares_out(terms.purse, result.winners)
   claim result.ineligible == candidates(terms, season).filter(each => each.bars.size > 0)
 
-  // Nobody is ranked twice, or takes two shares of the purse.
-  claim ranking.lists_each_once(result.ranked)
+  // Nobody takes two shares of the purse.
   claim result.winners.all_distinct(winner => winner.member_id)
 
   everyone = candidates(terms, season)

@@ -10,7 +10,7 @@ import server/verbs { Verbs }
 import ./access { Insider }
 import ./cups { Cup }
 import ./fields { Year }
-import ./ranking { TieBreak }
+import ./ranking { Ranked, TieBreak, explains }
 import ./season
 import ./standings { Season, Standings, Winner }
 
@@ -24,6 +24,7 @@ pub data CupTable is Json { cup: Cup, standings: Flat<Standings> }
 pub fn work_out(cup: Cup, season: Season) -> CupTable {
   proved require season.lists_each_once()
   claim result.cup == cup and result.standings.value == standings.standings(cup.terms(), season)
+  claim result.standings.value.is_consistent()
 
   CupTable { cup, standings: Flat(standings.standings(cup.terms(), season)) }
 }
@@ -37,6 +38,34 @@ pub data Trophy is Json {
 }
 
 pub fn CupTable.trophy(self) -> Trophy {
+  proved require @standings.value.is_consistent()
+  claim result.cup_id == @cup.id and result.name == @cup.definition.value.name
+  claim result.winners == @standings.value.winners
+
+  // Each pair of neighbors who both have the most points gets a true tie-break, and there are no
+  // others.
+  spec lines = @standings.value.ranked
+  claim every i in 1..lines.size {
+    if are_leaders(lines[i - 1], lines[i], lines) {
+      any tie in result.tie_breaks { explains(tie, lines[i - 1].tally, lines[i].tally) }
+    }
+  }
+
+  claim every tie in result.tie_breaks {
+    any i in 1..lines.size {
+      are_leaders(lines[i - 1], lines[i], lines)
+        and explains(tie, lines[i - 1].tally, lines[i].tally)
+    }
+  }
+
+  // Nobody has as many points as the winner and goes without the cup, unless they're told why.
+  claim every line in lines {
+    if (any winner in result.winners { winner.points == line.tally.score.points }) {
+      (any winner in result.winners { winner.member_id == line.tally.member_id })
+        or any tie in result.tie_breaks { tie.below == line.tally.member_id }
+    }
+  }
+
   found = @standings.value
   most_points = found.winners.first()?.points
   leaders = Set.of(
@@ -50,6 +79,11 @@ pub fn CupTable.trophy(self) -> Trophy {
     winners: found.winners,
     tie_breaks: found.tie_breaks.filter(tie => leaders.has(tie.above)),
   }
+}
+
+spec fn are_leaders(a: Ranked, b: Ranked, lines: [Ranked]) -> Bool {
+  a.tally.score.points == b.tally.score.points
+    and every other in lines { other.tally.score.points <= a.tally.score.points }
 }
 
 data TrophyTable is Json { is_final: Bool, cups: List<Trophy> }

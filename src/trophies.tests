@@ -104,3 +104,16 @@ test "a class that's moved counts toward variety in its new section, and not its
     expect table.json_at("ineligible.0.bars") == `["too_few_sections"]`
   })
 }
+
+test "the trophy table explains both a shared cup and why a third leader missed it" {
+  with_club(club => {
+    Club { judge, ann, bo, cy } = club
+    _ = add_cup("Banksian", `"class_ids":[1,2]`)
+    _ = hold_show(judge, "2027-06-12", [(1, [bo, ann]), (2, [cy, cy, ann])])
+    expect secretary().get("/years/2027/cups").json_at("cups.0.tie_breaks")
+      == `[{"above":4,"below":5,"decided_by":"shared","explanation":`
+        + `"Bo and Cy each have 3 points, 1 first, 0 seconds and 0 thirds, so they share the place."},`
+        + `{"above":5,"below":3,"decided_by":"firsts","explanation":`
+        + `"Cy and Ann each have 3 points. Cy is ahead on firsts, 1 to 0."}]`
+  })
+}
