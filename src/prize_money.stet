@@ -7,7 +7,7 @@ import server/verbs { Verbs }
 import ./access { Insider }
 import ./fields { Year }
 import ./money { Money }
-import ./trophies
+import ./trophies { Trophy }
 
 pub fn add_routes(edit router: http.Router<Text>) {
   router.query("GET /years/:year/prize-money", prize_money)
@@ -27,29 +27,49 @@ data Payout is Json {
 data PrizeMoney is Json { is_final: Bool, total: Money, members: List<Payout> }
 
 fn prize_money(insider: Insider, edit tx: Tx, year: Year) -> PrizeMoney {
-  var prizes = tx.all<Won>("""
+  class_prizes = tx.all<Won>("""
     select member_id, name, prize as from_class, 0 as from_cup
     from {access.results(insider)} result
       join {access.members(insider)} member on member.id = member_id
     where year = {year} order by member_id
     """)
-  for trophy in trophies.of_year(insider, edit tx, year) {
-    for winner in trophy.winners {
-      prizes.push(Won {
-        member_id: winner.member_id,
-        name: winner.name,
-        from_class: 0,
-        from_cup: winner.prize,
-      })
-    }
+  cups = trophies.of_year(insider, edit tx, year)
+  add_up(class_prizes, cups, is_final: trophies.is_awarded(edit tx, year))
+}
+
+fn add_up(class_prizes: [Won], cups: [Trophy], is_final: Bool) -> PrizeMoney {
+  claim result.members == payouts(all_prizes(class_prizes, cups))
+
+  // The club pays out just what was won.
+  claim result.total.units == result.members.sum(payout => payout.total.units)
+  claim result.total.units
+    == all_prizes(class_prizes, cups).sum(won => won.from_class.units + won.from_cup.units)
+
+  members = payouts(all_prizes(class_prizes, cups))
+  PrizeMoney { is_final, total: members.sum(each => each.total), members }
+}
+
+fn all_prizes(class_prizes: [Won], cups: [Trophy]) -> List<Won> {
+  // Each member keeps their prizes from classes, and gains their share of each cup that they won.
+  claim every member_id: Int {
+    own = result.filter(won => won.member_id == member_id)
+    before = class_prizes.filter(won => won.member_id == member_id)
+    own.sum(won => won.from_class.units) == before.sum(won => won.from_class.units)
+      and own.sum(won => won.from_cup.units)
+        == before.sum(won => won.from_cup.units) + cups.sum(cup => share_of(cup, member_id))
   }
 
-  members = payouts(prizes)
-  PrizeMoney {
-    is_final: trophies.is_awarded(edit tx, year),
-    total: members.sum(each => each.total),
-    members,
-  }
+  class_prizes + cups.flat_map(cup => cup.winners.map(winner => Won {
+    member_id: winner.member_id,
+    name: winner.name,
+    from_class: 0,
+    from_cup: winner.prize,
+  }))
+}
+
+// In pennies.
+spec fn share_of(cup: Trophy, member_id: Int) -> Int {
+  cup.winners.filter(winner => winner.member_id == member_id).sum(winner => winner.prize.units)
 }
 
 fn payouts(prizes: [Won]) -> List<Payout> {
@@ -69,7 +89,13 @@ fn payouts(prizes: [Won]) -> List<Payout> {
       and payout.total == payout.from_classes + payout.from_cups
   }
 
-  prizes.group_by(won => won.member_id).map((member_id, own) => {
+  claim result.sum(payout => payout.total.units)
+    == prizes.sum(won => won.from_class.units + won.from_cup.units)
+
+  by_member = prizes.group_by(won => won.member_id)
+  proof sum_by_groups(prizes, won => won.member_id, by_member, won => won.from_class.units)
+  proof sum_by_groups(prizes, won => won.member_id, by_member, won => won.from_cup.units)
+  by_member.map((member_id, own) => {
     from_classes = own.sum(won => won.from_class)
     from_cups = own.sum(won => won.from_cup)
     Payout {
