@@ -19,6 +19,7 @@
 - Two accounts in one role, two classes or two cups can't have the same name, ignoring case and outer spaces. Sections are compared in the same way.
 - A show belongs to the calendar year of its date, and can't move to another.
 - Exhibits are entered and withdrawn only at a show's `entries` stage, and are seen and placed by judges only at `judging`. A schedule can change until the show is published.
+- While a show's entries are open, a judge is told that none of its classes awaits judging, so that they can't see an entry arrive.
 - Exhibits are numbered from 1 within a class at a show, and a withdrawn number isn't used again.
 - Any judge may place any class, and may withhold a place. The last placings sent replace the earlier ones.
 - A show can't be published until every class with exhibits has been judged. It can go back to an earlier stage, and a late entry then has its class judged again.

@@ -42,13 +42,15 @@ pub fn as_insider(secretary: Secretary) -> Insider {
 
 fn account_id(caller_id: Str) -> Int { caller_id.to_int() else panic("sign_in gives a number") }
 
+pub fn is_judge(user: User) -> Bool { user.role == Int(Role.judge) }
+
 pub check Judge {}
 
 // A higher rank isn't enough, since members and secretaries can see names.
 pub Judge is verbs.Caller<Text> {
   checks = ["judge"]
   fn admit(take by: User, _given: (), edit _tx: verbs.NoDatabase) -> Judge {
-    if by.role != Int(Role.judge) { fail error.forbidden() }
+    if not is_judge(by) { fail error.forbidden() }
     Judge {}
   }
 }

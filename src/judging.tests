@@ -67,6 +67,10 @@ test "a show isn't published while an exhibit, even a late one, hasn't been judg
     expect ann.client.delete("/shows/1/classes/1/exhibits/1").status() == 409  // It's placed.
     expect secretary().delete("/shows/1").status() == 409
     expect ann.enter(1, 1).status() == 201
+    for (client, awaits) in [(secretary(), "true"), (ann.client, "true"), (judge, "false")] {
+      expect client.get("/shows/1/classes").json_at("0.awaits_judging") == awaits
+    }
+
     expect is_conflict(set_stage(1, "published"), "not_judged")
   })
 }
@@ -84,10 +88,11 @@ test "when two judges place a class at once, one's placings stand whole" {
 // that's added later, and has to get the same replies both times.
 test "a judge can't tell whose an exhibit is" {
   set_time_limit(10m)
-  last_stage = each("judging", "published")
+  (last_stage, is_awarded) = each(("judging", false), ("published", false), ("published", true))
   two_worlds.run(with_server, worlds => {
     (judge, ann, bo) = (add_person("Jo", "judge").client, add_person("Ann"), add_person("Bo"))
     _ = add_show("2027-08-14", [add_class("Onions")])
+    _ = scenes.add_cup("Onion Cup", `"class_ids":[1],"purse":5`)
     _ = ann.enter(1, 1)
     _ = worlds.secretly_either(
       owner: secretary(),
@@ -99,6 +104,20 @@ test "a judge can't tell whose an exhibit is" {
     _ = set_stage(1, "judging")
     expect judge.put(onions, `{"first":2,"second":1}`).status() == 204
     expect set_stage(1, last_stage).status() == 204
+    if is_awarded { expect scenes.award(2027).status() == 204 }
+    expect judge.post("/years/2027/awards", "").status() == 403
+  })
+}
+
+// A judge who saw Ann at the entries table just then would know whose number 1 is.
+test "a judge can't tell when an entry is made" {
+  set_time_limit(10m)
+  two_worlds.run(with_server, worlds => {
+    (judge, ann) = (add_person("Jo", "judge").client, add_person("Ann"))
+    _ = add_show("2027-08-14", [add_class("Onions")])
+    _ = worlds.secretly(owner: secretary(), outsiders: [judge], () => ann.enter(1, 1))
+    expect judge.delete("/shows/1/classes/1/exhibits/1").status() == 403
+    expect is_conflict(judge.put(onions, `{"first":1}`), "wrong_stage")
     expect judge.post("/years/2027/awards", "").status() == 403
   })
 }

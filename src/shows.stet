@@ -108,11 +108,14 @@ data ScheduledClass is Json, Row {
   awaits_judging: Bool,
 }
 
-fn list_schedule(_: User, edit tx: Tx, id: Int) -> List<ScheduledClass> {
-  _ = find(edit tx, id)
+fn list_schedule(user: User, edit tx: Tx, id: Int) -> List<ScheduledClass> {
+  show = find(edit tx, id)
+
+  // A class begins to await judging as an exhibit is entered, which could tell a judge whose it is.
+  sees_entries = not (access.is_judge(user) and show.stage is :entries)
   tx.all<ScheduledClass>("""
     select show_class.*, class.name, class.section,
-      class_id in (
+      {sees_entries} and class_id in (
         select waiting.class_id from {access.unjudged()} waiting where waiting.show_id = {id}
       ) as awaits_judging
     from {access.show_classes()} join {access.classes()} on class.id = class_id
