@@ -154,3 +154,30 @@ test "the database itself keeps an awarded year's shows published" {
     }
   })
 }
+
+test "the database itself refuses to alter what an awarded year gave out" {
+  with_cups(club => {
+    _ = hold_show(club.judge, "2027-08-14", [(1, [club.cy])])
+    for year in [2026, 2027] { expect scenes.award(year).status() == 204 }
+    with db.Pool = db.new_pool(), db.Db = test_db.of_scene() {
+      expect db.execute("insert into exhibit values (1, 1, 3, {club.cy.id})") == 1
+      refused: List<sql.Statement> = [
+        "delete from awarded_year where year = 2026",
+        "insert into show (name, held_on) values ('Forgotten', '2025-08-16')",
+        "update awarded_cup set trophy = ''",
+        "delete from awarded_cup where cup_id = 1",
+        "update winner set cup = 'Another Cup'",
+        "delete from winner where year = 2026",
+        "insert into placed values (1, 1, 'third', 3)",
+        "update placed set place = 'third' where place = 'second'",
+        "delete from placed where place = 'second'",
+        "update exhibit set member_id = {club.cy.id}",
+        "update show_class set third_prize = 1",
+        "update show set held_on = '2027-08-14'",
+      ]
+      for statement in refused {
+        expect db.execute(statement) fails error.Error { status: 500, .. }
+      }
+    }
+  })
+}

@@ -153,5 +153,55 @@ pub Migrations is db.Schema {
       "show",
       "stage = 'published' or not exists (select 1 from awarded_year where year = show.year)",
     ),
+    db_rules.always(
+      "years_are_awarded_in_order",
+      "show",
+      """
+        exists (select 1 from awarded_year where year = show.year)
+          or not exists (select 1 from awarded_year where year > show.year)
+        """,
+    ),
+
+    // What an award saved is never edited, and goes only when its year is reopened.
+    db_rules.on_update("awarded_cups_are_final", "awarded_cup", "false"),
+    db_rules.on_delete(
+      "awarded_cups_go_with_their_year",
+      "awarded_cup",
+      "not exists (select 1 from awarded_year where year = old.year)",
+    ),
+    db_rules.on_update(
+      "awarded_wins_are_final",
+      "winner",
+      "old.awarded_year is null and new.awarded_year is null",
+    ),
+    db_rules.on_delete(
+      "awarded_wins_go_with_their_year",
+      "winner",
+      "not exists (select 1 from awarded_year where year = old.awarded_year)",
+    ),
+
+    // An award doesn't save the prizes from classes, so these keep an awarded year's as they were.
+    db_rules.on_insert(
+      "places_are_given_at_judging",
+      "placed",
+      "exists (select 1 from show where id = new.show_id and stage = 'judging')",
+    ),
+    db_rules.on_update("places_are_not_edited", "placed", "false"),
+    db_rules.on_delete(
+      "places_are_taken_back_at_judging",
+      "placed",
+      "exists (select 1 from show where id = old.show_id and stage = 'judging')",
+    ),
+    db_rules.on_update("exhibits_keep_their_owners", "exhibit", "new.member_id = old.member_id"),
+    db_rules.on_update(
+      "published_prizes_are_final",
+      "show_class",
+      """
+        (new.first_prize, new.second_prize, new.third_prize)
+            = (old.first_prize, old.second_prize, old.third_prize)
+          or exists (select 1 from show where id = old.show_id and stage <> 'published')
+        """,
+    ),
+    db_rules.on_update("shows_keep_their_year", "show", "new.year = old.year"),
   ]
 }
