@@ -82,3 +82,66 @@ test "no run of requests panics or breaks one of the database's rules" {
   set_time_limit(10m)
   request_search.run(with_server, 0, set_up, requests: 250)
 }
+
+// ## A search among awarded years
+// The search above can't award a year, since it repeats parts of its set-up, and so leaves that
+// year with unpublished shows. This one starts from shows that were held before its set-up.
+
+// A search follows an id from a reply to a later request by its value. So each table's ids start
+// far from the others', and from the exhibits' numbers.
+fn spread_ids() {
+  with db.Pool = db.new_pool(), db.Db = test_db.of_scene() {
+    for at, name in ["account", "class", "show", "cup", "winner"] {
+      last_id = 10_000 * (at + 1)
+      _ = db.execute_one<Int>(
+        "select setval(pg_get_serial_sequence({name}, 'id'), {last_id})"
+      ) catch e {
+        panic("couldn't move the ids: {e}")
+      }
+    }
+  }
+}
+
+// 2025 is awarded, and 2026 is ready to be.
+fn with_two_years(scene: fn()) {
+  with_server(() => {
+    spread_ids()
+    (judge, ann, bo) = (add_person("Jo", "judge"), add_person("Ann"), add_person("Bo"))
+    onions = add_class("Onions")
+    _ = scenes.add_cup("Novice Cup", "\"class_ids\":[{onions}],\"novices_only\":true")
+    for year in [2025, 2026] {
+      _ = scenes.hold_show(judge, "{year}-08-15", [(onions, [ann, bo])])
+    }
+
+    expect scenes.award(2025).status() == 204
+    scene()
+  })
+}
+
+fn award_and_reopen(name: Str) -> Customer {
+  member = add_person("{name} the member")
+  expect scenes.award(2026).status() == 204
+  expect secretary().delete("/winners/{scenes.record_win(member, 2020).int_at("id")}").status()
+    == 204
+  for year in [2026, 2025] {
+    expect secretary().delete("/years/{year}/awards").status() == 204
+  }
+
+  // This shows the search how to unpublish a show, which it can then try on an awarded year's.
+  show_id = secretary().get("/years/2025/shows").int_at("0.id")
+  for stage in ["judging", "published"] { expect set_stage(show_id, stage).status() == 204 }
+  expect scenes.award(2025).status() == 204
+  _ = secretary().get("/winners")
+
+  onions = secretary().get("/classes").int_at("0.id")
+  open = add_show("2027-08-14", [onions])
+  for _ in 0..3 { _ = member.enter(open, onions) }
+  expect member.client.delete("/shows/{open}/classes/{onions}/exhibits/3").status() == 204
+  Customer { people: [secretary(), member.client] }
+}
+
+test "no run of requests breaks a rule as years are awarded and reopened" {
+  set_time_limit(20m)
+  searched_above: List<Str> = ["DELETE /shows/:id", "PUT /shows/:id/classes/:class_id/judging"]
+  request_search.run(with_two_years, 0, award_and_reopen, except: searched_above, requests: 250)
+}
