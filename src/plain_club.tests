@@ -1,0 +1,390 @@
+// Takes random steps on both the server and a plain model of a club, and compares their cups,
+// winners and prize money after each. It covers the SQL, which no proof sees. The model is written
+// from SPEC.md and NOTES.md, and must call none of the server's code.
+import json { Json }
+import keys
+import random { Rng }
+import server/scenarios { Reply }
+import ./scenes { Club, secretary, set_stage, with_club }
+
+with scenarios, Keys, keys.KeyChecks = scenes.server_keys()
+
+// ## The model
+// Shows, classes, cups and exhibits are known by position, which is one less than the server's
+// number. Members are known by id, and money is in pennies.
+
+const members: List<Int> = [3, 4, 5]
+const years: List<Int> = [2025, 2026]
+const place_names: List<Text> = ["first", "second", "third"]
+const class_prizes: List<Int> = [300, 200, 50]
+
+// Every class has four exhibits, so one member has two.
+fn owner(class: Int, exhibit: Int) -> Int { members[(class + exhibit) % 3] }
+
+// For each class and place, `placed` has the exhibit that took it.
+data Show { year: Int, is_published: Bool, placed: [[Int?; 3]; 3] }
+
+data Points { first: Int, second: Int, third: Int }
+
+// As it's sent, so the purse is in whole units.
+data Cup is Json {
+  name: Text,
+  class_ids: List<Int>,
+  points: Points,
+  best_results: Int?,
+  ties_on: Text,
+  min_classes: Int,
+  min_sections: Int,
+  novices_only: Bool,
+  max_age: Int?,
+  purse: Int,
+}
+
+data Win { year: Int, member: Int, cup: Text, is_awarded: Bool, is_novice_cup: Bool }
+
+// The `score` is points, firsts, seconds and thirds, and `counted` has the places that earn points.
+data Line { member: Int, score: List<Int>, counted: List<Text>, bars: List<Text> }
+
+data Outcome {
+  ranked: List<Line>,
+  ineligible: List<Line>,
+  shares: List<(Int, Int)>,
+  leading_ties: List<(Int, Int, Text)>,
+}
+
+data Model {
+  shows: List<Show> = [],
+  cups: List<Cup> = [],
+  is_flower: [Bool; 3] = [false, false, true],
+  born: Map<Int, Int> = Map(),
+  wins: List<Win> = [],
+  awarded: Map<Int, List<Outcome>> = Map(),
+}
+
+fn Model.published(self, year: Int) -> List<Show> {
+  @shows.filter(show => show.year == year and show.is_published)
+}
+
+fn Model.count_sections(self, class_ids: [Int]) -> Int {
+  Set.of(class_ids.map(id => @is_flower[id - 1])).size
+}
+
+fn Model.line(self, cup: Cup, year: Int, member: Int) -> Line? {
+  var places = List<Int>(), class_ids = List<Int>()
+  for show in @published(year) {
+    for id in cup.class_ids {
+      takers = show.placed[id - 1].map(exhibit => exhibit.map(at => owner(id - 1, at)))
+      places.push(takers.find(member) else continue)
+      class_ids.push_unique(id)
+    }
+  }
+
+  if places.is_empty() { return none }
+
+  var bars = List<Text>()
+  if cup.novices_only and @wins.any(win => win.member == member and win.year < year) {
+    bars.push("not_a_novice")
+  }
+
+  if cup.max_age is some(most) {
+    if @born.get(member) is some(born) and year - born > most { bars.push("too_old") }
+    if not @born.has(member) { bars.push("age_unknown") }
+  }
+
+  if class_ids.size < cup.min_classes { bars.push("too_few_classes") }
+  if @count_sections(class_ids) < cup.min_sections { bars.push("too_few_sections") }
+
+  places.sort()
+  best = places.first_items(cup.best_results else places.size)
+  compared = if cup.ties_on == "all_results" { places[..] } else { best }
+  points = best.sum(at => [cup.points.first, cup.points.second, cup.points.third][at])
+  Line {
+    member,
+    score: [points] + [0, 1, 2].map(place => compared.count(at => at == place)),
+    counted: best.map(at => place_names[at]),
+    bars,
+  }
+}
+
+fn Model.outcome(self, cup: Cup, year: Int) -> Outcome {
+  lines = members.filter_map(member => @line(cup, year, member))
+  var ranked = lines.filter(line => line.bars.is_empty())
+  ranked.sort_with((a, b) => a.score > b.score)
+  winners = ranked.filter(line => line.score == ranked[0].score)
+  leaders = ranked.filter(line => line.score[0] == ranked[0].score[0])
+
+  var leading_ties = List<(Int, Int, Text)>()
+  for i in 1..leaders.size {
+    (above, below) = (leaders[i - 1], leaders[i])
+    decider = [1, 2, 3].find_where(at => above.score[at] != below.score[at]) else 3
+    leading_ties.push(
+      (above.member, below.member, ["firsts", "seconds", "thirds", "shared"][decider])
+    )
+  }
+
+  Outcome {
+    ranked,
+    ineligible: lines.filter(line => not line.bars.is_empty()),
+    shares: winners.map(line => (line.member, cup.purse * 100 / winners.size)),
+    leading_ties,
+  }
+}
+
+fn Model.outcomes(self, year: Int) -> List<Outcome> {
+  if @awarded.get(year) is some(saved) { return saved }
+  @cups.map(cup => @outcome(cup, year))
+}
+
+// Each member who has a prize, with their total.
+fn Model.owed(self, year: Int) -> List<(Int, Int)> {
+  var prizes = @outcomes(year).flat_map(outcome => outcome.shares)
+  for show in @published(year) {
+    for class, placed in show.placed {
+      for place, exhibit in placed {
+        prizes.push((owner(class, exhibit else continue), class_prizes[place]))
+      }
+    }
+  }
+
+  prizes
+    .group_by(prize => prize.0)
+    .map((member, own) => (member, own.sum(prize => prize.1)))
+    .sorted()
+}
+
+// ## Reading the server
+
+type Amount = Decimal(2)
+
+fn fetch(path: Str) -> json.Doc { json.parse(secretary().get(path).body) }
+fn pennies(money: json.Node) -> Int { money.decode<Amount>().units }
+
+fn served_line(tally: json.Node, bars: List<Text>) -> Line {
+  Line {
+    member: tally.at("member_id").int(),
+    score: ["points", "firsts", "seconds", "thirds"].map(name => tally.at("score").at(name).int()),
+    counted: tally.at("counted").items().map(each => each.at("place").decode<Text>()),
+    bars,
+  }
+}
+
+fn served_outcomes(year: Int) -> List<Outcome> {
+  trophies = fetch("/years/{year}/cups")
+  trophies.at("cups").items().map(trophy => {
+    cup = fetch("/years/{year}/cups/{trophy.at("cup_id").int()}")
+    Outcome {
+      ranked: cup.at("ranked").items().map(each => served_line(each.at("tally"), [])),
+      ineligible: cup.at("ineligible").items().map(each => {
+        served_line(each.at("tally"), each.at("bars").decode<List<Text>>())
+      }),
+      shares: trophy.at("winners")
+        .items()
+        .map(each => { (each.at("member_id").int(), pennies(each.at("prize"))) }),
+      leading_ties: trophy.at("tie_breaks").items().map(tie => {
+        (tie.at("above").int(), tie.at("below").int(), tie.at("decided_by").decode<Text>())
+      }),
+    }
+  })
+}
+
+data ServedWin is Json { id: Int, year: Int, member_id: Int, cup: Text }
+
+fn served_wins() -> List<ServedWin> { fetch("/winners").at("items").decode<List<ServedWin>>() }
+
+fn Model.compare(self) {
+  expect served_wins().map(win => (win.year, win.member_id, win.cup)).sorted()
+    == @wins.map(win => (win.year, win.member, win.cup)).sorted()
+
+  for year in years {
+    expect served_outcomes(year) == @outcomes(year)
+
+    money = fetch("/years/{year}/prize-money")
+    paid = money.at("members")
+      .items()
+      .map(each => (each.at("member_id").int(), pennies(each.at("total"))))
+    expect paid.sorted() == @owed(year)
+    expect pennies(money.at("total")) == @owed(year).sum(each => each.1)
+    expect money.at("is_final").bool() == @awarded.has(year)
+  }
+}
+
+// ## Steps
+
+// Checks that the server refused the request just if the model does.
+fn is_accepted(reply: Reply, is_allowed: Bool, refusal: Int = 409) -> Bool {
+  if is_allowed { expect reply.status() is 201 | 204 } else { expect reply.status() == refusal }
+  is_allowed
+}
+
+fn Model.move_show(edit self, show: Int, stage: Str) -> Bool {
+  is_open = @awarded.keys().all(year => year < @shows[show].year)
+  if is_accepted(set_stage(show + 1, stage), is_open) {
+    @shows[show].is_published = stage == "published"
+  }
+
+  is_open
+}
+
+fn Model.judge(edit self, edit rng: Rng, club: Club, show: Int) {
+  is_open = @move_show(show, "judging")
+  for class in 0..3 {
+    var order: List<Int?> = [0, 1, 2, 3, none, none]
+    rng.shuffle(edit order)
+    var body = json.object()
+    for place, name in place_names { body = body.put(name, 1 + (order[place] else continue)) }
+
+    path = "/shows/{show + 1}/classes/{class + 1}/judging"
+    if is_accepted(club.judge.client.put(path, body.finish()), is_open) {
+      @shows[show].placed[class] = [order[0], order[1], order[2]]
+    }
+  }
+
+  _ = @move_show(show, "published")
+}
+
+fn random_cup(edit rng: Rng, at: Int) -> Cup {
+  (third, gap, lead, left_out) = (1 + rng.below(2), rng.below(2), rng.below(2), rng.below(6))
+  Cup {
+    name: "Cup {at}",
+    class_ids: [1, 2, 3].filter(id => id != left_out),
+    points: Points { first: third + gap + lead, second: third + gap, third },
+    best_results: if rng.below(3) == 0 { none } else { 1 + rng.below(3) },
+    ties_on: ["counted_results", "all_results"][rng.below(2)],
+    min_classes: [1, 1, 2, 3][rng.below(4)],
+    min_sections: 1 + rng.below(2),
+    novices_only: rng.below(2) == 0,
+    max_age: if rng.below(4) == 0 { 16 } else { none },
+    purse: rng.below(20),
+  }
+}
+
+fn Model.redefine_cup(edit self, edit rng: Rng) {
+  at = rng.below(@cups.size)
+  cup = random_cup(edit rng, at)
+  can_be_won =
+    cup.min_classes <= cup.class_ids.size and cup.min_sections <= @count_sections(cup.class_ids)
+  if is_accepted(secretary().put("/cups/{at + 1}", json.encode(cup)), can_be_won, refusal: 400) {
+    @cups[at] = cup
+  }
+}
+
+fn Model.move_class(edit self, edit rng: Rng) {
+  (class, spelling) = (rng.below(3), rng.below(4))
+  section = ["Flowers", " FLOWERS", "Vegetables", "vegetables "][spelling]
+  body = json.object().put("name", "Class {class}").put("section", section).finish()
+  expect secretary().put("/classes/{class + 1}", body).status() == 204
+  @is_flower[class] = spelling < 2
+}
+
+fn Model.set_birth(edit self, member: Int, born: Int) {
+  body = json.object().put("name", "Member {member}").put("born", born).finish()
+  expect secretary().put("/accounts/{member}", body).status() == 204
+  @born[member] = born
+}
+
+fn Model.record_win(edit self, member: scenes.Person, year: Int) {
+  win = Win { year, member: member.id, cup: "Old Cup", is_awarded: false, is_novice_cup: false }
+  holds_novice_cup =
+    @wins.any(each => each.member == member.id and each.is_novice_cup and each.year > year)
+  if is_accepted(scenes.record_win(member, year), not holds_novice_cup and not @wins.has(win)) {
+    @wins.push(win)
+  }
+}
+
+fn Model.remove_win(edit self, edit rng: Rng) {
+  listed = served_wins()
+  chosen = rng.choice(listed) else return
+  at = @wins.find_where(
+    win => win.year == chosen.year and win.member == chosen.member_id and win.cup == chosen.cup
+  ) else panic("the wins were compared after the last step")
+  if is_accepted(secretary().delete("/winners/{chosen.id}"), not @wins[at].is_awarded) {
+    @wins.remove(at)
+  }
+}
+
+fn Model.award(edit self, year: Int) {
+  is_ready = not @awarded.has(year)
+    and @shows.all(show => show.year != year or show.is_published)
+    and @shows.all(show => show.year >= year or @awarded.has(show.year))
+  if not is_accepted(scenes.award(year), is_ready) { return }
+
+  outcomes = @outcomes(year)
+  for at, cup in @cups {
+    for (member, _) in outcomes[at].shares {
+      @wins.push(Win {
+        year,
+        member,
+        cup: cup.name,
+        is_awarded: true,
+        is_novice_cup: cup.novices_only,
+      })
+    }
+  }
+
+  @awarded[year] = outcomes
+}
+
+fn Model.reopen(edit self, year: Int) {
+  refusal = if @awarded.has(year) { 409 } else { 404 }
+  if is_accepted(
+    secretary().delete("/years/{year}/awards"),
+    @awarded.keys().max() == year,
+    refusal,
+  ) {
+    _ = @awarded.swap_remove(year)
+    @wins.retain(win => not (win.is_awarded and win.year == year))
+  }
+}
+
+fn Model.step(edit self, edit rng: Rng, club: Club) {
+  (show, year) = (rng.below(@shows.size), years[rng.below(years.size)])
+  member = [club.ann, club.bo, club.cy][rng.below(3)]
+  match rng.below(15) {
+    0 | 1 => @judge(edit rng, club, show)
+    2 => _ = @move_show(show, ["entries", "judging", "published"][rng.below(3)])
+    3 | 4 => @redefine_cup(edit rng)
+    5 => @move_class(edit rng)
+    6 => @set_birth(member.id, 2008 + rng.below(4))
+    7 | 8 => @record_win(member, 2024 + rng.below(4))
+    9 => @remove_win(edit rng)
+    10..=12 => @award(year)
+    else => @reopen(year)
+  }
+}
+
+fn set_up(edit rng: Rng, club: Club) -> Model {
+  var model = Model {}
+  for at in 0..3 {
+    cup = Cup { ..random_cup(edit rng, at), class_ids: [1, 2, 3] }
+    expect secretary().post("/cups", json.encode(cup)).status() == 201
+    model.cups.push(cup)
+  }
+
+  for show, year in [2025, 2026, 2026] {
+    id = scenes.add_show("{year}-08-15", [1, 2, 3])
+    for class in 0..3 {
+      for exhibit in 0..4 {
+        entry = json.object().put("member_id", owner(class, exhibit)).finish()
+        expect secretary().post("/shows/{id}/classes/{class + 1}/exhibits", entry).status() == 201
+      }
+    }
+
+    model.shows.push(Show { year, is_published: false, placed: [[none; 3]; 3] })
+    model.judge(edit rng, club, show)
+  }
+
+  model
+}
+
+test "the server agrees with a plain model of the club" {
+  set_time_limit(5m)
+  seed = each(0..12)
+  with_club(club => {
+    var rng = random.new(seed)
+    var model = set_up(edit rng, club)
+    for _ in 0..50 {
+      model.step(edit rng, club)
+      model.compare()
+    }
+  })
+}
