@@ -37,3 +37,12 @@ test "the secretary sets a show's classes and their prizes" {
     }
   })
 }
+
+test "a year may have 100 shows, whatever the other years have" {
+  with_server(() => {
+    for _ in 0..100 { _ = scenes.add_show("2027-08-14", []) }
+    one_more = `{"name":"One More","held_on":"2027-09-04"}`
+    expect is_conflict(secretary().post("/shows", one_more), "over_quota")
+    expect secretary().post("/shows", one_more.replace("2027", "2028")).status() == 201
+  })
+}
