@@ -27,6 +27,7 @@
 - Only published shows count toward cups and prize money.
 - Nobody moves up a place because the exhibit above theirs earned no points, or its owner was ineligible.
 - Every place earns from 1 to 1,000 points, and never more than the place above it. A prize or a purse is at most 1,000,000.00.
+- A class that's moved to another section counts there in every year that isn't awarded, even if a cup's variety can then no longer be met.
 - A cup is refused if its own classes can't meet its variety. A cup that nobody is eligible for has no winner, and pays nothing.
 - A member with no year of birth can't take a cup that has an age limit.
 - A shared win ends a member's time as a novice. A win in the same year doesn't.

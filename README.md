@@ -68,15 +68,28 @@ A PUT replaces the whole record. Exhibits and winners come in pages, so pass a p
 | `purse` | The prize money that goes with it | 0 |
 
 ## What's proved and what's tested
-**Proved,** of the code that works out a cup from its terms, the year's placings and the list of past wins:
-- Only a member's best exhibit in a class earns points, and the points come from their best results.
-- The winners are exactly the eligible members whom no other beats on points, then firsts, seconds and thirds. Counting a member's classes, sections and age is only tested.
-- In a cup's standings, each member who is level on points with the next has a tie-break that names what decided it. Its wording is only tested.
-- Nobody listed as winning in an earlier year takes a novice cup.
-- Joint winners get equal shares that never add up to more than the purse, with less than a penny each left over.
+**Proved,** from the rows that were read for a year to the values that are sent or saved:
+- A cup is worked out by its own terms, and each member is listed once, with their own placings.
+- Only a member's best exhibit in a class earns points, and the points come from their best results. The results that are shown are just those, and add up to the points.
+- A member is ineligible exactly when an earlier win, their age, or their number of different classes or sections bars them, and is given every such reason. So nobody listed as winning in an earlier year takes a novice cup.
+- The winners are exactly the eligible members whom no other beats on points, then firsts, seconds and thirds.
+- In a cup's standings, each member who is level on points with the next has a tie-break that names what decided it, and no tie-break is made up. The trophy table has the same winners, and just the tie-breaks among those with the most points. Their wording, their order and that none is repeated are only tested.
+- Joint winners get one equal share each. The shares never add up to more than the purse, and less than a penny each is left over.
+- Each member's prize money is their own prizes from classes plus their shares of cups, and the year's total is the sum of everyone's.
 
-It's also proved that each member's prize money is the sum of their own prizes, among those that were found for the year.
+The proofs stop at the database. They don't cover the SQL that finds the placings, sections, terms, earlier wins and prizes, or saving an awarded year and reading it back. Nor do they say that a request succeeds.
 
-**Checked by the database at each commit:** no novice cup is recorded for an earlier winner, an awarded year's shows stay published, and in a class no exhibit takes two places and no place goes to two exhibits.
+**Checked by the database at each commit,** whichever route made the change:
+- No novice cup is recorded for an earlier winner.
+- No year is awarded while an earlier one with shows is open.
+- An awarded year's shows stay published. Its saved tables and winners are never edited, and are deleted only by reopening it. That nothing is added to them later is only tested.
+- Placings change only while a show is being judged, and a published show's prizes don't change. An exhibit keeps its owner, and a show its year.
+- In a class, no exhibit takes two places and no place goes to two exhibits.
 
-**Only tested:** reading the placings, terms, wins and prizes from the database; that a judge can't tell whose an exhibit is, and each role can do only its own job; and that an awarded year stays as it was, even with races and crashes. The scripts in test/ run the built server, with many callers at once and with the largest club that the quotas allow. That club's cups take about 7 s and 600 MB to award.
+**Only tested:**
+- The SQL, and that valid requests are accepted. Beside the scenes, src/plain_club.tests takes 600 random steps on both the server and a plain model, such as judging, moving a class, recording a win, awarding and reopening. It compares the cups, winners and prize money after each.
+- That a judge can't tell whose an exhibit is, or see an entry arrive (src/judging.tests), and that each role can do only its own job (src/main.tests).
+- That no request panics or breaks one of the database's rules. Two searches in src/main.tests try every route that writes between them. The first reports some routes as not tested: the second is the one that awards and reopens years, withdraws exhibits and removes past wins.
+- That a year is awarded whole or not at all, even with races and crashes.
+
+The scripts in test/ run the built server, with many callers at once and with the largest club that the quotas allow. That club's cups take about 8 s and 600 MB to award.
