@@ -44,3 +44,15 @@ test "a name and a year of birth can be corrected, but not a role" {
       == `{"id":2,"name":"Ann","role":"member","born":2015}`
   })
 }
+
+// The clock starts in 2027.
+test "a year of birth that hasn't begun is refused" {
+  with_server(() => {
+    added = secretary().post("/accounts", `{"name":"Ann","role":"member","born":2961}`)
+    expect added.status() == 400 and added.text_at("code") == "future_year"
+
+    path = "/accounts/{add_person("Ann").id}"
+    expect secretary().put(path, `{"name":"Ann","born":2028}`).text_at("code") == "future_year"
+    expect secretary().put(path, `{"name":"Ann","born":2027}`).status() == 204
+  })
+}

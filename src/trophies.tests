@@ -117,3 +117,17 @@ test "the trophy table explains both a shared cup and why a third leader missed 
         + `"Cy and Ann each have 3 points. Cy is ahead on firsts, 1 to 0."}]`
   })
 }
+
+test "a year of birth that's after the show doesn't make a member a junior" {
+  with_club(club => {
+    Club { judge, ann, bo, cy } = club
+    _ = add_cup("Junior Cup", `"class_ids":[1],"max_age":16`)
+    _ = hold_show(judge, "2026-08-15", [(1, [ann, bo, cy])])
+
+    // Ann was born in 1927.
+    expect secretary().put("/accounts/{ann.id}", `{"name":"Ann","born":2027}`).status() == 204
+    expect secretary().put("/accounts/{bo.id}", `{"name":"Bo","born":2026}`).status() == 204
+    expect winners_of(2026) == "Bo"
+    expect secretary().get("/years/2026/cups/1").json_at("ineligible.0.bars") == `["age_unknown"]`
+  })
+}
