@@ -49,6 +49,17 @@ pub fn standings(terms: Terms, season: Season) -> Standings {
     every winner in result.winners { not won_before(season.wins, winner.member_id, season.year) }
   }
 
+  // A cup with an age limit goes only to members who were born in the years that it spans.
+  claim if terms.limits.max_age is some(most) {
+    every winner in result.winners {
+      any member in season.exhibitors {
+        member.id == winner.member_id
+          and member.born is some(born)
+          and season.year - most <= born <= season.year
+      }
+    }
+  }
+
   // The winners are exactly the eligible candidates whom no other one beats.
   claim are_winners_among(result.winners, eligible_tallies(candidates(terms, season)))
   claim result.ranked == ranking.rank(eligible_tallies(candidates(terms, season)))
