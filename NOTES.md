@@ -29,7 +29,7 @@
 - Every place earns from 1 to 1,000 points, and never more than the place above it. A prize or a purse is at most 1,000,000.00.
 - A class that's moved to another section counts there in every year that isn't awarded, even if a cup's variety can then no longer be met.
 - A cup is refused if its own classes can't meet its variety. A cup that nobody is eligible for has no winner, and pays nothing.
-- A member with no year of birth can't take a cup that has an age limit.
+- A year of birth that hasn't begun is refused. A member with none, or with one that's after the cup's year, can't take a cup that has an age limit.
 - A shared win ends a member's time as a novice. A win in the same year doesn't.
 - Until a year is awarded, its tables say `"is_final": false`, follow the cups' current terms, and know only the wins that have been recorded or awarded.
 - A year is awarded once it has a show, all of its shows are published, and every earlier year with shows is awarded. No show can then be added to it or to an earlier year.

@@ -71,7 +71,7 @@ A PUT replaces the whole record. Exhibits and winners come in pages, so pass a p
 **Proved,** from the rows that were read for a year to the values that are sent or saved:
 - A cup is worked out by its own terms, and each member is listed once, with their own placings.
 - Only a member's best exhibit in a class earns points, and the points come from their best results. The results that are shown are just those, and add up to the points.
-- A member is ineligible exactly when an earlier win, their age, or their number of different classes or sections bars them, and is given every such reason. So nobody listed as winning in an earlier year takes a novice cup.
+- A member is ineligible exactly when an earlier win, their age, or their number of different classes or sections bars them, and is given every such reason. So nobody listed as winning in an earlier year takes a novice cup, and a cup with an age limit goes only to someone born within it.
 - The winners are exactly the eligible members whom no other beats on points, then firsts, seconds and thirds.
 - In a cup's standings, each member who is level on points with the next has a tie-break that names what decided it, and no tie-break is made up. The trophy table has the same winners, and just the tie-breaks among those with the most points. Their wording, their order and that none is repeated are only tested.
 - Joint winners get one equal share each. The shares never add up to more than the purse, and less than a penny each is left over.

@@ -10,6 +10,7 @@ import server/row
 import server/row_ids { Id }
 import server/verbs { Verbs }
 import ./access { Accounts, Role, Secretary }
+import ./calendar
 import ./fields { Name, Year }
 import ./quota
 
@@ -27,6 +28,7 @@ data NewAccount is Json { name: Name, role: Role, born: Year? }
 
 // A name is refused if it's taken, since a second account would make a past winner a novice again.
 fn add_account(secretary: Secretary, edit tx: Tx, new: NewAccount) -> Created<Account> {
+  if new.born is some(year) { calendar.require_begun(edit tx, year) }
   accounts = access.accounts(secretary)
   quota.check_room(row.required(tx.one<Int>("select count(*) from {accounts}")), quota.accounts)
   Created(
@@ -47,6 +49,7 @@ fn list_accounts(secretary: Secretary) -> List<Account> {
 data Correction is Json { name: Name, born: Year? }
 
 fn correct_account(secretary: Secretary, edit tx: Tx, id: Int, new: Correction) {
+  if new.born is some(year) { calendar.require_begun(edit tx, year) }
   tx.must_change("""
     update {access.accounts(secretary)}
     set name = {new.name}, name_key = {unicode.name_key(new.name)}, born = {new.born}

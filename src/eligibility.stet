@@ -23,13 +23,14 @@ pub fn earlier_winners(wins: [Win], year: Year) -> Set<Int> {
 }
 
 // What a cup's limits ask about a member. Their `age` is the one that they reach in the cup's year.
-pub data Facts { has_won_before: Bool, age: Int?, classes: Size, sections: Size }
+// It's unknown if their year of birth is missing, or is later than that and so can't be right.
+pub data Facts { has_won_before: Bool, age: Size?, classes: Size, sections: Size }
 
 pub fn facts(has_won_before: Bool, born: Year?, year: Year, placings: [Placing]) -> Facts {
   claim result.has_won_before == has_won_before
   claim match born {
-    none => result.age is none
-    some(born_in) => result.age is some(age) and born_in + age == year
+    some(born_in) if born_in <= year => result.age is some(age) and born_in + age == year
+    else => result.age is none
   }
 
   claim result.classes == different(placings.map(each => each.class_id)).size
@@ -37,7 +38,7 @@ pub fn facts(has_won_before: Bool, born: Year?, year: Year, placings: [Placing])
 
   Facts {
     has_won_before,
-    age: born.map(born_in => year - born_in),
+    age: if born is some(born_in) { Size.of(year - born_in) } else { none },
     classes: count_different(placings.map(each => each.class_id)),
     sections: count_different(placings.map(each => each.section)),
   }
@@ -80,7 +81,7 @@ pub spec fn is_barred_by(
   match bar {
     :not_a_novice => limits.novices_only and has_won_before
     :too_old => limits.max_age is some(most) and born is some(born_in) and born_in + most < year
-    :age_unknown => limits.max_age is not none and born is none
+    :age_unknown => limits.max_age is not none and not (born is some(born_in) and born_in <= year)
     :too_few_classes => different(placings.map(each => each.class_id)).size < limits.min_classes
     :too_few_sections => different(placings.map(each => each.section)).size < limits.min_sections
   }

@@ -9,6 +9,7 @@ import server/owned
 import server/row
 import server/verbs { Verbs }
 import ./access { Insider, Secretary }
+import ./calendar
 import ./fields { Name, Year }
 
 pub fn add_routes(edit router: http.Router<Text>) {
@@ -38,9 +39,7 @@ fn add_win(secretary: Secretary, edit tx: Tx, win: PastWin) -> Created<Added> {
   )
 
   // A mistyped year that's still to come would leave the member a novice.
-  this_year =
-    row.required(tx.one<Int>("select extract(year from now() at time zone 'UTC')::bigint"))
-  error.check(win.year <= this_year, "That year hasn't begun.", code: "future_year")
+  calendar.require_begun(edit tx, win.year)
 
   Created(row.required(tx.execute_one<Added>("""
     insert into {access.editable_winners(secretary)} (year, cup, member_id)
