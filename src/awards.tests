@@ -88,6 +88,31 @@ test "an old win that comes to light can't be recorded until the novice cup is t
   })
 }
 
+test "an awarded cup can't be given another winner by hand, even if nobody won it" {
+  with_cups(club => {
+    unwon = add_cup("Coupe d'Été", `"class_ids":[3]`)
+    _ = scenes.award(2026)
+    expect secretary().delete("/cups/{unwon}").status() == 204
+    for cup in ["Open Cup", " novice CUP", "COUPE D'ÉTÉ"] {
+      expect is_conflict(record_win(club.bo, 2026, cup), "year_closed")
+    }
+
+    expect count_winners() == 2
+    expect record_win(club.bo, 2026, "President's Salver").status() == 201
+    expect record_win(club.bo, 2025, "Open Cup").status() == 201
+  })
+}
+
+test "a cup that has a winner by hand isn't awarded again that year" {
+  with_cups(club => {
+    _ = record_win(club.cy, 2025, "Open Cup")
+    id = record_win(club.bo, 2026, "open cup").int_at("id")
+    expect is_conflict(scenes.award(2026), "already_won")
+    expect secretary().delete("/winners/{id}").status() == 204
+    expect scenes.award(2026).status() == 204
+  })
+}
+
 test "only a secretary awards or reopens a year" {
   with_cups(club => {
     others = [club.ann.client, club.judge.client]
@@ -119,6 +144,17 @@ test "an old win that's recorded during the award is either heeded or refused" {
     expect [([204, 201], "Ann | Bo"), ([204, 409], "Ann | Ann")].any(((answers, winners)) => {
       statuses == answers and winners_of(2026) == winners
     })
+  })
+}
+
+test "a cup that's recorded by hand during the award goes to only one of them" {
+  with_cups(club => {
+    statuses = tasks.map_index(2, i => {
+      if i == 0 { return scenes.award(2026).status() }
+      record_win(club.bo, 2026, "Open Cup").status()
+    })
+
+    expect statuses == [204, 409] or statuses == [409, 201]
   })
 }
 

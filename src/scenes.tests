@@ -86,8 +86,8 @@ pub fn hold_show(judge: Person, held_on: Str, classes: [(Int, List<Person>)]) ->
   id
 }
 
-pub fn record_win(member: Person, year: Int) -> Reply {
-  body = json.object().put("year", year).put("cup", "Old Cup").put("member_id", member.id).finish()
+pub fn record_win(member: Person, year: Int, cup: Str = "Old Cup") -> Reply {
+  body = json.object().put("year", year).put("cup", cup).put("member_id", member.id).finish()
   secretary().post("/winners", body)
 }
 
