@@ -58,6 +58,7 @@ data Model {
   is_flower: [Bool; 3] = [false, false, true],
   born: Map<Int, Int> = Map(),
   wins: List<Win> = [],
+  past_cups: List<Text>,  // The names that wins are recorded under.
   awarded: Map<Int, List<Outcome>> = Map(),
 }
 
@@ -191,12 +192,26 @@ data ServedWin is Json { id: Int, year: Int, member_id: Int, cup: Text }
 
 fn served_wins() -> List<ServedWin> { fetch("/winners").at("items").decode<List<ServedWin>>() }
 
+fn is_same_cup(a: Str, b: Str) -> Bool { a.trim().equals_no_case_ascii(b.trim()) }
+
+// The roll of winners gives an awarded cup to just those whom its trophy table does.
+fn check_roll(year: Int) {
+  (roll, trophies) = (served_wins(), fetch("/years/{year}/cups"))
+  for trophy in trophies.at("cups").items() {
+    name = trophy.at("name").decode<Text>()
+    listed = roll.filter(win => win.year == year and is_same_cup(win.cup, name))
+    expect listed.map(win => win.member_id).sorted()
+      == trophy.at("winners").items().map(each => each.at("member_id").int())
+  }
+}
+
 fn Model.compare(self) {
   expect served_wins().map(win => (win.year, win.member_id, win.cup)).sorted()
     == @wins.map(win => (win.year, win.member, win.cup)).sorted()
 
   for year in years {
     expect served_outcomes(year) == @outcomes(year)
+    if @awarded.has(year) { check_roll(year) }
 
     money = fetch("/years/{year}/prize-money")
     paid = money.at("members")
@@ -282,11 +297,14 @@ fn Model.set_birth(edit self, member: Int, born: Int) {
   @born[member] = born
 }
 
-fn Model.record_win(edit self, member: scenes.Person, year: Int) {
-  win = Win { year, member: member.id, cup: "Old Cup", is_awarded: false, is_novice_cup: false }
+fn Model.record_win(edit self, member: scenes.Person, year: Int, cup: Str) {
+  win = Win { year, member: member.id, cup, is_awarded: false, is_novice_cup: false }
   holds_novice_cup =
     @wins.any(each => each.member == member.id and each.is_novice_cup and each.year > year)
-  if is_accepted(scenes.record_win(member, year), not holds_novice_cup and not @wins.has(win)) {
+  if is_accepted(
+    scenes.record_win(member, year, cup),
+    not holds_novice_cup and not @wins.has(win),
+  ) {
     @wins.push(win)
   }
 }
@@ -345,15 +363,15 @@ fn Model.step(edit self, edit rng: Rng, club: Club) {
     3 | 4 => @redefine_cup(edit rng)
     5 => @move_class(edit rng)
     6 => @set_birth(member.id, 2008 + rng.below(4))
-    7 | 8 => @record_win(member, 2024 + rng.below(4))
+    7 | 8 => @record_win(member, 2024 + rng.below(4), @past_cups[rng.below(@past_cups.size)])
     9 => @remove_win(edit rng)
     10..=12 => @award(year)
     else => @reopen(year)
   }
 }
 
-fn set_up(edit rng: Rng, club: Club) -> Model {
-  var model = Model {}
+fn set_up(edit rng: Rng, club: Club, past_cups: [Text]) -> Model {
+  var model = Model { past_cups }
   for at in 0..3 {
     cup = Cup { ..random_cup(edit rng, at), class_ids: [1, 2, 3] }
     expect secretary().post("/cups", json.encode(cup)).status() == 201
@@ -376,15 +394,23 @@ fn set_up(edit rng: Rng, club: Club) -> Model {
   model
 }
 
-test "the server agrees with a plain model of the club" {
-  set_time_limit(5m)
-  seed = each(0..12)
+fn take_steps(seed: Int, past_cups: [Text]) {
   with_club(club => {
     var rng = random.new(seed)
-    var model = set_up(edit rng, club)
+    var model = set_up(edit rng, club, past_cups)
     for _ in 0..50 {
       model.step(edit rng, club)
       model.compare()
     }
   })
+}
+
+test "the server agrees with a plain model of the club" {
+  set_time_limit(5m)
+  take_steps(each(0..12), ["Old Cup"])
+}
+
+test "the server agrees with the model when past wins name the club's own cups" {
+  set_time_limit(5m)
+  take_steps(each(12..20), ["Old Cup", "Cup 0", " CUP 1", "cup 2 "])
 }
