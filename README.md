@@ -82,12 +82,12 @@ The proofs stop at the database. They don't cover the SQL that finds the placing
 **Checked by the database at each commit,** whichever route made the change:
 - No novice cup is recorded for an earlier winner.
 - No year is awarded while an earlier one with shows is open.
-- An awarded year's shows stay published. Its saved tables and winners are never edited, and are deleted only by reopening it. That nothing is added to them later is only tested.
+- An awarded year's shows stay published. Its saved tables and winners are never edited, and are deleted only by reopening it. That its cups gain no other winner, even by `POST /winners`, is only tested.
 - Placings change only while a show is being judged, and a published show's prizes don't change. An exhibit keeps its owner, and a show its year.
 - In a class, no exhibit takes two places and no place goes to two exhibits.
 
 **Only tested:**
-- The SQL, and that valid requests are accepted. Beside the scenes, src/plain_club.tests takes 600 random steps on both the server and a plain model, such as judging, moving a class, recording a win, awarding and reopening. It compares the cups, winners and prize money after each.
+- The SQL, and that valid requests are accepted. Beside the scenes, src/plain_club.tests takes 1,000 random steps on both the server and a plain model, such as judging, moving a class, recording a win, awarding and reopening. It compares the cups, winners and prize money after each.
 - That a judge can't tell whose an exhibit is, or see an entry arrive (src/judging.tests), and that each role can do only its own job (src/main.tests).
 - That no request panics or breaks one of the database's rules. Two searches in src/main.tests try every route that writes between them. The first reports some routes as not tested: the second is the one that awards and reopens years, withdraws exhibits and removes past wins.
 - That a year is awarded whole or not at all, even with races and crashes.

@@ -4,11 +4,12 @@
 import error
 import json { AsText }
 import sql { Row }
+import unicode { name_key }
 import server/db { Tx }
 import server/http
 import server/verbs { Verbs }
-import ./access { Secretary }
-import ./cups
+import ./access { Insider, Secretary }
+import ./cups { Cup }
 import ./fields { Year }
 import ./season
 import ./shows { Stage }
@@ -37,10 +38,13 @@ data AwardedWin is Row {
 fn award(secretary: Secretary, edit tx: Tx, year: Year) {
   require_ready(edit tx, year)
   insider = access.as_insider(secretary)
+  every_cup = cups.all(insider, edit tx)
+  require_unwon(insider, edit tx, year, every_cup)
+
   whole_year = season.load(insider, edit tx, year)
   tx.execute("insert into {access.editable_awarded_years(secretary)} (year) values ({year})")
 
-  for cup in cups.all(insider, edit tx) {
+  for cup in every_cup {
     cup_table = trophies.work_out(cup, whole_year)
     trophy = cup_table.trophy()
     wins = trophy.winners.map(winner => AwardedWin {
@@ -85,6 +89,18 @@ fn require_ready(edit tx: Tx, year: Year) {
     fail error.conflict(
       "An earlier year's cups have to be awarded first.",
       code: "earlier_year_open",
+    )
+  }
+}
+
+// A win that was recorded by hand would stay on the roll, beside the cup's real winners.
+fn require_unwon(insider: Insider, edit tx: Tx, year: Year, every_cup: [Cup]) {
+  names = Set.of(every_cup.map(cup => name_key(cup.definition.value.name)))
+  recorded = tx.all<Text>("select cup from {access.winners(insider)} where year = {year}")
+  if recorded.any(name => names.has(name_key(name))) {
+    fail error.conflict(
+      "One of the cups already has a winner recorded for that year. Remove that win first.",
+      code: "already_won",
     )
   }
 }

@@ -297,16 +297,15 @@ fn Model.set_birth(edit self, member: Int, born: Int) {
   @born[member] = born
 }
 
+fn Model.has_cup(self, name: Str) -> Bool { @cups.any(cup => is_same_cup(cup.name, name)) }
+
 fn Model.record_win(edit self, member: scenes.Person, year: Int, cup: Str) {
   win = Win { year, member: member.id, cup, is_awarded: false, is_novice_cup: false }
   holds_novice_cup =
     @wins.any(each => each.member == member.id and each.is_novice_cup and each.year > year)
-  if is_accepted(
-    scenes.record_win(member, year, cup),
-    not holds_novice_cup and not @wins.has(win),
-  ) {
-    @wins.push(win)
-  }
+  is_settled = @awarded.has(year) and @has_cup(cup)
+  is_allowed = not (holds_novice_cup or is_settled or @wins.has(win))
+  if is_accepted(scenes.record_win(member, year, cup), is_allowed) { @wins.push(win) }
 }
 
 fn Model.remove_win(edit self, edit rng: Rng) {
@@ -324,6 +323,7 @@ fn Model.award(edit self, year: Int) {
   is_ready = not @awarded.has(year)
     and @shows.all(show => show.year != year or show.is_published)
     and @shows.all(show => show.year >= year or @awarded.has(show.year))
+    and not @wins.any(win => win.year == year and @has_cup(win.cup))
   if not is_accepted(scenes.award(year), is_ready) { return }
 
   outcomes = @outcomes(year)

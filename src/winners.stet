@@ -3,6 +3,7 @@
 import error
 import json { Json }
 import sql { Row }
+import unicode { name_key }
 import server/db { Page, Tx }
 import server/http { Created }
 import server/owned
@@ -40,6 +41,7 @@ fn add_win(secretary: Secretary, edit tx: Tx, win: PastWin) -> Created<Added> {
 
   // A mistyped year that's still to come would leave the member a novice.
   calendar.require_begun(edit tx, win.year)
+  require_not_awarded(access.as_insider(secretary), edit tx, win)
 
   Created(row.required(tx.execute_one<Added>("""
     insert into {access.editable_winners(secretary)} (year, cup, member_id)
@@ -47,10 +49,22 @@ fn add_win(secretary: Secretary, edit tx: Tx, win: PastWin) -> Created<Added> {
     """)))
 }
 
+// An awarded year still takes a win for a cup that isn't worked out here.
+fn require_not_awarded(insider: Insider, edit tx: Tx, win: PastWin) {
+  awarded = tx.all<Text>(
+    "select trophy::json ->> 'name' from {access.awarded_cups(insider)} where year = {win.year}"
+  )
+  if awarded.any(name => name_key(name) == name_key(win.cup)) { fail awarded_here() }
+}
+
+fn awarded_here() -> error.Error {
+  error.conflict("That cup was awarded here. Reopen its year instead.", code: "year_closed")
+}
+
 fn remove_win(secretary: Secretary, edit tx: Tx, id: Int) {
   winners = access.editable_winners(secretary)
   if error.found(tx.one<Bool>("select awarded_year is not null from {winners} where id = {id}")) {
-    fail error.conflict("That cup was awarded here. Reopen its year instead.", code: "year_closed")
+    fail awarded_here()
   }
 
   tx.must_change("delete from {winners} where id = {id}")

@@ -59,4 +59,6 @@ with club.running() as server:
         timed(server, "GET", path)
     for part in ["classes", "exhibits", "results"]:
         timed(server, "GET", f"/shows/1/{part}")
+    another = {"year": 2026, "cup": long_name(CUPS - 1), "member_id": members[0]}
+    assert server.call("POST", "/winners", another, status=409)["code"] == "year_closed"
     timed(server, "DELETE", "/years/2026/awards")
