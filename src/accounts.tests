@@ -33,6 +33,13 @@ test "only a secretary hands out tokens, and a new token ends the last one" {
   })
 }
 
+test "the first secretary isn't given a new token, since it couldn't end ADMIN_TOKEN" {
+  with_server(() => {
+    sam = add_person("Sam", "secretary")
+    expect is_conflict(sam.client.post("/accounts/1/token", ""), "token_is_a_setting")
+  })
+}
+
 test "a name and a year of birth can be corrected, but not a role" {
   with_server(() => {
     (ann, _) = (add_person("An"), add_person("Bo"))
