@@ -203,5 +203,9 @@ pub Migrations is db.Schema {
         """,
     ),
     db_rules.on_update("shows_keep_their_year", "show", "new.year = old.year"),
+
+    // An account has one token, and the first secretary's is ADMIN_TOKEN.
+    db.step("clear_admin_token_hash", "update account set token_hash = null where id = 1"),
+    db_rules.always("admin_has_no_stored_token", "account", "id <> 1 or token_hash is null"),
   ]
 }
