@@ -34,7 +34,7 @@ It listens on 127.0.0.1:8080, unless you set HOST and PORT. To try it on a devel
 | Route | Who | What |
 |-|-|-|
 | `GET, POST /accounts`, `PUT /accounts/:id` | secretary | `name`, an optional year `born`, and for a new one its `role`: `member`, `judge` or `secretary` |
-| `POST /accounts/:id/token` | secretary | A new token, which ends the last one |
+| `POST /accounts/:id/token` | secretary | A new token, which ends the last one. For account 1, change ADMIN_TOKEN and restart instead |
 | `GET /classes` | all | The club's classes |
 | `POST /classes`, `PUT /classes/:id` | secretary | `name` and `section` |
 | `GET /years/:year/shows`, `GET /shows/:id/classes` | all | The shows, and each one's schedule, with the classes that await judging |

@@ -59,6 +59,10 @@ fn correct_account(secretary: Secretary, edit tx: Tx, id: Int, new: Correction) 
 
 // The account's last token stops working.
 fn replace_token(secretary: Secretary, edit tx: Tx, id: Int) -> http.Response {
+  if id == access.admin_id {
+    fail error.conflict("To replace that token, change ADMIN_TOKEN.", code: "token_is_a_setting")
+  }
+
   token = auth.new_token()
   tx.must_change(
     "update {access.accounts(secretary)} set token_hash = {token.hash} where id = {id}"
