@@ -1,6 +1,7 @@
 import keys
-import server/scenarios { anonymous }
-import ./scenes { add_person, is_conflict, secretary, with_server }
+import tasks
+import server/scenarios { Reply, anonymous, wait }
+import ./scenes { Person, add_person, is_conflict, secretary, with_server }
 
 with scenarios, Keys, keys.KeyChecks = scenes.server_keys()
 
@@ -61,5 +62,27 @@ test "a year of birth that hasn't begun is refused" {
     path = "/accounts/{add_person("Ann").id}"
     expect secretary().put(path, `{"name":"Ann","born":2028}`).text_at("code") == "future_year"
     expect secretary().put(path, `{"name":"Ann","born":2027}`).status() == 204
+  })
+}
+
+// ## A token that ends during a request
+
+// The person is signed in, and then their token is replaced before the body has all arrived.
+fn Person.call_as_token_ends(self, method: Str, path: Str, body: Str) -> Reply {
+  (reply, _) = tasks.all(
+    () => @client.with_slow_body(1s).call(method, path, body),
+    () => {
+      wait(100ms)
+      expect secretary().post("/accounts/{@id}/token", "").status() == 201
+    },
+  )
+
+  reply
+}
+
+test "a secretary whose token is replaced can't use it to get another" {
+  with_server(() => {
+    sam = add_person("Sam", "secretary")
+    expect sam.call_as_token_ends("POST", "/accounts/{sam.id}/token", "\{}").status() == 401
   })
 }
