@@ -86,3 +86,44 @@ test "a secretary whose token is replaced can't use it to get another" {
     expect sam.call_as_token_ends("POST", "/accounts/{sam.id}/token", "\{}").status() == 401
   })
 }
+
+// The caller is checked before the path's rows and the body, so those needn't be valid.
+const writes_by_role: List<(Str, List<Str>)> = [
+  ("judge", ["PUT /shows/1/classes/1/judging"]),
+  ("member", ["POST /shows/1/classes/1/exhibits", "DELETE /shows/1/classes/1/exhibits/1"]),
+  (
+    "secretary",
+    [
+      "POST /accounts",
+      "PUT /accounts/1",
+      "POST /accounts/2/token",
+      "POST /classes",
+      "PUT /classes/1",
+      "POST /shows",
+      "PUT /shows/1",
+      "DELETE /shows/1",
+      "PUT /shows/1/stage",
+      "PUT /shows/1/classes/1",
+      "DELETE /shows/1/classes/1",
+      "POST /shows/1/classes/1/exhibits",
+      "DELETE /shows/1/classes/1/exhibits/1",
+      "POST /cups",
+      "PUT /cups/1",
+      "DELETE /cups/1",
+      "POST /winners",
+      "DELETE /winners/1",
+      "POST /years/2027/awards",
+      "DELETE /years/2027/awards",
+    ],
+  ),
+]
+
+test "no write begins once its token is replaced, whatever the role or the route" {
+  (role, routes) = each(writes_by_role)
+  with_server(() => {
+    for route in routes {
+      [method, path] = route.words().list() else panic("a route is a method and a path")
+      expect add_person(route, role).call_as_token_ends(method, path, "\{}").status() == 401
+    }
+  })
+}
