@@ -16,6 +16,7 @@
 
 ## Other rules
 - Only members exhibit, and an account's role never changes. A secretary who exhibits has a member's account too.
+- Once a token is replaced, no write begins with it, even from a request that had already signed in. One whose transaction is under way may finish.
 - Two accounts in one role, two classes or two cups can't have the same name, ignoring case and outer spaces. Sections are compared in the same way.
 - A show belongs to the calendar year of its date, and can't move to another.
 - Exhibits are entered and withdrawn only at a show's `entries` stage, and are seen and placed by judges only at `judging`. A schedule can change until the show is published.

@@ -90,6 +90,7 @@ The proofs stop at the database. They don't cover the SQL that finds the placing
 - The SQL, and that valid requests are accepted. Beside the scenes, src/plain_club.tests takes 1,000 random steps on both the server and a plain model, such as judging, moving a class, recording a win, awarding and reopening. It compares the cups, winners and prize money after each.
 - That a judge can't tell whose an exhibit is, or see an entry arrive (src/judging.tests), and that each role can do only its own job (src/main.tests).
 - That no request panics or breaks one of the database's rules. Two searches in src/main.tests try every route that writes between them. The first reports some routes as not tested: the second is the one that awards and reopens years, withdraws exhibits and removes past wins.
+- That a replaced token can't begin a write (src/accounts.tests).
 - That a year is awarded whole or not at all, even with races and crashes.
 
 The scripts in test/ run the built server, with many callers at once and with the largest club that the quotas allow. That club's cups take about 8 s and 600 MB to award.

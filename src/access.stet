@@ -6,6 +6,7 @@ import json { Json }
 import keys
 import sql { Everyone, Row, Rows, Writable }
 import server/auth
+import server/db { Tx }
 import server/http
 import server/row_ids
 import server/tables
@@ -20,37 +21,59 @@ pub type Role = judge | member | secretary
 pub Role is Json
 pub Role is Row
 
-// Anyone who has signed in, including a judge.
-pub type User = http.SignedIn<Text>
+// The account that a request signed in to. There's no `token_hash` if it used ADMIN_TOKEN.
+pub type Bearer { account_id: Int, token_hash: [u8; 32]? }
 
-pub type Secretary = http.Staff<Text>
+fn Bearer.name(self) -> Text { "{@account_id}" }
+
+// A token can be replaced after its request has signed in. So each kind of caller who can write is
+// checked again, in the request's own transaction.
+fn Bearer.require_current(self, edit tx: Tx) {
+  hash = @token_hash else return
+  if tx.one<Int>("select id from {Accounts.rows()} where token_hash = {hash}") != @account_id {
+    fail error.new(401, "That token has been replaced.", code: "token_replaced")
+  }
+}
+
+// Anyone who has signed in, including a judge. It reaches no table that can be written.
+pub type User = http.SignedIn<Bearer>
+
+pub check Secretary { id: Int }
+
+pub Secretary is verbs.Caller<Bearer> {
+  checks = ["current token"]
+  fn admit(take by: http.Staff<Bearer>, _given: (), edit tx: Tx) -> Secretary {
+    by.id.require_current(edit tx)
+    Secretary { id: by.id.account_id }
+  }
+}
 
 // A member or a secretary. These are the people who may be shown whose an exhibit is.
 pub check Insider { id: Int, is_secretary: Bool }
 
-pub Insider is verbs.Caller<Text> {
-  checks = ["not a judge"]
+pub Insider is verbs.Caller<Bearer> {
+  checks = ["current token", "not a judge"]
   role = Int(Role.member)
-  fn admit(take by: User, _given: (), edit _tx: verbs.NoDatabase) -> Insider {
-    Insider { id: account_id(by.id), is_secretary: by.role == Int(Role.secretary) }
+  fn admit(take by: User, _given: (), edit tx: Tx) -> Insider {
+    by.id.require_current(edit tx)
+    Insider { id: by.id.account_id, is_secretary: by.role == Int(Role.secretary) }
   }
 }
 
 pub fn as_insider(secretary: Secretary) -> Insider {
-  Insider { id: account_id(secretary.id), is_secretary: true }
+  Insider { id: secretary.id, is_secretary: true }
 }
-
-fn account_id(caller_id: Str) -> Int { caller_id.to_int() else panic("sign_in gives a number") }
 
 pub fn is_judge(user: User) -> Bool { user.role == Int(Role.judge) }
 
 pub check Judge {}
 
 // A higher rank isn't enough, since members and secretaries can see names.
-pub Judge is verbs.Caller<Text> {
-  checks = ["judge"]
-  fn admit(take by: User, _given: (), edit _tx: verbs.NoDatabase) -> Judge {
+pub Judge is verbs.Caller<Bearer> {
+  checks = ["current token", "judge"]
+  fn admit(take by: User, _given: (), edit tx: Tx) -> Judge {
     if not is_judge(by) { fail error.forbidden() }
+    by.id.require_current(edit tx)
     Judge {}
   }
 }
@@ -61,19 +84,20 @@ pub const admin_id = 1
 data TokenOwner is Row { id: Int, role: Role }
 
 // The first secretary's token is a setting. Every other is stored, as its hash.
-pub fn sign_in(request: http.SignInRequest, admin_token: keys.Key) -> auth.SignIn<Text> {
+pub fn sign_in(request: http.SignInRequest, admin_token: keys.Key) -> auth.SignIn<Bearer> {
   proof = auth.verify_key("ADMIN_TOKEN", request.bearer(), admin_token) catch e {
     return auth.key_unavailable(e)
   }
 
   if proof is not none {
-    return auth.by_proof_lookup(proof, _ => :found("{admin_id}", Int(Role.secretary)))
+    admin = Bearer { account_id: admin_id, token_hash: none }
+    return auth.by_proof_lookup_with_id(proof, _ => :found(admin, Int(Role.secretary)), Bearer.name)
   }
 
-  auth.by_hash(request.bearer(), hash => {
+  auth.by_hash_with_id(request.bearer(), hash => {
     owner = Accounts.whole().find_by_token<TokenOwner>("token_hash", hash) else return :unknown
-    :found("{owner.id}", Int(owner.role))
-  })
+    :found(Bearer { account_id: owner.id, token_hash: hash }, Int(owner.role))
+  }, Bearer.name)
 }
 
 // ## Accounts

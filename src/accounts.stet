@@ -9,12 +9,12 @@ import server/http { Created }
 import server/row
 import server/row_ids { Id }
 import server/verbs { Verbs }
-import ./access { Accounts, Role, Secretary }
+import ./access { Accounts, Bearer, Role, Secretary }
 import ./calendar
 import ./fields { Name, Year }
 import ./quota
 
-pub fn add_routes(edit router: http.Router<Text>) {
+pub fn add_routes(edit router: http.Router<Bearer>) {
   router.change("POST /accounts", add_account)
   router.read("GET /accounts", list_accounts)
   router.change("PUT /accounts/:id", correct_account)

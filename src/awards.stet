@@ -8,14 +8,14 @@ import unicode { name_key }
 import server/db { Tx }
 import server/http
 import server/verbs { Verbs }
-import ./access { Insider, Secretary }
+import ./access { Bearer, Insider, Secretary }
 import ./cups { Cup }
 import ./fields { Year }
 import ./season
 import ./shows { Stage }
 import ./trophies { CupTable, Trophy }
 
-pub fn add_routes(edit router: http.Router<Text>) {
+pub fn add_routes(edit router: http.Router<Bearer>) {
   router.change("POST /years/:year/awards", award)
   router.change("DELETE /years/:year/awards", reopen)
 }

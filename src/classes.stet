@@ -9,11 +9,11 @@ import server/http { Created }
 import server/row
 import server/row_ids { Id }
 import server/verbs { Verbs }
-import ./access { Classes, Secretary, User }
+import ./access { Bearer, Classes, Secretary, User }
 import ./fields { Name }
 import ./quota
 
-pub fn add_routes(edit router: http.Router<Text>) {
+pub fn add_routes(edit router: http.Router<Bearer>) {
   router.read("GET /classes", list_classes)
   router.change("POST /classes", add_class)
   router.change("PUT /classes/:id", correct_class)

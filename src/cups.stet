@@ -8,7 +8,7 @@ import server/db { Tx }
 import server/http { Created }
 import server/row
 import server/verbs { Verbs }
-import ./access { Insider, Secretary }
+import ./access { Bearer, Insider, Secretary }
 import ./eligibility { Age, Limits }
 import ./fields { Name }
 import ./money { Prize }
@@ -16,7 +16,7 @@ import ./quota
 import ./scoring { Counting, Positive, Scale, TieBasis }
 import ./standings { Terms }
 
-pub fn add_routes(edit router: http.Router<Text>) {
+pub fn add_routes(edit router: http.Router<Bearer>) {
   router.query("GET /cups", all)
   router.change("POST /cups", add_cup)
   router.change("PUT /cups/:id", redefine_cup)

@@ -8,11 +8,11 @@ import server/http { Created }
 import server/owned
 import server/row
 import server/verbs { Verbs }
-import ./access { Insider, Member }
+import ./access { Bearer, Insider, Member }
 import ./quota
 import ./shows
 
-pub fn add_routes(edit router: http.Router<Text>) {
+pub fn add_routes(edit router: http.Router<Bearer>) {
   router.query("GET /shows/:id/exhibits", list_exhibits)
   router.change("POST /shows/:id/classes/:class_id/exhibits", enter)
   router.change("DELETE /shows/:id/classes/:class_id/exhibits/:number", withdraw)

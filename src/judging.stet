@@ -5,11 +5,11 @@ import sql { Row }
 import server/db { Tx }
 import server/http
 import server/verbs { Verbs }
-import ./access { Judge }
+import ./access { Bearer, Judge }
 import ./scoring { Place }
 import ./shows
 
-pub fn add_routes(edit router: http.Router<Text>) {
+pub fn add_routes(edit router: http.Router<Bearer>) {
   router.query("GET /shows/:id/classes/:class_id/judging", show_sheet)
   router.change("PUT /shows/:id/classes/:class_id/judging", place_exhibits)
 }

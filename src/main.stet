@@ -8,7 +8,7 @@ import system
 import server/config
 import server/db { Db }
 import server/http
-import ./access { Role }
+import ./access { Bearer, Role }
 import ./accounts
 import ./awards
 import ./classes
@@ -22,7 +22,7 @@ import ./shows
 import ./trophies
 import ./winners
 
-fn add_routes(edit router: http.Router<Text>) {
+fn add_routes(edit router: http.Router<Bearer>) {
   accounts.add_routes(edit router)
   classes.add_routes(edit router)
   shows.add_routes(edit router)

@@ -4,12 +4,12 @@ import sql { Row }
 import server/db { Tx }
 import server/http
 import server/verbs { Verbs }
-import ./access { Insider }
+import ./access { Bearer, Insider }
 import ./fields { Year }
 import ./money { Money }
 import ./trophies { Trophy }
 
-pub fn add_routes(edit router: http.Router<Text>) {
+pub fn add_routes(edit router: http.Router<Bearer>) {
   router.query("GET /years/:year/prize-money", prize_money)
 }
 

@@ -4,12 +4,12 @@ import sql { Row }
 import server/db { Tx }
 import server/http
 import server/verbs { Verbs }
-import ./access { Insider }
+import ./access { Bearer, Insider }
 import ./money { Money }
 import ./scoring { Place }
 import ./shows
 
-pub fn add_routes(edit router: http.Router<Text>) {
+pub fn add_routes(edit router: http.Router<Bearer>) {
   router.query("GET /shows/:id/results", list_results)
 }
 

@@ -8,12 +8,12 @@ import server/http { Created }
 import server/row
 import server/row_ids { Id }
 import server/verbs { Verbs }
-import ./access { Secretary, Shows, User }
+import ./access { Bearer, Secretary, Shows, User }
 import ./fields { Name, Year }
 import ./money { Money, Prize }
 import ./quota
 
-pub fn add_routes(edit router: http.Router<Text>) {
+pub fn add_routes(edit router: http.Router<Bearer>) {
   router.read("GET /years/:year/shows", list_shows)
   router.change("POST /shows", add_show)
   router.change("PUT /shows/:id", correct_show)

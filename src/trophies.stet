@@ -7,14 +7,14 @@ import tasks
 import server/db { Tx }
 import server/http
 import server/verbs { Verbs }
-import ./access { Insider }
+import ./access { Bearer, Insider }
 import ./cups { Cup }
 import ./fields { Year }
 import ./ranking { Ranked, TieBreak, explains }
 import ./season
 import ./standings { Season, Standings, Winner }
 
-pub fn add_routes(edit router: http.Router<Text>) {
+pub fn add_routes(edit router: http.Router<Bearer>) {
   router.query("GET /years/:year/cups", trophy_table)
   router.query("GET /years/:year/cups/:id", cup_table)
 }

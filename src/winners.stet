@@ -9,11 +9,11 @@ import server/http { Created }
 import server/owned
 import server/row
 import server/verbs { Verbs }
-import ./access { Insider, Secretary }
+import ./access { Bearer, Insider, Secretary }
 import ./calendar
 import ./fields { Name, Year }
 
-pub fn add_routes(edit router: http.Router<Text>) {
+pub fn add_routes(edit router: http.Router<Bearer>) {
   router.read("GET /winners", list_winners)
   router.change("POST /winners", add_win)
   router.change("DELETE /winners/:id", remove_win)
