@@ -5,6 +5,12 @@
 - **Does a cup's variety have to be among the results that it counts?** No. Variety is a qualification, met by all of a member's placings in the cup's classes. The best results are then counted whatever their classes.
 - **Which firsts, seconds and thirds break a tie?** The order is the same for every cup, but each cup says whether it looks at only the counted results (the default) or at all of the member's results in its classes. A member's second exhibit in a class is never looked at.
 - **What is prize money?** Each class at a show pays for its three places, even two to one member, and each cup may have a purse. Joint winners get equal shares, and the odd pennies stay with the club.
+- **Should exhibits be numbered at random?** They're numbered in order of entry. A judge sees no names, but one who knows who entered first can guess whose number 1 is, and a member's exhibits often have numbers in a row. Random numbers would hide that.
+- **Should moving a class be refused if it leaves a cup impossible to win?** It's accepted, so even correcting a section's spelling can leave a cup with too few sections and no winner. Its standings then give everyone `too_few_sections`. Refusing would make the secretary change the cup first.
+- **Has someone won a cup if their year was never awarded?** No. So if last year is left open, this year's provisional table can show its leader taking a novice cup. This year can't be awarded until last year is, which corrects that. The table could count those leaders instead, or warn.
+- **Should a win that's recorded by hand obey the novice rule?** It's taken on trust, since a cup's terms may have been different then. So the roll can show an earlier winner with a cup that's now for novices.
+- **Is a secretary trusted not to judge?** Yes. They issue the judges' tokens, so they could use one.
+- **Should a member's requests be limited?** They aren't, and the remedy is to replace that member's token. One who enters and withdraws in a loop stores about 500 idempotency keys a second, each for a day.
 
 ## What must always hold
 1. Only my best exhibit in a class earns me cup points, and a cup counts my best results.
@@ -21,7 +27,7 @@
 - A show belongs to the calendar year of its date, and can't move to another.
 - Exhibits are entered and withdrawn only at a show's `entries` stage, and are seen and placed by judges only at `judging`. A schedule can change until the show is published.
 - While a show's entries are open, a judge is told that none of its classes awaits judging, so that they can't see an entry arrive.
-- Exhibits are numbered from 1 within a class at a show, and a withdrawn number isn't used again.
+- Exhibits are numbered from 1 within a class at a show, and a withdrawn number isn't used again, unless the class is dropped from the show and added afresh.
 - Any judge may place any class, and may withhold a place. The last placings sent replace the earlier ones.
 - A show can't be published until every class with exhibits has been judged. It can go back to an earlier stage, and a late entry then has its class judged again.
 - A placed exhibit can't be withdrawn, and a class with exhibits can't be dropped. A show can be canceled, with its entries, only at the `entries` stage and with nothing placed.

@@ -80,7 +80,7 @@ A PUT replaces the whole record. Exhibits and winners come in pages, so pass a p
 The proofs stop at the database. They don't cover the SQL that finds the placings, sections, terms, earlier wins and prizes, or saving an awarded year and reading it back. Nor do they say that a request succeeds.
 
 **Checked by the database at each commit,** whichever route made the change:
-- No novice cup is recorded for an earlier winner.
+- No novice cup is awarded to an earlier winner. A win that's recorded by hand isn't checked against its cup's terms.
 - No year is awarded while an earlier one with shows is open.
 - An awarded year's shows stay published. Its saved tables and winners are never edited, and are deleted only by reopening it. That its cups gain no other winner, even by `POST /winners`, is only tested.
 - Placings change only while a show is being judged, and a published show's prizes don't change. An exhibit keeps its owner, and a show its year.
@@ -88,9 +88,9 @@ The proofs stop at the database. They don't cover the SQL that finds the placing
 
 **Only tested:**
 - The SQL, and that valid requests are accepted. Beside the scenes, src/plain_club.tests takes 1,000 random steps on both the server and a plain model, such as judging, moving a class, recording a win, awarding and reopening. It compares the cups, winners and prize money after each.
-- That a judge can't tell whose an exhibit is, or see an entry arrive (src/judging.tests), and that each role can do only its own job (src/main.tests).
+- That nothing a judge is sent depends on whose an exhibit is, or shows an entry as it arrives (src/judging.tests), and that each role can do only its own job (src/main.tests).
 - That no request panics or breaks one of the database's rules. Two searches in src/main.tests try every route that writes between them. The first reports some routes as not tested: the second is the one that awards and reopens years, withdraws exhibits and removes past wins.
 - That a replaced token can't begin a write (src/accounts.tests).
 - That a year is awarded whole or not at all, even with races and crashes.
 
-The scripts in test/ run the built server, with many callers at once and with the largest club that the quotas allow. That club's cups take about 8 s and 600 MB to award.
+The scripts in test/ run the built server, with many callers at once and with the largest club that the quotas allow. That club's cups take about 8 s and 600 MB to award. Until then, dozens of requests at once for its year's tables can take 2 GB, and some get 503.

@@ -1,5 +1,5 @@
-// Members enter exhibits. Each is numbered within its class, so that a judge can't tell from the
-// numbers that two exhibits are the same member's.
+// Members enter exhibits. Each is numbered within its class, in order of entry, so a member has no
+// number of their own for a judge to follow from class to class.
 import error
 import json { Json }
 import sql { Row }
