@@ -1,10 +1,13 @@
 import json
 import keys
+import random
 import sql
+import tasks
 import server/scenarios { Reply }
 import ./scenes {
   add_class, add_cup, is_conflict, record_win, secretary, with_club, with_old_rows, with_server,
 }
+import ./spellings { respell }
 
 with scenarios, Keys, keys.KeyChecks = scenes.server_keys()
 
@@ -72,6 +75,85 @@ test "a stray space doesn't give an awarded cup a second winner" {
   })
 }
 
+// ## Any spelling
+
+// No two of these are the same name. The last begins with a Cyrillic letter.
+const different: List<Text> = [
+  "Ann Lee",
+  "AnnLee",
+  "An n Lee",
+  "Zoë Day",
+  "Zoe Day",
+  "\u{410}nn Lee",
+]
+
+test "a name is refused exactly when another record of its kind has it, however it's typed" {
+  var rng = random.new(each(0..4))
+  with_club(_ => {
+    for kind in Kind.all {
+      var held = Map<Int, Text>()  // By id.
+      for _ in 0..30 {
+        name = different[rng.below(different.size)]
+        typed = respell(edit rng, name)
+        renamed: Int? = held.keys().get(rng.below(4))
+        reply = if renamed is some(id) { kind.correct(id, typed) } else { kind.add(typed) }
+        if held.any((id, own) => own == name and id != renamed) {
+          expect is_conflict(reply, "name_taken")
+          continue
+        }
+
+        expect reply.status() == if renamed is none { 201 } else { 204 }
+        expect secretary().get(kind.path).contains(typed)
+        held[renamed else reply.int_at("id")] = name
+      }
+    }
+  })
+}
+
+test "of the requests that want one name at once, only one gets it" {
+  kind = each(Kind.all)
+  with_club(_ => {
+    ids = [kind.add("First").int_at("id"), kind.add("Second").int_at("id")]
+    replies = tasks.map_index(4, at => {
+      name = "Ann {" ".repeat(at)}Lee"
+      if ids.get(at) is some(id) { kind.correct(id, name) } else { kind.add(name) }
+    })
+
+    expect replies.count(reply => reply.status() is 201 | 204) == 1
+    expect replies.count(reply => is_conflict(reply, "name_taken")) == 3
+  })
+}
+
+// Every place where a name is sent, which is marked by a ?.
+const named_in: List<(Str, Str, Str)> = [
+  ("POST", "/accounts", `{"name":?,"role":"member"}`),
+  ("PUT", "/accounts/2", `{"name":?}`),
+  ("POST", "/classes", `{"name":?,"section":"Fruit"}`),
+  ("PUT", "/classes/1", `{"name":?,"section":"Fruit"}`),
+  ("POST", "/classes", `{"name":"Plums","section":?}`),
+  ("PUT", "/classes/2", `{"name":"Leeks","section":?}`),
+  ("POST", "/cups", `{"name":?,"class_ids":[1]}`),
+  ("PUT", "/cups/1", `{"name":?,"class_ids":[1]}`),
+  ("POST", "/shows", `{"name":?,"held_on":"2026-08-15"}`),
+  ("PUT", "/shows/1", `{"name":?,"held_on":"2026-08-15"}`),
+  ("POST", "/winners", `{"year":2010,"cup":?,"member_id":3}`),
+]
+
+test "no route takes a new name that shows nothing" {
+  var rng = random.new(0)
+  with_club(_ => {
+    _ = (add_cup("Onion Cup", `"class_ids":[1]`), scenes.add_show("2026-08-15", []))
+    for at, (method, path, body) in named_in {
+      for _ in 0..8 {
+        blank = json.quote(spellings.padding(edit rng))
+        expect secretary().call(method, path, body.replace("?", blank)).status() == 400
+      }
+
+      expect secretary().call(method, path, body.replace("?", "\"{at}\"")).status() is 201 | 204
+    }
+  })
+}
+
 // ## What was already stored
 
 // Rows 2 and 3 of each table match.
@@ -116,5 +198,32 @@ test "stored sections are compared in the new way" {
       (scenes.add_person("Jo", "judge"), scenes.add_person("Bo"), scenes.add_person("Di"))
     _ = scenes.hold_show(jo, "2026-08-15", [(1, [bo, di]), (2, [bo]), (3, [di])])
     expect scenes.winners_of(2026) == "Bo | Bo | Bo | Bo | Di"
+  })
+}
+
+const blanks: Sql = """
+  insert into account (name, name_key, role)
+    values (chr(8203), chr(8203), 'member'), (chr(173), chr(173), 'member');
+  insert into class (name, name_key, section, section_key)
+    values (chr(8203), chr(8203), 'Fruit', 'fruit'), ('Leeks', 'leeks', chr(8203), chr(8203));
+  insert into cup (name, name_key, first_points, second_points, third_points, ties_on,
+      min_classes, min_sections, novices_only, purse)
+    values (chr(8203), chr(8203), 3, 2, 1, 'counted_results', 1, 1, false, 0);
+  insert into cup_class values (1, 1);
+  insert into show (name, held_on) values (chr(8203), '2026-06-13')
+  """
+
+test "a stored name that's now blank can be kept, and its cup awarded" {
+  with_old_rows(blanks, () => {
+    for (method, path, body) in named_in {
+      if method != "PUT" { continue }
+      expect secretary().put(path, body.replace("?", json.quote("\u{200b}"))).status() == 204
+    }
+
+    (jo, bo) = (scenes.add_person("Jo", "judge"), scenes.add_person("Bo"))
+    _ = scenes.hold_show(jo, "2025-08-16", [(1, [bo])])
+    expect scenes.award(2025).status() == 204
+    expect secretary().get("/years/2025/cups/1").text_at("cup.name") == "\u{200b}"
+    expect scenes.winners_of(2025) == "Bo"
   })
 }

@@ -6,6 +6,7 @@ import keys
 import random { Rng }
 import server/scenarios { Reply }
 import ./scenes { Club, secretary, set_stage, with_club }
+import ./spellings { are_alike, respell }
 
 with scenarios, Keys, keys.KeyChecks = scenes.server_keys()
 
@@ -16,6 +17,7 @@ with scenarios, Keys, keys.KeyChecks = scenes.server_keys()
 const members: List<Int> = [3, 4, 5]
 const years: List<Int> = [2025, 2026]
 const place_names: List<Text> = ["first", "second", "third"]
+const section_names: List<Text> = ["Vegetables", "Flowers", "Pot plants"]
 const class_prizes: List<Int> = [300, 200, 50]
 
 // Every class has four exhibits, so one member has two.
@@ -55,7 +57,7 @@ data Outcome {
 data Model {
   shows: List<Show> = [],
   cups: List<Cup> = [],
-  is_flower: [Bool; 3] = [false, false, true],
+  sections: List<Text> = ["Vegetables", "Vegetables", "Flowers"],
   born: Map<Int, Int> = Map(),
   wins: List<Win> = [],
   past_cups: List<Text>,  // The names that wins are recorded under.
@@ -67,7 +69,7 @@ fn Model.published(self, year: Int) -> List<Show> {
 }
 
 fn Model.count_sections(self, class_ids: [Int]) -> Int {
-  Set.of(class_ids.map(id => @is_flower[id - 1])).size
+  Set.of(class_ids.map(id => @sections[id - 1])).size
 }
 
 fn Model.line(self, cup: Cup, year: Int, member: Int) -> Line? {
@@ -192,14 +194,12 @@ data ServedWin is Json { id: Int, year: Int, member_id: Int, cup: Text }
 
 fn served_wins() -> List<ServedWin> { fetch("/winners").at("items").decode<List<ServedWin>>() }
 
-fn is_same_cup(a: Str, b: Str) -> Bool { a.trim().equals_no_case_ascii(b.trim()) }
-
 // The roll of winners gives an awarded cup to just those whom its trophy table does.
 fn check_roll(year: Int) {
   (roll, trophies) = (served_wins(), fetch("/years/{year}/cups"))
   for trophy in trophies.at("cups").items() {
     name = trophy.at("name").decode<Text>()
-    listed = roll.filter(win => win.year == year and is_same_cup(win.cup, name))
+    listed = roll.filter(win => win.year == year and are_alike(win.cup, name))
     expect listed.map(win => win.member_id).sorted()
       == trophy.at("winners").items().map(each => each.at("member_id").int())
   }
@@ -284,11 +284,11 @@ fn Model.redefine_cup(edit self, edit rng: Rng) {
 }
 
 fn Model.move_class(edit self, edit rng: Rng) {
-  (class, spelling) = (rng.below(3), rng.below(4))
-  section = ["Flowers", " FLOWERS", "Vegetables", "vegetables "][spelling]
-  body = json.object().put("name", "Class {class}").put("section", section).finish()
+  (class, section) = (rng.below(3), section_names[rng.below(3)])
+  typed = respell(edit rng, section)
+  body = json.object().put("name", "Class {class}").put("section", typed).finish()
   expect secretary().put("/classes/{class + 1}", body).status() == 204
-  @is_flower[class] = spelling < 2
+  @sections[class] = section
 }
 
 fn Model.set_birth(edit self, member: Int, born: Int) {
@@ -297,7 +297,7 @@ fn Model.set_birth(edit self, member: Int, born: Int) {
   @born[member] = born
 }
 
-fn Model.has_cup(self, name: Str) -> Bool { @cups.any(cup => is_same_cup(cup.name, name)) }
+fn Model.has_cup(self, name: Str) -> Bool { @cups.any(cup => are_alike(cup.name, name)) }
 
 fn Model.record_win(edit self, member: scenes.Person, year: Int, cup: Str) {
   win = Win { year, member: member.id, cup, is_awarded: false, is_novice_cup: false }
@@ -363,7 +363,11 @@ fn Model.step(edit self, edit rng: Rng, club: Club) {
     3 | 4 => @redefine_cup(edit rng)
     5 => @move_class(edit rng)
     6 => @set_birth(member.id, 2008 + rng.below(4))
-    7 | 8 => @record_win(member, 2024 + rng.below(4), @past_cups[rng.below(@past_cups.size)])
+    7 | 8 => {
+      cup = @past_cups[rng.below(@past_cups.size)]
+      typed = if rng.below(2) == 0 { cup } else { respell(edit rng, cup) }
+      @record_win(member, 2024 + rng.below(4), typed)
+    }
     9 => @remove_win(edit rng)
     10..=12 => @award(year)
     else => @reopen(year)
