@@ -19,11 +19,14 @@
 4. A judge never learns from the service whose an exhibit is, and only a judge places exhibits.
 5. Everyone gets the prize money that they won, and a cup never pays out more than its purse.
 6. Once a year's cups are awarded, they don't change unless the secretary reopens the year.
+7. No request makes two accounts in one role, two classes or two cups match in name when they didn't before.
 
 ## Other rules
 - Only members exhibit, and an account's role never changes. A secretary who exhibits has a member's account too.
 - Once a token is replaced, no write begins with it, even from a request that had already signed in. One whose transaction is under way may finish.
-- Two accounts in one role, two classes or two cups can't have the same name, ignoring case and outer spaces. Sections are compared in the same way.
+- Two accounts in one role, two classes or two cups can't be given the same name. Wherever names or sections are compared, U+00AD, U+200B to U+200D, U+2060 and U+FEFF are ignored, then each run of white space is one space, and case and outer spaces are ignored. Names are shown as typed.
+- A new name or section with nothing left is blank, and gets 400. That includes a show's name, and the cup of a win by hand.
+- A stored name that matches another's, or is blank, can be kept by sending it exactly as it is. Any other spelling is a new name, so it gets `name_taken` while the other record has that name.
 - A show belongs to the calendar year of its date, and can't move to another.
 - Exhibits are entered and withdrawn only at a show's `entries` stage, and are seen and placed by judges only at `judging`. A schedule can change until the show is published.
 - While a show's entries are open, a judge is told that none of its classes awaits judging, so that they can't see an entry arrive.

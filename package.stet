@@ -12,4 +12,7 @@ limits src/main.stet
   only src/awards may use src/access.editable_awarded_years, src/access.editable_awarded_cups
   only src/awards, src/winners may use src/access.editable_winners
 
+  // Names are compared in one way, and only that module reaches them all without a caller.
+  only src/names may use unicode.name_key, src/access.keyed_names, src/access.replace_key
+
   nobody may use db.unchecked

@@ -289,3 +289,25 @@ AwardedCups is tables.Shared { name = "awarded_cup" }
 
 pub fn awarded_cups(_: Insider) -> Rows<AwardedCups> { AwardedCups.rows().read_only() }
 pub fn editable_awarded_cups(_: Secretary) -> Writable<AwardedCups, Everyone> { AwardedCups.rows() }
+
+// ## Names
+// These are for startup, when there's no caller.
+
+pub data Keyed is Row { name: Text, key: Text }
+
+// Every name and section that's stored with a key.
+pub fn keyed_names() -> Rows<Keyed> {
+  """
+    select name, name_key as key from {Accounts.rows()}
+    union select name, name_key from {Classes.rows()}
+    union select section, section_key from {Classes.rows()}
+    union select name, name_key from {Cups.rows()}
+    """
+}
+
+pub fn replace_key(edit tx: Tx, name: Str, key: Str) {
+  tx.execute("update {Accounts.rows()} set name_key = {key} where name = {name}")
+  tx.execute("update {Classes.rows()} set name_key = {key} where name = {name}")
+  tx.execute("update {Classes.rows()} set section_key = {key} where section = {name}")
+  tx.execute("update {Cups.rows()} set name_key = {key} where name = {name}")
+}

@@ -1,8 +1,7 @@
 // The secretary keeps the accounts of members, judges and other secretaries.
 import error
 import json { Json }
-import sql { Row }
-import unicode
+import sql { Row, Rows }
 import server/auth
 import server/db { Tx }
 import server/http { Created }
@@ -12,6 +11,7 @@ import server/verbs { Verbs }
 import ./access { Accounts, Bearer, Role, Secretary }
 import ./calendar
 import ./fields { Name, Year }
+import ./names { Named }
 import ./quota
 
 pub fn add_routes(edit router: http.Router<Bearer>) {
@@ -31,14 +31,15 @@ fn add_account(secretary: Secretary, edit tx: Tx, new: NewAccount) -> Created<Ac
   if new.born is some(year) { calendar.require_begun(edit tx, year) }
   accounts = access.accounts(secretary)
   quota.check_room(row.required(tx.one<Int>("select count(*) from {accounts}")), quota.accounts)
-  Created(
-    tx.execute_one<Account>("""
-      insert into {accounts} (name, name_key, role, born)
-      values ({new.name}, {unicode.name_key(new.name)}, {new.role}, {new.born})
-      on conflict (role, name_key) do nothing returning *
-      """)
-      else fail error.conflict("That name is taken.", code: "name_taken")
-  )
+  names.check_new(edit tx, in_role(secretary, new.role), new.name)
+  Created(row.required(tx.execute_one<Account>("""
+    insert into {accounts} (name, name_key, role, born)
+    values ({new.name}, {names.key(new.name)}, {new.role}, {new.born}) returning *
+    """)))
+}
+
+fn in_role(secretary: Secretary, role: Role) -> Rows<Named> {
+  "select id, name, name_key from {access.accounts(secretary)} where role = {role}"
 }
 
 fn list_accounts(secretary: Secretary) -> List<Account> {
@@ -50,9 +51,11 @@ data Correction is Json { name: Name, born: Year? }
 
 fn correct_account(secretary: Secretary, edit tx: Tx, id: Int, new: Correction) {
   if new.born is some(year) { calendar.require_begun(edit tx, year) }
+  accounts = access.accounts(secretary)
+  role = error.found(tx.one<Role>("select role from {accounts} where id = {id}"))
+  names.check_correction(edit tx, in_role(secretary, role), id, new.name)
   tx.must_change("""
-    update {access.accounts(secretary)}
-    set name = {new.name}, name_key = {unicode.name_key(new.name)}, born = {new.born}
+    update {accounts} set name = {new.name}, name_key = {names.key(new.name)}, born = {new.born}
     where id = {id}
     """)
 }

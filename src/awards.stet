@@ -4,13 +4,13 @@
 import error
 import json { AsText }
 import sql { Row }
-import unicode { name_key }
 import server/db { Tx }
 import server/http
 import server/verbs { Verbs }
 import ./access { Bearer, Insider, Secretary }
 import ./cups { Cup }
 import ./fields { Year }
+import ./names
 import ./season
 import ./shows { Stage }
 import ./trophies { CupTable, Trophy }
@@ -95,9 +95,9 @@ fn require_ready(edit tx: Tx, year: Year) {
 
 // A win that was recorded by hand would stay on the roll, beside the cup's real winners.
 fn require_unwon(insider: Insider, edit tx: Tx, year: Year, every_cup: [Cup]) {
-  names = Set.of(every_cup.map(cup => name_key(cup.definition.value.name)))
+  cup_keys = Set.of(every_cup.map(cup => names.key(cup.definition.value.name)))
   recorded = tx.all<Text>("select cup from {access.winners(insider)} where year = {year}")
-  if recorded.any(name => names.has(name_key(name))) {
+  if recorded.any(name => cup_keys.has(names.key(name))) {
     fail error.conflict(
       "One of the cups already has a winner recorded for that year. Remove that win first.",
       code: "already_won",

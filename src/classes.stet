@@ -2,8 +2,7 @@
 // name them once, and each show picks the ones that it has.
 import error
 import json { Json }
-import sql { Row }
-import unicode { name_key }
+import sql { Row, Rows }
 import server/db { Tx }
 import server/http { Created }
 import server/row
@@ -11,6 +10,7 @@ import server/row_ids { Id }
 import server/verbs { Verbs }
 import ./access { Bearer, Classes, Secretary, User }
 import ./fields { Name }
+import ./names { Named }
 import ./quota
 
 pub fn add_routes(edit router: http.Router<Bearer>) {
@@ -26,24 +26,27 @@ fn list_classes(_: User) -> List<Class> {
   db.all<Class>("select * from {access.classes()} order by id")
 }
 
+fn class_names() -> Rows<Named> { "select id, name, name_key from {access.classes()}" }
+
 fn add_class(secretary: Secretary, edit tx: Tx, new: NewClass) -> Created<Class> {
   classes = access.editable_classes(secretary)
   quota.check_room(row.required(tx.one<Int>("select count(*) from {classes}")), quota.classes)
-  Created(
-    tx.execute_one<Class>("""
-      insert into {classes} (name, name_key, section, section_key)
-      values ({new.name}, {name_key(new.name)}, {new.section}, {name_key(new.section)})
-      on conflict (name_key) do nothing returning *
-      """)
-      else fail error.conflict("That name is taken.", code: "name_taken")
-  )
+  names.require_not_blank("section", new.section)
+  names.check_new(edit tx, class_names(), new.name)
+  Created(row.required(tx.execute_one<Class>("""
+    insert into {classes} (name, name_key, section, section_key)
+    values ({new.name}, {names.key(new.name)}, {new.section}, {names.key(new.section)}) returning *
+    """)))
 }
 
 fn correct_class(secretary: Secretary, edit tx: Tx, id: Int, new: NewClass) {
+  current = error.found(tx.find<Class>(access.classes(), id))
+  if new.section != current.section { names.require_not_blank("section", new.section) }
+  names.check_correction(edit tx, class_names(), id, new.name)
   tx.must_change("""
     update {access.editable_classes(secretary)}
-    set name = {new.name}, name_key = {name_key(new.name)},
-      section = {new.section}, section_key = {name_key(new.section)}
+    set name = {new.name}, name_key = {names.key(new.name)},
+      section = {new.section}, section_key = {names.key(new.section)}
     where id = {id}
     """)
 }

@@ -2,8 +2,7 @@
 import error
 import format
 import json { Json }
-import sql { Row }
-import unicode { name_key }
+import sql { Row, Rows }
 import server/db { Tx }
 import server/http { Created }
 import server/row
@@ -12,6 +11,7 @@ import ./access { Bearer, Insider, Secretary }
 import ./eligibility { Age, Limits }
 import ./fields { Name }
 import ./money { Prize }
+import ./names { Named }
 import ./quota
 import ./scoring { Counting, Positive, Scale, TieBasis }
 import ./standings { Terms }
@@ -77,28 +77,33 @@ pub fn all(insider: Insider, edit tx: Tx) -> List<Cup> {
     """)
 }
 
+fn cup_names(secretary: Secretary) -> Rows<Named> {
+  "select id, name, name_key from {access.editable_cups(secretary)}"
+}
+
 data Added is Json { id: Int }
 
 fn add_cup(secretary: Secretary, edit tx: Tx, cup: Definition) -> Created<Added> {
   cups = access.editable_cups(secretary)
   quota.check_room(row.required(tx.one<Int>("select count(*) from {cups}")), quota.cups)
-  id = tx.execute_one<Int>("""
+  names.check_new(edit tx, cup_names(secretary), cup.name)
+  id = row.required(tx.execute_one<Int>("""
     insert into {cups} (name, name_key, first_points, second_points, third_points, best_results,
       ties_on, min_classes, min_sections, novices_only, max_age, purse)
-    values ({cup.name}, {name_key(cup.name)}, {cup.points.first}, {cup.points.second},
+    values ({cup.name}, {names.key(cup.name)}, {cup.points.first}, {cup.points.second},
       {cup.points.third}, {cup.best_results}, {cup.ties_on}, {cup.min_classes}, {cup.min_sections},
       {cup.novices_only}, {cup.max_age}, {cup.purse})
-    on conflict (name_key) do nothing returning id
-    """)
-    else fail error.conflict("That name is taken.", code: "name_taken")
+    returning id
+    """))
   set_classes(secretary, edit tx, id, cup)
   Created(Added { id })
 }
 
 fn redefine_cup(secretary: Secretary, edit tx: Tx, id: Int, cup: Definition) {
+  names.check_correction(edit tx, cup_names(secretary), id, cup.name)
   tx.must_change("""
     update {access.editable_cups(secretary)}
-    set name = {cup.name}, name_key = {name_key(cup.name)}, first_points = {cup.points.first},
+    set name = {cup.name}, name_key = {names.key(cup.name)}, first_points = {cup.points.first},
       second_points = {cup.points.second}, third_points = {cup.points.third},
       best_results = {cup.best_results}, ties_on = {cup.ties_on}, min_classes = {cup.min_classes},
       min_sections = {cup.min_sections}, novices_only = {cup.novices_only},

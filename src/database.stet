@@ -207,5 +207,62 @@ pub Migrations is db.Schema {
     // An account has one token, and the first secretary's is ADMIN_TOKEN.
     db.step("clear_admin_token_hash", "update account set token_hash = null where id = 1"),
     db_rules.always("admin_has_no_stored_token", "account", "id <> 1 or token_hash is null"),
+
+    // Stored names can come to match when their keys are refreshed, so rules about new names take
+    // the place of the unique keys. An older build would store keys of the old kind.
+    db.step(
+      "let_account_names_match",
+      """
+        alter table account drop constraint account_role_name_key_key;
+        create index on account (role, name_key)
+        """,
+    ).block_rollback(),
+    db_rules.on_insert(
+      "account_is_added_with_a_free_name",
+      "account",
+      "(select count(*) from account where role = new.role and name_key = new.name_key) = 1",
+    ),
+    db_rules.on_update(
+      "account_is_renamed_to_a_free_name",
+      "account",
+      """
+        new.name = old.name
+          or (select count(*) from account where role = new.role and name_key = new.name_key) = 1
+        """,
+    ),
+    db.step(
+      "let_class_names_match",
+      "alter table class drop constraint class_name_key_key; create index on class (name_key)",
+    ),
+    db_rules.on_insert(
+      "class_is_added_with_a_free_name",
+      "class",
+      "(select count(*) from class where name_key = new.name_key) = 1",
+    ),
+    db_rules.on_update(
+      "class_is_renamed_to_a_free_name",
+      "class",
+      """
+        new.name = old.name
+          or (select count(*) from class where name_key = new.name_key) = 1
+        """,
+    ),
+    db.step(
+      "let_cup_names_match",
+      "alter table cup drop constraint cup_name_key_key; create index on cup (name_key)",
+    ),
+    db_rules.on_insert(
+      "cup_is_added_with_a_free_name",
+      "cup",
+      "(select count(*) from cup where name_key = new.name_key) = 1",
+    ),
+    db_rules.on_update(
+      "cup_is_renamed_to_a_free_name",
+      "cup",
+      """
+        new.name = old.name
+          or (select count(*) from cup where name_key = new.name_key) = 1
+        """,
+    ),
   ]
 }

@@ -4,6 +4,7 @@ import random
 import sql
 import tasks
 import server/scenarios { Reply }
+import server/test_db
 import ./scenes {
   add_class, add_cup, is_conflict, record_win, secretary, with_club, with_old_rows, with_server,
 }
@@ -198,6 +199,24 @@ test "stored sections are compared in the new way" {
       (scenes.add_person("Jo", "judge"), scenes.add_person("Bo"), scenes.add_person("Di"))
     _ = scenes.hold_show(jo, "2026-08-15", [(1, [bo, di]), (2, [bo]), (3, [di])])
     expect scenes.winners_of(2026) == "Bo | Bo | Bo | Bo | Di"
+  })
+}
+
+test "the database itself refuses a new name that matches another" {
+  with_old_rows(twins, () => {
+    with db.Pool = db.new_pool(), db.Db = test_db.of_scene() {
+      refused: List<sql.Statement> = [
+        "insert into account (name, name_key, role) values ('Cy Day', 'cy day', 'member')",
+        "insert into class values (9, 'Cy Day', 'cy day', 'Fruit', 'fruit')",
+        "insert into cup values (9, 'Cy Day', 'cy day', 3, 2, 1, 1, 'all_results', 1, 1, true, 9, 0)",
+        "update account set name = 'Cy Day', name_key = 'cy day' where id = 2",
+        "update class set name = 'Cy Day', name_key = 'cy day' where id = 2",
+        "update cup set name = 'Cy Day', name_key = 'cy day' where id = 2",
+      ]
+      for statement in refused {
+        expect db.execute(statement) fails error.Error { status: 500, cause: :rejected, .. }
+      }
+    }
   })
 }
 

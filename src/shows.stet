@@ -11,6 +11,7 @@ import server/verbs { Verbs }
 import ./access { Bearer, Secretary, Shows, User }
 import ./fields { Name, Year }
 import ./money { Money, Prize }
+import ./names
 import ./quota
 
 pub fn add_routes(edit router: http.Router<Bearer>) {
@@ -54,6 +55,7 @@ type ShowDate = Date where Year.of(it.year) is not none, "must be in a year from
 data NewShow is Json { name: Name, held_on: ShowDate }
 
 fn add_show(secretary: Secretary, edit tx: Tx, new: NewShow) -> Created<Show> {
+  names.require_not_blank("name", new.name)
   require_open_year(edit tx, new.held_on.year)
   shows = access.editable_shows(secretary)
   stored = tx.one<Int>("select count(*) from {shows} where year = {new.held_on.year}")
@@ -64,7 +66,9 @@ fn add_show(secretary: Secretary, edit tx: Tx, new: NewShow) -> Created<Show> {
 }
 
 fn correct_show(secretary: Secretary, edit tx: Tx, id: Int, new: NewShow) {
-  if new.held_on.year != find(edit tx, id).year {
+  current = find(edit tx, id)
+  if new.name != current.name { names.require_not_blank("name", new.name) }
+  if new.held_on.year != current.year {
     fail error.conflict("A show can't move to another year.", code: "another_year")
   }
 

@@ -3,7 +3,6 @@
 import error
 import json { Json }
 import sql { Row }
-import unicode { name_key }
 import server/db { Page, Tx }
 import server/http { Created }
 import server/owned
@@ -12,6 +11,7 @@ import server/verbs { Verbs }
 import ./access { Bearer, Insider, Secretary }
 import ./calendar
 import ./fields { Name, Year }
+import ./names
 
 pub fn add_routes(edit router: http.Router<Bearer>) {
   router.read("GET /winners", list_winners)
@@ -33,6 +33,7 @@ data PastWin is Json { year: Year, cup: Name, member_id: Int }
 data Added is Json, Row { id: Int }
 
 fn add_win(secretary: Secretary, edit tx: Tx, win: PastWin) -> Created<Added> {
+  names.require_not_blank("cup", win.cup)
   _ = error.found(
     tx.one<Int>(
       "select id from {access.accounts(secretary)} where id = {win.member_id} and role = 'member'"
@@ -54,7 +55,7 @@ fn require_not_awarded(insider: Insider, edit tx: Tx, win: PastWin) {
   awarded = tx.all<Text>(
     "select trophy::json ->> 'name' from {access.awarded_cups(insider)} where year = {win.year}"
   )
-  if awarded.any(name => name_key(name) == name_key(win.cup)) { fail awarded_here() }
+  if awarded.any(name => names.key(name) == names.key(win.cup)) { fail awarded_here() }
 }
 
 fn awarded_here() -> error.Error {

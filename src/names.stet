@@ -1,0 +1,49 @@
+// When two names, or two sections, are the same. Each is stored as it was typed, beside its key.
+import error
+import sql { Row, Rows }
+import unicode
+import server/db { Tx }
+import ./access
+
+fn is_invisible(char: Char) -> Bool {
+  char is '\u{ad}' | '\u{200b}'..='\u{200d}' | '\u{2060}' | '\u{feff}'
+}
+
+// Invisible characters go first, since one can split a run of spaces, or an accent from its letter.
+pub fn key(name: Str) -> Text {
+  visible = unicode.split_where(name, is_invisible).join("")
+  unicode.name_key(unicode.words(visible).join(" "))
+}
+
+// This isn't a rule of the type Name, since one that's already stored has to be read and kept.
+pub fn require_not_blank(field: Str, name: Str) {
+  if key(name).is_empty() {
+    fail error.with_field(error.bad_request("must not be blank"), field)
+  }
+}
+
+// One of a group of records whose names have to differ.
+pub data Named is Row { id: Int, name: Text, name_key: Text }
+
+pub fn check_new(edit tx: Tx, group: Rows<Named>, name: Str) {
+  require_not_blank("name", name)
+  if tx.one<Int>("select id from {group} where name_key = {key(name)} limit 1") is not none {
+    fail error.conflict("That name is taken.", code: "name_taken")
+  }
+}
+
+// A record can always keep its name, even if that's blank or matches another's.
+pub fn check_correction(edit tx: Tx, group: Rows<Named>, id: Int, name: Str) {
+  current = error.found(tx.one<Text>("select name from {group} where id = {id}"))
+  if name != current { check_new(edit tx, group.where("id <> {id}"), name) }
+}
+
+// Replaces the keys that an earlier build worked out differently. A migration can't call `key`.
+pub fn refresh_keys() {
+  db.transaction(tx => {
+    for stored in tx.all<access.Keyed>("select * from {access.keyed_names()}") {
+      fresh = key(stored.name)
+      if fresh != stored.key { access.replace_key(edit tx, stored.name, fresh) }
+    }
+  })
+}
