@@ -1,6 +1,6 @@
 import keys
 import server/scenarios
-import ./scenes { add_person, record_win, secretary, with_server }
+import ./scenes { add_person, is_conflict, record_win, secretary, with_server }
 
 with scenarios, Keys, keys.KeyChecks = scenes.server_keys()
 
@@ -18,5 +18,19 @@ test "the secretary records and removes past winners" {
     expect ann.client.delete("/winners/{id}").status() == 403
     expect secretary().delete("/winners/{id}").status() == 204
     expect ann.client.get("/winners").int_at("items.size") == 0
+  })
+}
+
+test "a member's win can't be recorded twice, but a cup can be shared" {
+  with_server(() => {
+    (ann, bo) = (add_person("Ann"), add_person("Bo"))
+    expect record_win(bo, 2010, "Old Cup").status() == 201
+    for cup in ["old cup", "Old  Cup", "Old Cup"] {
+      expect is_conflict(record_win(bo, 2010, cup), "already_won")
+    }
+
+    expect record_win(ann, 2010, "old cup").status() == 201
+    expect record_win(bo, 2011, "old cup").status() == 201
+    expect record_win(bo, 2010, "Older Cup").status() == 201
   })
 }
