@@ -304,7 +304,9 @@ fn Model.record_win(edit self, member: scenes.Person, year: Int, cup: Str) {
   holds_novice_cup =
     @wins.any(each => each.member == member.id and each.is_novice_cup and each.year > year)
   is_settled = @awarded.has(year) and @has_cup(cup)
-  is_allowed = not (holds_novice_cup or is_settled or @wins.has(win))
+  is_repeat =
+    @wins.any(each => each.member == member.id and each.year == year and are_alike(each.cup, cup))
+  is_allowed = not (holds_novice_cup or is_settled or is_repeat)
   if is_accepted(scenes.record_win(member, year, cup), is_allowed) { @wins.push(win) }
 }
 

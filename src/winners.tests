@@ -1,4 +1,5 @@
 import keys
+import tasks
 import server/scenarios
 import ./scenes { add_person, is_conflict, record_win, secretary, with_server }
 
@@ -32,5 +33,14 @@ test "a member's win can't be recorded twice, but a cup can be shared" {
     expect record_win(ann, 2010, "old cup").status() == 201
     expect record_win(bo, 2011, "old cup").status() == 201
     expect record_win(bo, 2010, "Older Cup").status() == 201
+  })
+}
+
+test "a win that's sent several times at once is recorded once" {
+  with_server(() => {
+    bo = add_person("Bo")
+    replies = tasks.map_index(4, at => record_win(bo, 2010, "Old {" ".repeat(at / 2)}Cup"))
+    expect replies.count(reply => is_conflict(reply, "already_won")) == 3
+    expect secretary().get("/winners").int_at("items.size") == 1
   })
 }
