@@ -46,4 +46,5 @@
 - An awarded year keeps its cups' terms and the names in their tables as they were. Only the latest awarded year can be reopened, and it then takes the current terms.
 - A past win can't be recorded for a year that hasn't begun, or while its winner holds a later year's novice cup. A win that was awarded here is removed only by reopening its year.
 - A win that's recorded by hand can't name a cup that was awarded here in that year, and a year can't be awarded while such a win names one of the club's cups. A cup that isn't worked out here can be recorded even in an awarded year.
+- A member's win of one cup in one year is recorded once, and a repeat gets `already_won`. Another member's win of it can be recorded, since a cup can be shared.
 - A club may have 2,000 accounts, 1,000 classes and 50 cups. A year may have 100 shows, with 2,000 classes among them, and a member 20 exhibits in a class.

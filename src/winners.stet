@@ -43,6 +43,7 @@ fn add_win(secretary: Secretary, edit tx: Tx, win: PastWin) -> Created<Added> {
   // A mistyped year that's still to come would leave the member a novice.
   calendar.require_begun(edit tx, win.year)
   require_not_awarded(access.as_insider(secretary), edit tx, win)
+  require_not_recorded(access.as_insider(secretary), edit tx, win)
 
   Created(row.required(tx.execute_one<Added>("""
     insert into {access.editable_winners(secretary)} (year, cup, member_id)
@@ -56,6 +57,16 @@ fn require_not_awarded(insider: Insider, edit tx: Tx, win: PastWin) {
     "select trophy::json ->> 'name' from {access.awarded_cups(insider)} where year = {win.year}"
   )
   if awarded.any(name => names.key(name) == names.key(win.cup)) { fail awarded_here() }
+}
+
+fn require_not_recorded(insider: Insider, edit tx: Tx, win: PastWin) {
+  recorded = tx.all<Text>("""
+    select cup from {access.winners(insider)}
+    where member_id = {win.member_id} and year = {win.year}
+    """)
+  if recorded.map(names.key).has(names.key(win.cup)) {
+    fail error.conflict("That win is already recorded.", code: "already_won")
+  }
 }
 
 fn awarded_here() -> error.Error {
