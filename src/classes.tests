@@ -1,6 +1,6 @@
 import keys
-import server/scenarios
-import ./scenes { add_person, is_conflict, secretary, with_server }
+import server/scenarios { Reply }
+import ./scenes { add_cup, add_person, is_conflict, secretary, with_server }
 
 with scenarios, Keys, keys.KeyChecks = scenes.server_keys()
 
@@ -12,5 +12,50 @@ test "the secretary keeps the classes, and everyone can read them" {
     expect secretary().put("/classes/{id}", body).status() == 204
     expect is_conflict(secretary().post("/classes", body.lower_ascii()), "name_taken")
     expect judge.get("/classes").body == `[{"id":1,"name":"Onions","section":"Vegetables"}]`
+  })
+}
+
+fn correct(id: Int, name: Str, section: Str) -> Reply {
+  secretary().put("/classes/{id}", json.object().put("name", name).put("section", section).finish())
+}
+
+test "a class can't be changed if that leaves a cup impossible to win" {
+  with_server(() => {
+    (_, leeks) = (scenes.add_class("Onions", "Vegetables"), scenes.add_class("Leeks", "Vegtables"))
+    titles: List<Str> = ["All-Round Cup", "Founders' Cup"]
+    for name in titles { _ = add_cup(name, `"class_ids":[1,2],"min_sections":2`) }
+
+    refusal = correct(leeks, "Pot leeks", "Vegetables")
+    expect is_conflict(refusal, "unwinnable")
+    expect titles.all(name => refusal.text_at("error").contains(name))
+    expect secretary().get("/classes").json_at("1")
+      == `{"id":2,"name":"Leeks","section":"Vegtables"}`
+    expect correct(leeks, "Leeks", "Alliums").status() == 204
+
+    for at, name in titles {
+      body = "\{\"name\":{json.quote(name)},\"class_ids\":[1,2],\"min_sections\":1}"
+      expect secretary().put("/cups/{at + 1}", body).status() == 204
+    }
+
+    expect correct(leeks, "Leeks", "Vegetables").status() == 204
+  })
+}
+
+const impossible_cup: sql.Sql = """
+  insert into class (name, name_key, section, section_key) values
+    ('Onions', 'onions', 'Vegetables', 'vegetables'),
+    ('Leeks', 'leeks', 'Vegetables', 'vegetables'),
+    ('Roses', 'roses', 'Flowers', 'flowers');
+  insert into cup (name, name_key, first_points, second_points, third_points, ties_on,
+      min_classes, min_sections, novices_only, purse)
+    values ('Triple Crown', 'triple crown', 3, 2, 1, 'counted_results', 1, 3, false, 0);
+  insert into cup_class select 1, id from class
+  """
+
+test "a cup that's already impossible doesn't block a change, until it's mended" {
+  scenes.with_old_rows(impossible_cup, () => {
+    for section in ["Vegetables", "Flowers"] { expect correct(3, "Roses", section).status() == 204 }
+    expect correct(2, "Leeks", "Alliums").status() == 204
+    expect is_conflict(correct(2, "Leeks", "Vegetables"), "unwinnable")
   })
 }
