@@ -1,4 +1,5 @@
 import keys
+import tasks
 import server/scenarios { Reply }
 import ./scenes { add_cup, add_person, is_conflict, secretary, with_server }
 
@@ -57,5 +58,29 @@ test "a cup that's already impossible doesn't block a change, until it's mended"
     for section in ["Vegetables", "Flowers"] { expect correct(3, "Roses", section).status() == 204 }
     expect correct(2, "Leeks", "Alliums").status() == 204
     expect is_conflict(correct(2, "Leeks", "Vegetables"), "unwinnable")
+  })
+}
+
+test "two changes that are each safe can't together leave a cup impossible" {
+  rival = each("move", "add", "redefine")
+  with_server(() => {
+    _ = (
+      scenes.add_class("Onions"),
+      scenes.add_class("Leeks", "Alliums"),
+      scenes.add_class("Peas", "Legumes"),
+    )
+    _ = add_cup("All-Round Cup", `"class_ids":[1,2,3],"min_sections":2`)
+    stricter = `{"name":"Triple Crown","class_ids":[1,2,3],"min_sections":3}`
+    replies = tasks.map_index(2, at => {
+      if at == 0 { return correct(2, "Leeks", "Vegetables") }
+      match rival {
+        "move" => correct(3, "Peas", "Vegetables")
+        "add" => secretary().post("/cups", stricter)
+        else => secretary().put("/cups/1", stricter)
+      }
+    })
+
+    refused = replies.filter(reply => reply.status() is not 201 | 204)
+    expect refused.map(reply => reply.text_at("code")) == ["unwinnable"]
   })
 }

@@ -68,8 +68,12 @@ fn Model.published(self, year: Int) -> List<Show> {
   @shows.filter(show => show.year == year and show.is_published)
 }
 
-fn Model.count_sections(self, class_ids: [Int]) -> Int {
-  Set.of(class_ids.map(id => @sections[id - 1])).size
+fn count_sections(sections: [Text], class_ids: [Int]) -> Int {
+  section_names.count(section => class_ids.any(id => are_alike(sections[id - 1], section)))
+}
+
+fn Cup.can_be_won(self, sections: [Text]) -> Bool {
+  @min_classes <= @class_ids.size and @min_sections <= count_sections(sections, @class_ids)
 }
 
 fn Model.line(self, cup: Cup, year: Int, member: Int) -> Line? {
@@ -95,7 +99,7 @@ fn Model.line(self, cup: Cup, year: Int, member: Int) -> Line? {
   }
 
   if class_ids.size < cup.min_classes { bars.push("too_few_classes") }
-  if @count_sections(class_ids) < cup.min_sections { bars.push("too_few_sections") }
+  if count_sections(@sections, class_ids) < cup.min_sections { bars.push("too_few_sections") }
 
   places.sort()
   best = places.first_items(cup.best_results else places.size)
@@ -206,6 +210,10 @@ fn check_roll(year: Int) {
 }
 
 fn Model.compare(self) {
+  // Whatever the step was, every cup can still be won.
+  sections = fetch("/classes").root().items().map(class => class.at("section").decode<Text>())
+  expect @cups.all(cup => cup.can_be_won(sections))
+
   expect served_wins().map(win => (win.year, win.member_id, win.cup)).sorted()
     == @wins.map(win => (win.year, win.member, win.cup)).sorted()
 
@@ -276,8 +284,7 @@ fn random_cup(edit rng: Rng, at: Int) -> Cup {
 fn Model.redefine_cup(edit self, edit rng: Rng) {
   at = rng.below(@cups.size)
   cup = random_cup(edit rng, at)
-  can_be_won =
-    cup.min_classes <= cup.class_ids.size and cup.min_sections <= @count_sections(cup.class_ids)
+  can_be_won = cup.can_be_won(@sections)
   if is_accepted(secretary().put("/cups/{at + 1}", json.encode(cup)), can_be_won, refusal: 400) {
     @cups[at] = cup
   }
@@ -287,8 +294,18 @@ fn Model.move_class(edit self, edit rng: Rng) {
   (class, section) = (rng.below(3), section_names[rng.below(3)])
   typed = respell(edit rng, section)
   body = json.object().put("name", "Class {class}").put("section", typed).finish()
-  expect secretary().put("/classes/{class + 1}", body).status() == 204
-  @sections[class] = section
+  reply = secretary().put("/classes/{class + 1}", body)
+
+  var moved = copy @sections
+  moved[class] = section
+  if is_accepted(reply, @cups.all(cup => cup.can_be_won(moved))) {
+    @sections = moved
+    return
+  }
+
+  for cup in @cups {
+    expect reply.text_at("error").contains(cup.name) != cup.can_be_won(moved)
+  }
 }
 
 fn Model.set_birth(edit self, member: Int, born: Int) {
