@@ -6,7 +6,6 @@
 - **Which firsts, seconds and thirds break a tie?** The order is the same for every cup, but each cup says whether it looks at only the counted results (the default) or at all of the member's results in its classes. A member's second exhibit in a class is never looked at.
 - **What is prize money?** Each class at a show pays for its three places, even two to one member, and each cup may have a purse. Joint winners get equal shares, and the odd pennies stay with the club.
 - **Should exhibits be numbered at random?** They're numbered in order of entry. A judge sees no names, but one who knows who entered first can guess whose number 1 is, and a member's exhibits often have numbers in a row. Random numbers would hide that.
-- **Should moving a class be refused if it leaves a cup impossible to win?** It's accepted, so even correcting a section's spelling can leave a cup with too few sections and no winner. Its standings then give everyone `too_few_sections`. Refusing would make the secretary change the cup first.
 - **Has someone won a cup if their year was never awarded?** No. So if last year is left open, this year's provisional table can show its leader taking a novice cup. This year can't be awarded until last year is, which corrects that. The table could count those leaders instead, or warn.
 - **Should a win that's recorded by hand obey the novice rule?** It's taken on trust, since a cup's terms may have been different then. So the roll can show an earlier winner with a cup that's now for novices.
 - **Is a secretary trusted not to judge?** Yes. They issue the judges' tokens, so they could use one.
@@ -20,6 +19,7 @@
 5. Everyone gets the prize money that they won, and a cup never pays out more than its purse.
 6. Once a year's cups are awarded, they don't change unless the secretary reopens the year.
 7. No request makes two accounts in one role, two classes or two cups match in name when they didn't before.
+8. No request turns a cup whose classes can meet its variety into one whose classes can't.
 
 ## Other rules
 - Only members exhibit, and an account's role never changes. A secretary who exhibits has a member's account too.
@@ -37,7 +37,7 @@
 - Only published shows count toward cups and prize money.
 - Nobody moves up a place because the exhibit above theirs earned no points, or its owner was ineligible.
 - Every place earns from 1 to 1,000 points, and never more than the place above it. A prize or a purse is at most 1,000,000.00.
-- A class that's moved to another section counts there in every year that isn't awarded, even if a cup's variety can then no longer be met.
+- A class that's moved to another section counts there in every year that isn't awarded. The change gets 409 `unwinnable`, naming each cup, if a cup's classes could meet its variety before it and couldn't after. A cup that was already impossible doesn't block it.
 - A cup is refused if its own classes can't meet its variety. A cup that nobody is eligible for has no winner, and pays nothing.
 - A year of birth that hasn't begun is refused. A member with none, or with one that's after the cup's year, can't take a cup that has an age limit.
 - A shared win ends a member's time as a novice. A win in the same year doesn't.

@@ -9,6 +9,7 @@ import server/row
 import server/row_ids { Id }
 import server/verbs { Verbs }
 import ./access { Bearer, Classes, Secretary, User }
+import ./cups
 import ./fields { Name }
 import ./names { Named }
 import ./quota
@@ -16,7 +17,7 @@ import ./quota
 pub fn add_routes(edit router: http.Router<Bearer>) {
   router.read("GET /classes", list_classes)
   router.change("POST /classes", add_class)
-  router.change("PUT /classes/:id", correct_class)
+  router.with_errors(name_spoiled_cups, group => group.change("PUT /classes/:id", correct_class))
 }
 
 data Class is Json, Row { id: Id<Classes>, name: Text, section: Text }
@@ -41,12 +42,36 @@ fn add_class(secretary: Secretary, edit tx: Tx, new: NewClass) -> Created<Class>
 
 fn correct_class(secretary: Secretary, edit tx: Tx, id: Int, new: NewClass) {
   current = error.found(tx.find<Class>(access.classes(), id))
-  if new.section != current.section { names.require_not_blank("section", new.section) }
   names.check_correction(edit tx, class_names(), id, new.name)
+  if new.section != current.section {
+    names.require_not_blank("section", new.section)
+    spoiled = cups.spoiled_by_move(access.as_insider(secretary), edit tx, id, new.section)
+    if not spoiled.is_empty() { fail unwinnable(spoiled) }
+  }
+
   tx.must_change("""
     update {access.editable_classes(secretary)}
     set name = {new.name}, name_key = {names.key(new.name)},
       section = {new.section}, section_key = {names.key(new.section)}
     where id = {id}
     """)
+}
+
+// An error's own message is logged, so it can't hold names. They go beside it, for the reply.
+fn unwinnable(spoiled: [Text]) -> error.Error {
+  error.with_sentence(
+    error.conflict("A cup would have too few sections.", code: "unwinnable"),
+    `Change these cups first, or they'd have too few sections for anyone to win them: {cups}.`,
+    [("cups", spoiled.join(", "))],
+  )
+}
+
+data Refusal is Json { error: Text, code: Text }
+
+fn name_spoiled_cups(_: http.Request, e: error.Error) -> http.Response {
+  some((sentence, [("cups", listed)])) = e.sentence() else fail e
+  http.json(e.status, json.encode(Refusal {
+    error: sentence.replace(`{cups}`, listed),
+    code: e.client_code(),
+  }))
 }

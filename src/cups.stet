@@ -36,6 +36,11 @@ pub data Definition is Json, Row {
   purse: Prize = 0,
 }
 
+// `sections` has the key of the section that each of the cup's classes is in.
+fn Definition.can_meet_variety(self, sections: [Text]) -> Bool {
+  @min_classes <= sections.size and @min_sections <= Set.of(sections).size
+}
+
 pub data Cup is Json, Row { id: Int, definition: format.Flat<Definition> }
 
 pub fn Cup.terms(self) -> Terms {
@@ -128,7 +133,7 @@ fn set_classes(secretary: Secretary, edit tx: Tx, cup_id: Int, cup: Definition) 
     code: "bad_classes",
   )
   error.check(
-    cup.min_classes <= sections.size and cup.min_sections <= Set.of(sections).size,
+    cup.can_meet_variety(sections),
     "The cup has too few classes or sections for anyone to win it.",
     code: "unwinnable",
   )
@@ -136,4 +141,25 @@ fn set_classes(secretary: Secretary, edit tx: Tx, cup_id: Int, cup: Definition) 
   classes = access.editable_cup_classes(secretary)
   tx.execute("delete from {classes} where cup_id = {cup_id}")
   _ = tx.insert_all(classes, cup.class_ids.map(class_id => CupClass { cup_id, class_id }))
+}
+
+data ClassSection is Row { id: Int, section_key: Text }
+
+// The names of the cups whose classes can meet their variety, but couldn't if this one moved.
+pub fn spoiled_by_move(insider: Insider, edit tx: Tx, class_id: Int, section: Str) -> List<Text> {
+  classes = tx.all<ClassSection>("select id, section_key from {access.classes()}")
+  before = Map.of(classes, class => (class.id, class.section_key))
+  var after = copy before
+  after[class_id] = names.key(section)
+
+  var spoiled = List<Text>()
+  for stored in all(insider, edit tx) {
+    cup = stored.definition.value
+    if cup.can_meet_variety(cup.class_ids.map(id => before[id]))
+        and not cup.can_meet_variety(cup.class_ids.map(id => after[id])) {
+      spoiled.push(cup.name)
+    }
+  }
+
+  spoiled
 }
