@@ -131,3 +131,38 @@ test "a year of birth that's after the show doesn't make a member a junior" {
     expect secretary().get("/years/2026/cups/1").json_at("ineligible.0.bars") == `["age_unknown"]`
   })
 }
+
+// ## Waiting on an earlier year
+
+fn check_waiting(year: Int, earlier: [Int]) {
+  tables: List<Str> = ["cups", "cups/1", "prize-money"]
+  for path in tables {
+    expect secretary().get("/years/{year}/{path}").json_at("waiting_for_years")
+      == "[{earlier.map(each => "{each}").join(",")}]"
+  }
+}
+
+test "a year's tables say which earlier years they're waiting for" {
+  with_club(club => {
+    _ = add_cup("Novice Cup", `"class_ids":[1],"novices_only":true,"purse":5`)
+    for year in [2025, 2026] {
+      _ = hold_show(club.judge, "{year}-08-15", [(1, [club.ann, club.bo])])
+    }
+
+    check_waiting(2025, [])
+    check_waiting(2026, [2025])
+    check_waiting(2027, [2025, 2026])
+    expect winners_of(2026) == "Ann"
+    expect secretary().get("/years/2026/cups/1").text_at("winners.0.name") == "Ann"
+    expect secretary().get("/years/2026/prize-money").json_at("members.0.from_cups") == "5.00"
+
+    expect scenes.award(2025).status() == 204
+    check_waiting(2026, [])
+    expect winners_of(2026) == "Bo"
+
+    expect secretary().delete("/years/2025/awards").status() == 204
+    check_waiting(2026, [2025])
+    _ = (scenes.add_show("2023-06-10", []), scenes.add_show("2023-08-12", []))
+    check_waiting(2026, [2023, 2025])
+  })
+}
