@@ -228,6 +228,11 @@ fn Model.compare(self) {
     expect paid.sorted() == @owed(year)
     expect pennies(money.at("total")) == @owed(year).sum(each => each.1)
     expect money.at("is_final").bool() == @awarded.has(year)
+
+    waiting = years.filter(earlier => earlier < year and not @awarded.has(earlier))
+    for served in [money, fetch("/years/{year}/cups"), fetch("/years/{year}/cups/1")] {
+      expect served.at("waiting_for_years").decode<List<Int>>() == waiting
+    }
   }
 }
 

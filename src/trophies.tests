@@ -1,6 +1,8 @@
 import keys
 import server/scenarios
-import ./scenes { Club, add_cup, hold_show, secretary, set_stage, winners_of, with_club }
+import ./scenes {
+  Club, add_cup, hold_show, is_conflict, secretary, set_stage, winners_of, with_club,
+}
 
 with scenarios, Keys, keys.KeyChecks = scenes.server_keys()
 
@@ -164,5 +166,35 @@ test "a year's tables say which earlier years they're waiting for" {
     check_waiting(2026, [2025])
     _ = (scenes.add_show("2023-06-10", []), scenes.add_show("2023-08-12", []))
     check_waiting(2026, [2023, 2025])
+  })
+}
+
+test "the tables name just the years that have to be awarded first" {
+  stages: List<Str?> = [none, "entries", "judging", "published"]
+  earlier = [(2025, each(stages)), (1999, each(stages))]
+  with_club(_ => {
+    _ = add_cup("Onion Cup", `"class_ids":[1]`)
+    _ = (
+      set_stage(scenes.add_show("2026-01-01", []), "published"),
+      scenes.add_show("2027-01-01", []),
+    )
+
+    var open = List<(Int, Int)>()  // Each year that has a show, with that show's id.
+    for (year, chosen) in earlier {
+      stage = chosen else continue
+      id = scenes.add_show("{year}-12-31", [])
+      expect set_stage(id, stage).status() == 204
+      open.insert(0, (year, id))
+    }
+
+    for at, (year, id) in open {
+      check_waiting(2026, open[at..].map(pair => pair.0))
+      expect is_conflict(scenes.award(2026), "earlier_year_open")
+      expect set_stage(id, "published").status() == 204 and scenes.award(year).status() == 204
+    }
+
+    check_waiting(2026, [])
+    expect scenes.award(2026).status() == 204
+    check_waiting(2026, [])
   })
 }
