@@ -6,7 +6,6 @@
 - **Which firsts, seconds and thirds break a tie?** The order is the same for every cup, but each cup says whether it looks at only the counted results (the default) or at all of the member's results in its classes. A member's second exhibit in a class is never looked at.
 - **What is prize money?** Each class at a show pays for its three places, even two to one member, and each cup may have a purse. Joint winners get equal shares, and the odd pennies stay with the club.
 - **Should exhibits be numbered at random?** They're numbered in order of entry. A judge sees no names, but one who knows who entered first can guess whose number 1 is, and a member's exhibits often have numbers in a row. Random numbers would hide that.
-- **Has someone won a cup if their year was never awarded?** No. So if last year is left open, this year's provisional table can show its leader taking a novice cup. This year can't be awarded until last year is, which corrects that. The table could count those leaders instead, or warn.
 - **Should a win that's recorded by hand obey the novice rule?** It's taken on trust, since a cup's terms may have been different then. So the roll can show an earlier winner with a cup that's now for novices.
 - **Is a secretary trusted not to judge?** Yes. They issue the judges' tokens, so they could use one.
 - **Should a member's requests be limited?** They aren't, and the remedy is to replace that member's token. One who enters and withdraws in a loop stores about 500 idempotency keys a second, each for a day.
@@ -20,6 +19,7 @@
 6. Once a year's cups are awarded, they don't change unless the secretary reopens the year.
 7. No request makes two accounts in one role, two classes or two cups match in name when they didn't before.
 8. No request turns a cup whose classes can meet its variety into one whose classes can't.
+9. A year's tables name every earlier year that has to be awarded before it.
 
 ## Other rules
 - Only members exhibit, and an account's role never changes. A secretary who exhibits has a member's account too.
@@ -42,6 +42,7 @@
 - A year of birth that hasn't begun is refused. A member with none, or with one that's after the cup's year, can't take a cup that has an age limit.
 - A shared win ends a member's time as a novice. A win in the same year doesn't.
 - Until a year is awarded, its tables say `"is_final": false`, follow the cups' current terms, and know only the wins that have been recorded or awarded.
+- Leading a year that isn't awarded is no win, so a later year's tables can give that leader a novice cup. The trophy table, a cup's standings and the prize money warn of it in `waiting_for_years`: the earlier years that have a show, at any stage, and aren't awarded, earliest first.
 - A year is awarded once it has a show, all of its shows are published, and every earlier year with shows is awarded. No show can then be added to it or to an earlier year.
 - An awarded year keeps its cups' terms and the names in their tables as they were. Only the latest awarded year can be reopened, and it then takes the current terms.
 - A past win can't be recorded for a year that hasn't begun, or while its winner holds a later year's novice cup. A win that was awarded here is removed only by reopening its year.

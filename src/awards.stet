@@ -80,12 +80,7 @@ fn require_ready(edit tx: Tx, year: Year) {
     fail error.conflict("Some of the year's shows aren't published.", code: "not_published")
   }
 
-  earlier = tx.one<Int>("""
-    select id from {access.shows()}
-    where year < {year} and year not in (select awarded_year.year from {access.awarded_years()})
-    limit 1
-    """)
-  if earlier is not none {
+  if not trophies.open_years_before(edit tx, year).is_empty() {
     fail error.conflict(
       "An earlier year's cups have to be awarded first.",
       code: "earlier_year_open",

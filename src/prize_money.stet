@@ -24,7 +24,12 @@ data Payout is Json {
   total: Money,
 }
 
-data PrizeMoney is Json { is_final: Bool, total: Money, members: List<Payout> }
+data PrizeMoney is Json {
+  is_final: Bool,
+  waiting_for_years: List<Int>,
+  total: Money,
+  members: List<Payout>,
+}
 
 fn prize_money(insider: Insider, edit tx: Tx, year: Year) -> PrizeMoney {
   class_prizes = tx.all<Won>("""
@@ -34,10 +39,20 @@ fn prize_money(insider: Insider, edit tx: Tx, year: Year) -> PrizeMoney {
     where year = {year} order by member_id
     """)
   cups = trophies.of_year(insider, edit tx, year)
-  add_up(class_prizes, cups, is_final: trophies.is_awarded(edit tx, year))
+  add_up(
+    class_prizes,
+    cups,
+    is_final: trophies.is_awarded(edit tx, year),
+    waiting_for_years: trophies.open_years_before(edit tx, year),
+  )
 }
 
-fn add_up(class_prizes: [Won], cups: [Trophy], is_final: Bool) -> PrizeMoney {
+fn add_up(
+  class_prizes: [Won],
+  cups: [Trophy],
+  is_final: Bool,
+  waiting_for_years: List<Int>,
+) -> PrizeMoney {
   claim result.members == payouts(all_prizes(class_prizes, cups))
 
   // The club pays out just what was won.
@@ -46,7 +61,7 @@ fn add_up(class_prizes: [Won], cups: [Trophy], is_final: Bool) -> PrizeMoney {
     == all_prizes(class_prizes, cups).sum(won => won.from_class.units + won.from_cup.units)
 
   members = payouts(all_prizes(class_prizes, cups))
-  PrizeMoney { is_final, total: members.sum(each => each.total), members }
+  PrizeMoney { is_final, waiting_for_years, total: members.sum(each => each.total), members }
 }
 
 fn all_prizes(class_prizes: [Won], cups: [Trophy]) -> List<Won> {

@@ -15,13 +15,14 @@ test "each placed exhibit is paid, and joint winners share a cup's purse" {
     members = `[{"member_id":3,"name":"Ann","from_classes":5.50,"from_cups":5.00,"total":10.50},`
       + `{"member_id":4,"name":"Bo","from_classes":5.00,"from_cups":5.00,"total":10.00},`
       + `{"member_id":5,"name":"Cy","from_classes":0.50,"from_cups":0.00,"total":0.50}]`
+    rest = "\"waiting_for_years\":[],\"total\":21.00,\"members\":{members}"
     path = "/years/2027/prize-money"
-    expect cy.client.get(path).body == "\{\"is_final\":false,\"total\":21.00,\"members\":{members}}"
+    expect cy.client.get(path).body == "\{\"is_final\":false,{rest}}"
 
     // Next year's purse doesn't change what's owed for this one.
     _ = scenes.award(2027)
     bigger = `{"name":"Shared Cup","class_ids":[1,2],"purse":99}`
     expect secretary().put("/cups/1", bigger).status() == 204
-    expect cy.client.get(path).body == "\{\"is_final\":true,\"total\":21.00,\"members\":{members}}"
+    expect cy.client.get(path).body == "\{\"is_final\":true,{rest}}"
   })
 }

@@ -86,14 +86,27 @@ spec fn are_leaders(a: Ranked, b: Ranked, lines: [Ranked]) -> Bool {
     and every other in lines { other.tally.score.points <= a.tally.score.points }
 }
 
-data TrophyTable is Json { is_final: Bool, cups: List<Trophy> }
+data TrophyTable is Json { is_final: Bool, waiting_for_years: List<Int>, cups: List<Trophy> }
 
 fn trophy_table(insider: Insider, edit tx: Tx, year: Year) -> TrophyTable {
-  TrophyTable { is_final: is_awarded(edit tx, year), cups: of_year(insider, edit tx, year) }
+  TrophyTable {
+    is_final: is_awarded(edit tx, year),
+    waiting_for_years: open_years_before(edit tx, year),
+    cups: of_year(insider, edit tx, year),
+  }
 }
 
 pub fn is_awarded(edit tx: Tx, year: Year) -> Bool {
   tx.one<Int>("select year from {access.awarded_years()} where year = {year}") is not none
+}
+
+// These have to be awarded first, and their winners will change who is a novice in `year`.
+pub fn open_years_before(edit tx: Tx, year: Year) -> List<Int> {
+  tx.all<Int>("""
+    select distinct year from {access.shows()}
+    where year < {year} and year not in (select awarded_year.year from {access.awarded_years()})
+    order by year
+    """)
 }
 
 pub fn of_year(insider: Insider, edit tx: Tx, year: Year) -> List<Trophy> {
@@ -112,17 +125,22 @@ pub fn of_year(insider: Insider, edit tx: Tx, year: Year) -> List<Trophy> {
   })
 }
 
-data CupReply is Json { is_final: Bool, cup_table: Flat<CupTable> }
+data CupReply is Json { is_final: Bool, waiting_for_years: List<Int>, cup_table: Flat<CupTable> }
 
 fn cup_table(insider: Insider, edit tx: Tx, year: Year, id: Int) -> CupReply {
+  waiting_for_years = open_years_before(edit tx, year)
   if is_awarded(edit tx, year) {
     saved = error.found(tx.one<AsText<CupTable>>("""
       select cup_table from {access.awarded_cups(insider)} where year = {year} and cup_id = {id}
       """))
-    return CupReply { is_final: true, cup_table: Flat(saved.value) }
+    return CupReply { is_final: true, waiting_for_years, cup_table: Flat(saved.value) }
   }
 
   every_cup = cups.all(insider, edit tx)
   cup = error.found(every_cup.first_where(each => each.id == id))
-  CupReply { is_final: false, cup_table: Flat(work_out(cup, season.load(insider, edit tx, year))) }
+  CupReply {
+    is_final: false,
+    waiting_for_years,
+    cup_table: Flat(work_out(cup, season.load(insider, edit tx, year))),
+  }
 }
