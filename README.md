@@ -93,4 +93,4 @@ The proofs stop at the database. They don't cover the SQL that finds the placing
 - That a replaced token can't begin a write (src/accounts.tests).
 - That a year is awarded whole or not at all, even with races and crashes.
 
-The scripts in test/ run the built server, with many callers at once and with the largest club that the quotas allow. That club's cups take about 8 s and 600 MB to award. Until then, dozens of requests at once for its year's tables can take 2 GB, and some get 503.
+The scripts in test/ run the built server, with many callers at once and with the most classes and cups. slow/largest_club.py runs the largest club that the quotas allow. It takes over a minute, so the gate leaves it out: after `stet build`, run `DATA=$(mktemp -d) PORT=8081 PROGRAM=tmp/main kit/bin/with-database slow/largest_club.py`. That club's cups take about 8 s and 600 MB to award. Until then, dozens of requests at once for its year's tables can take 2 GB, and some get 503.

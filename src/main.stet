@@ -34,7 +34,7 @@ fn add_routes(edit router: http.Router<Bearer>) {
   winners.add_routes(edit router)
 
   // These work out every cup. That's quick for a real club, but not for the largest that the quotas
-  // allow (test/largest_club.py).
+  // allow (slow/largest_club.py).
   router.with(http.Options { cpu: 10s, time_limit: 2m, memory: 1 << 30 }, group => {
     trophies.add_routes(edit group)
     awards.add_routes(edit group)

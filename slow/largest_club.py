@@ -1,7 +1,10 @@
 #!/usr/bin/env python3
 """Fills the quotas, with the longest names and every member tied for every cup."""
+import sys
 import time
+from pathlib import Path
 
+sys.path.append(str(Path(__file__).resolve().parents[1] / "test"))
 from support import club
 
 MEMBERS, CLASSES, CUPS = 1998, 1000, 50
