@@ -1,14 +1,7 @@
 # Notes
 
 ## Open questions
-- **Is onions at the summer show the same class as onions at the autumn show?** For "only a member's best exhibit in a class", no: each show's class earns its own points. For a cup's variety, yes: they are one class.
-- **Does a cup's variety have to be among the results that it counts?** No. Variety is a qualification, met by all of a member's placings in the cup's classes. The best results are then counted whatever their classes.
-- **Which firsts, seconds and thirds break a tie?** The order is the same for every cup, but each cup says whether it looks at only the counted results (the default) or at all of the member's results in its classes. A member's second exhibit in a class is never looked at.
-- **What is prize money?** Each class at a show pays for its three places, even two to one member, and each cup may have a purse. Joint winners get equal shares, and the odd pennies stay with the club.
-- **Should exhibits be numbered at random?** They're numbered in order of entry. A judge sees no names, but one who knows who entered first can guess whose number 1 is, and a member's exhibits often have numbers in a row. Random numbers would hide that.
-- **Should a win that's recorded by hand obey the novice rule?** It's taken on trust, since a cup's terms may have been different then. So the roll can show an earlier winner with a cup that's now for novices.
-- **Is a secretary trusted not to judge?** Yes. They issue the judges' tokens, so they could use one.
-- **Should a member's requests be limited?** They aren't, and the remedy is to replace that member's token. One who enters and withdraws in a loop stores about 500 idempotency keys a second, each for a day.
+There are none.
 
 ## What must always hold
 1. Only my best exhibit in a class earns me cup points, and a cup counts my best results.
@@ -35,6 +28,10 @@
 - A show can't be published until every class with exhibits has been judged. It can go back to an earlier stage, and a late entry then has its class judged again.
 - A placed exhibit can't be withdrawn, and a class with exhibits can't be dropped. A show can be canceled, with its entries, only at the `entries` stage and with nothing placed.
 - Only published shows count toward cups and prize money.
+- Onions at one show and onions at another each earn their own points, but are one class for a cup's variety.
+- Variety is met by all of a member's placings in the cup's classes. Their best results are then counted whatever their classes.
+- Each cup says whether ties look at only the counted results (the default) or at all of the member's results in its classes. A member's second exhibit in a class is never looked at.
+- Each class at a show pays for its three places, even two to one member, and each cup may have a purse. Joint winners get equal shares, and the odd pennies stay with the club.
 - Nobody moves up a place because the exhibit above theirs earned no points, or its owner was ineligible.
 - Every place earns from 1 to 1,000 points, and never more than the place above it. A prize or a purse is at most 1,000,000.00.
 - A class that's moved to another section counts there in every year that isn't awarded. The change gets 409 `unwinnable`, naming each cup, if a cup's classes could meet its variety before it and couldn't after. A cup that was already impossible doesn't block it.

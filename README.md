@@ -28,6 +28,8 @@ It listens on 127.0.0.1:8080, unless you set HOST and PORT. To try it on a devel
     call GET /years/2027/cups           # Bo wins
     call GET /years/2027/prize-money    # Ann gets 2.00, and Bo 13.00
 
+Stop a running build before you start a newer one, which brings the way that stored names are compared up to date as it starts. A build from before the migration `let_account_names_match` won't start on a database that has run it.
+
 ## Routes
 "Club" means members and secretaries, but not judges.
 
@@ -36,7 +38,7 @@ It listens on 127.0.0.1:8080, unless you set HOST and PORT. To try it on a devel
 | `GET, POST /accounts`, `PUT /accounts/:id` | secretary | `name`, an optional year `born`, and for a new one its `role`: `member`, `judge` or `secretary` |
 | `POST /accounts/:id/token` | secretary | A new token, which ends the last one. For account 1, change ADMIN_TOKEN and restart instead |
 | `GET /classes` | all | The club's classes |
-| `POST /classes`, `PUT /classes/:id` | secretary | `name` and `section` |
+| `POST /classes`, `PUT /classes/:id` | secretary | `name` and `section`. A change that would leave a cup with too few sections gets 409 `unwinnable`, so alter the cup first |
 | `GET /years/:year/shows`, `GET /shows/:id/classes` | all | The shows, and each one's schedule, with the classes that await judging |
 | `POST /shows`, `PUT, DELETE /shows/:id` | secretary | `name` and `held_on` |
 | `PUT, DELETE /shows/:id/classes/:class_id` | secretary | `first_prize`, `second_prize` and `third_prize` |
@@ -56,6 +58,8 @@ It listens on 127.0.0.1:8080, unless you set HOST and PORT. To try it on a devel
 
 A PUT replaces the whole record. Exhibits and winners come in pages, so pass a page's `next` as `?after=`. To retry an entry safely, send an `Idempotency-Key` header. A refusal is `{"error": "…"}`, often with a `code`.
 
+A year's trophy table, standings and prize money each have `is_final`, and `waiting_for_years`: the earlier years that have to be awarded first, which may change who is a novice.
+
 | A cup's term | Meaning | Default |
 |-|-|-|
 | `name`, `class_ids` | What it's called, and the classes that count at any of the year's shows | required |
@@ -66,6 +70,13 @@ A PUT replaces the whole record. Exhibits and winners come in pages, so pass a p
 | `novices_only` | Bars anyone who won a cup in an earlier year | false |
 | `max_age` | The oldest that a member may become in that year | none |
 | `purse` | The prize money that goes with it | 0 |
+
+## Limits
+- Names are compared without regard to case, spacing or the six invisible characters that NOTES.md lists. Letters that only look alike, such as a Latin and a Cyrillic A, stay different, and any other invisible character counts.
+- Exhibits are numbered in order of entry, so a judge who knows who entered first can guess whose an exhibit is.
+- A win that's recorded by hand is taken on trust, so the roll can show an earlier winner with a cup that's now for novices.
+- A secretary is trusted not to judge, though they issue the judges' tokens.
+- There's no rate limit. A member in a loop can store about 500 idempotency keys a second, each for a day, and the remedy is to replace their token.
 
 ## What's proved and what's tested
 **Proved,** from the rows that were read for a year to the values that are sent or saved:
@@ -85,9 +96,12 @@ The proofs stop at the database. They don't cover the SQL that finds the placing
 - An awarded year's shows stay published. Its saved tables and winners are never edited, and are deleted only by reopening it. That its cups gain no other winner, even by `POST /winners`, is only tested.
 - Placings change only while a show is being judged, and a published show's prizes don't change. An exhibit keeps its owner, and a show its year.
 - In a class, no exhibit takes two places and no place goes to two exhibits.
+- No account, class or cup is added with, or renamed to, a name whose key another of its kind has. Each role is a kind. That a name gets the right key is only tested.
 
 **Only tested:**
-- The SQL, and that valid requests are accepted. Beside the scenes, src/plain_club.tests takes 1,000 random steps on both the server and a plain model, such as judging, moving a class, recording a win, awarding and reopening. It compares the cups, winners and prize money after each.
+- The SQL, and that valid requests are accepted. Beside the scenes, src/plain_club.tests takes 1,000 random steps on both the server and a plain model, such as judging, moving a class, recording a win, awarding and reopening. It compares the cups, winners, prize money and years waited for after each.
+- That no request leaves a cup's variety impossible to meet, which those steps check too, even when two changes race (src/classes.tests).
+- That names and sections match however they're spaced, including those that an older build stored (src/names.tests), and that a win is recorded once (src/winners.tests).
 - That nothing a judge is sent depends on whose an exhibit is, or shows an entry as it arrives (src/judging.tests), and that each role can do only its own job (src/main.tests).
 - That no request panics or breaks one of the database's rules. Two searches in src/main.tests try every route that writes between them. The first reports some routes as not tested: the second is the one that awards and reopens years, withdraws exhibits and removes past wins.
 - That a replaced token can't begin a write (src/accounts.tests).
