@@ -1,4 +1,5 @@
-// The many ways to type one name. This is written from NOTES.md, and calls none of the server's code.
+// The many ways to type one name. This is written from NOTES.md, and calls none of the server's
+// code.
 import random { Rng }
 import unicode
 
