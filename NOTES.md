@@ -5,20 +5,22 @@ There are none.
 
 ## What must always hold
 1. Only my best exhibit in a class earns me cup points, and a cup counts my best results.
-2. A cup goes to the eligible member with the most points. A tie goes to the most firsts, then seconds, then thirds, and is otherwise shared. Every tie-break is explained.
+2. A points cup goes to the eligible member with the most points. A tie goes to the most firsts, then seconds, then thirds, and is otherwise shared. Every tie-break is explained.
 3. Nobody who won a cup in an earlier year takes a novice cup.
-4. A judge never learns from the service whose an exhibit is, and only a judge places exhibits.
+4. Nothing that a judge is sent, even a refusal, depends on whose an exhibit is or whether they're eligible. Only a judge places or chooses exhibits.
 5. Everyone gets the prize money that they won, and a cup never pays out more than its purse.
 6. Once a year's cups are awarded, they don't change unless the secretary reopens the year.
 7. No request makes two accounts in one role, two classes or two cups match in name when they didn't before.
 8. No request turns a cup whose classes can meet its variety into one whose classes can't.
 9. A year's tables name every earlier year that has to be awarded before it.
+10. A best-exhibit cup goes to just the owners of each show's highest choice that isn't barred, and every choice that's passed over says why.
+11. Nothing at a show of another name changes the standings of a cup for one show, apart from wins in earlier years.
 
 ## Other rules
 - Only members exhibit, and an account's role never changes. A secretary who exhibits has a member's account too.
 - Once a token is replaced, no write begins with it, even from a request that had already signed in. One whose transaction is under way may finish.
 - Two accounts in one role, two classes or two cups can't be given the same name. Wherever names or sections are compared, U+00AD, U+200B to U+200D, U+2060 and U+FEFF are ignored, then each run of white space is one space, and case and outer spaces are ignored. Names are shown as typed.
-- A new name or section with nothing left is blank, and gets 400. That includes a show's name, and the cup of a win by hand.
+- A new name or section with nothing left is blank, and gets 400. That includes a show's name, a cup's `show`, and the cup of a win by hand.
 - A stored name that matches another's, or is blank, can be kept by sending it exactly as it is. Any other spelling is a new name, so it gets `name_taken` while the other record has that name.
 - A show belongs to the calendar year of its date, and can't move to another.
 - Exhibits are entered and withdrawn only at a show's `entries` stage, and are seen and placed by judges only at `judging`. A schedule can change until the show is published.
@@ -46,3 +48,16 @@ There are none.
 - A win that's recorded by hand can't name a cup that was awarded here in that year, and a year can't be awarded while such a win names one of the club's cups. A cup that isn't worked out here can be recorded even in an awarded year.
 - A member's win of one cup in one year is recorded once, and a repeat gets `already_won`. Another member's win of it can be recorded, since a cup can be shared.
 - A club may have 2,000 accounts, 1,000 classes and 50 cups. A year may have 100 shows, with 2,000 classes among them, and a member 20 exhibits in a class.
+
+### Cups for one show, and for the best exhibit
+- A cup with a `show` counts only the year's shows of that name, for points, ties and variety. If the year has none at any stage, the cup has no winner, doesn't block the award, and is in `cups_without_show` until the year is awarded.
+- Whether a cup can meet its variety goes by its own classes, whatever its show has scheduled.
+- A `best_exhibit` cup needs a `show`, and the default `points`, `best_results`, `ties_on`, `min_classes` and `min_sections`, sent or not. Otherwise it gets 400 `bad_terms`, ahead of `bad_classes` and `unwinnable`.
+- At `judging`, a judge lists up to 20 different exhibits for such a cup, best first, each placed at that show in one of the cup's classes. Any other list gets 400 `bad_choice`. The last list sent stands, and an empty one withholds the cup at that show, whatever is placed later.
+- A list at the wrong stage gets `wrong_stage` whatever cup it names. At `judging`, any cup but a best-exhibit cup of that show gets 404.
+- A cup awaits a choice at a matching show that has a placed exhibit in its classes and no list for it. Publishing that show or awarding its year then gets 409 `not_chosen`, after any other refusal. So a cup that's added late sends a published show back to `judging`.
+- If a class is judged again and a chosen exhibit is left unplaced, every list that has it is canceled whole, even one that doesn't apply just then.
+- A choice is barred by the cup's limits on novices and age, and by `not_in_cup`, which comes last, if its class has left the cup. A list whose choices are all barred still counts as made.
+- Different winners at several shows share the cup equally, however many of the shows each won. They have 0 points, and it's a win like any other.
+- Lists are kept when a cup's terms or a show's name change, and count whenever they apply again. Deleting a cup or canceling a show removes its lists.
+- A cup that was stored before cups had these terms is a points cup for every show.
