@@ -14,7 +14,7 @@ import ./money { Prize }
 import ./names { Named }
 import ./quota
 import ./scoring { Counting, Positive, Scale, TieBasis }
-import ./standings { Terms }
+import ./standings { KeyedShow, Terms }
 
 pub fn add_routes(edit router: http.Router<Bearer>) {
   router.query("GET /cups", all)
@@ -26,6 +26,7 @@ pub fn add_routes(edit router: http.Router<Bearer>) {
 pub data Definition is Json, Row {
   name: Name,
   class_ids: List<Int>,
+  show: Name? = none,
   points: Scale = Scale { first: 3, second: 2, third: 1 },
   best_results: Positive? = none,
   ties_on: TieBasis = :counted_results,
@@ -36,6 +37,10 @@ pub data Definition is Json, Row {
   purse: Prize = 0,
 }
 
+fn Definition.check_terms(self) {
+  if @show is some(name) { names.require_not_blank("show", name) }
+}
+
 // `sections` has the key of the section that each of the cup's classes is in.
 fn Definition.can_meet_variety(self, sections: [Text]) -> Bool {
   @min_classes <= sections.size and @min_sections <= Set.of(sections).size
@@ -43,11 +48,17 @@ fn Definition.can_meet_variety(self, sections: [Text]) -> Bool {
 
 pub data Cup is Json, Row { id: Int, definition: format.Flat<Definition> }
 
-pub fn Cup.terms(self) -> Terms {
+pub fn Cup.terms(self, shows: [KeyedShow]) -> Terms {
   // A cup is worked out by the terms that the secretary gave it.
   spec given = @definition.value
   claim every class_id: Int {
     result.class_ids.has(class_id) == given.class_ids.has(class_id)
+  }
+
+  claim every show_id: Int {
+    result.show_ids.has(show_id) == any show in shows {
+      show.id == show_id and (if given.show is some(name) { show.key == names.key(name) })
+    }
   }
 
   claim result.counting.scale == given.points
@@ -60,7 +71,11 @@ pub fn Cup.terms(self) -> Terms {
     and result.purse == given.purse
 
   cup = @definition.value
+  wanted = cup.show.map(name => names.key(name))
   Terms {
+    show_ids: Set.of(
+      shows.filter(show => wanted is none or show.key == wanted).map(show => show.id)
+    ),
     class_ids: Set.of(cup.class_ids),
     counting: Counting { scale: cup.points, best_results: cup.best_results, ties_on: cup.ties_on },
     limits: Limits {
@@ -92,12 +107,13 @@ fn add_cup(secretary: Secretary, edit tx: Tx, cup: Definition) -> Created<Added>
   cups = access.editable_cups(secretary)
   quota.check_room(row.required(tx.one<Int>("select count(*) from {cups}")), quota.cups)
   names.check_new(edit tx, cup_names(secretary), cup.name)
+  cup.check_terms()
   id = row.required(tx.execute_one<Int>("""
     insert into {cups} (name, name_key, first_points, second_points, third_points, best_results,
-      ties_on, min_classes, min_sections, novices_only, max_age, purse)
+      ties_on, min_classes, min_sections, novices_only, max_age, purse, show)
     values ({cup.name}, {names.key(cup.name)}, {cup.points.first}, {cup.points.second},
       {cup.points.third}, {cup.best_results}, {cup.ties_on}, {cup.min_classes}, {cup.min_sections},
-      {cup.novices_only}, {cup.max_age}, {cup.purse})
+      {cup.novices_only}, {cup.max_age}, {cup.purse}, {cup.show})
     returning id
     """))
   set_classes(secretary, edit tx, id, cup)
@@ -106,13 +122,14 @@ fn add_cup(secretary: Secretary, edit tx: Tx, cup: Definition) -> Created<Added>
 
 fn redefine_cup(secretary: Secretary, edit tx: Tx, id: Int, cup: Definition) {
   names.check_correction(edit tx, cup_names(secretary), id, cup.name)
+  cup.check_terms()
   tx.must_change("""
     update {access.editable_cups(secretary)}
     set name = {cup.name}, name_key = {names.key(cup.name)}, first_points = {cup.points.first},
       second_points = {cup.points.second}, third_points = {cup.points.third},
       best_results = {cup.best_results}, ties_on = {cup.ties_on}, min_classes = {cup.min_classes},
       min_sections = {cup.min_sections}, novices_only = {cup.novices_only},
-      max_age = {cup.max_age}, purse = {cup.purse}
+      max_age = {cup.max_age}, purse = {cup.purse}, show = {cup.show}
     where id = {id}
     """)
   set_classes(secretary, edit tx, id, cup)

@@ -6,7 +6,7 @@ with scenarios, Keys, keys.KeyChecks = scenes.server_keys()
 
 const plain: Str = `{"name":"Onion Cup","class_ids":[1]}`
 
-const every_term: Str = `"name":"Junior Bowl","class_ids":[1,2,3],`
+const every_term: Str = `"name":"Junior Bowl","class_ids":[1,2,3],"show":"Summer  Show",`
   + `"points":{"first":7,"second":5,"third":4},"best_results":6,"ties_on":"all_results",`
   + `"min_classes":3,"min_sections":2,"novices_only":true,"max_age":16,"purse":12.50`
 
@@ -49,6 +49,9 @@ test "terms that make no sense are refused" {
       `"class_ids":[1],"best_results":0`,
       `"class_ids":[1],"points":{"first":1,"second":2,"third":1}`,
       `"class_ids":[1],"novice_only":true`,
+      `"class_ids":[1],"show":""`,
+      `"class_ids":[1],"show":"\u200b"`,
+      `"class_ids":[1],"show":"Summer\nShow"`,
     ]
     for terms in refused {
       expect secretary().post("/cups", "\{\"name\":\"Cup\",{terms}}").status() == 400

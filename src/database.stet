@@ -264,5 +264,8 @@ pub Migrations is db.Schema {
           or (select count(*) from cup where name_key = new.name_key) = 1
         """,
     ),
+
+    // An older build would count every show toward a cup that's for one.
+    db.step("add_cup_show", "alter table cup add show text").block_rollback(),
   ]
 }

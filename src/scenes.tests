@@ -51,8 +51,8 @@ pub fn add_class(name: Str, section: Str = "Vegetables") -> Int {
 }
 
 // Each class pays 3.00, 2.00 and 0.50.
-pub fn add_show(held_on: Str, class_ids: [Int]) -> Int {
-  body = json.object().put("name", "Summer Show").put("held_on", held_on).finish()
+pub fn add_show(held_on: Str, class_ids: [Int], name: Str = "Summer Show") -> Int {
+  body = json.object().put("name", name).put("held_on", held_on).finish()
   id = secretary().post("/shows", body).int_at("id")
   for class_id in class_ids {
     prizes = `{"first_prize":3,"second_prize":2,"third_prize":0.50}`
@@ -70,9 +70,23 @@ pub fn set_stage(show_id: Int, stage: Str) -> Reply {
   secretary().put("/shows/{show_id}/stage", json.object().put("stage", stage).finish())
 }
 
+pub fn publish(show_id: Int) { expect set_stage(show_id, "published").status() == 204 }
+
 // Runs a whole show. Each class is listed with the members who take its places, first to third.
 pub fn hold_show(judge: Person, held_on: Str, classes: [(Int, List<Person>)]) -> Int {
-  id = add_show(held_on, classes.map(class => class.0))
+  id = judge_show(judge, held_on, classes)
+  publish(id)
+  id
+}
+
+// The same, but it leaves the show at `judging`.
+pub fn judge_show(
+  judge: Person,
+  held_on: Str,
+  classes: [(Int, List<Person>)],
+  name: Str = "Summer Show",
+) -> Int {
+  id = add_show(held_on, classes.map(class => class.0), name)
   for (class_id, placed) in classes {
     for member in placed { expect member.enter(id, class_id).status() == 201 }
   }
@@ -88,7 +102,6 @@ pub fn hold_show(judge: Person, held_on: Str, classes: [(Int, List<Person>)]) ->
     expect judge.client.put(path, placings.finish()).status() == 204
   }
 
-  expect set_stage(id, "published").status() == 204
   id
 }
 
@@ -115,6 +128,10 @@ pub fn with_club(scene: fn(Club)) {
 // `terms` are more of the JSON object's fields.
 pub fn add_cup(name: Str, terms: Str) -> Int {
   secretary().post("/cups", "\{\"name\":{json.quote(name)},{terms}}").int_at("id")
+}
+
+pub fn redefine_cup(id: Int, name: Str, terms: Str) -> Reply {
+  secretary().put("/cups/{id}", "\{\"name\":{json.quote(name)},{terms}}")
 }
 
 // Each cup's winners, as in "Ann | Bo & Cy | ", where nobody has won the third cup.

@@ -4,8 +4,9 @@ import server/db { Tx }
 import ./access { Insider }
 import ./eligibility { Win }
 import ./fields { Year }
+import ./names
 import ./scoring { Placing }
-import ./standings { Exhibitor, Season }
+import ./standings { Exhibitor, KeyedShow, Season }
 
 data PlacedMember is Row { id: Int, name: Text, born: Year?, placing: Placing }
 
@@ -25,7 +26,14 @@ pub fn load(insider: Insider, edit tx: Tx, year: Year) -> Season {
   wins = tx.all<Win>(
     "select member_id, min(year) as year from {access.winners(insider)} group by member_id"
   )
-  Season { year, exhibitors: by_member(rows), wins }
+  Season { year, shows: shows_of(edit tx, year), exhibitors: by_member(rows), wins }
+}
+
+data ShowName is Row { id: Int, name: Text }
+
+pub fn shows_of(edit tx: Tx, year: Year) -> List<KeyedShow> {
+  shows = tx.all<ShowName>("select id, name from {access.shows()} where year = {year} order by id")
+  shows.map(show => KeyedShow { id: show.id, key: names.key(show.name) })
 }
 
 fn by_member(rows: [PlacedMember]) -> List<Exhibitor> {

@@ -6,16 +6,30 @@ import ./money { Money, Prize }
 import ./ranking { Ranked, Tally, TieBreak, is_unbeaten }
 import ./scoring { Counting, Placing }
 
-pub data Terms { class_ids: Set<Int>, counting: Counting, limits: Limits, purse: Prize }
+// `show_ids` has those of the year's shows that count toward the cup.
+pub data Terms {
+  show_ids: Set<Int>,
+  class_ids: Set<Int>,
+  counting: Counting,
+  limits: Limits,
+  purse: Prize,
+}
+
+spec fn Terms.covers(self, placing: Placing) -> Bool {
+  @show_ids.has(placing.show_id) and @class_ids.has(placing.class_id)
+}
 
 pub data Exhibitor { id: Int, name: Text, born: Year?, placings: List<Placing> }
 
-// `wins` has the cups that have been won in any year.
-pub data Season { year: Year, exhibitors: List<Exhibitor>, wins: List<Win> }
+// A show, with the key of its name.
+pub data KeyedShow { id: Int, key: Text }
+
+// `shows` has the year's shows at any stage, and `wins` the cups that have been won in any year.
+pub data Season { year: Year, shows: List<KeyedShow>, exhibitors: List<Exhibitor>, wins: List<Win> }
 
 pub spec fn Season.lists_each_once(self) -> Bool { @exhibitors.all_distinct(member => member.id) }
 
-// A member who has been placed in one of a cup's classes. They're eligible if they have no `bars`.
+// A member who has a placing that counts toward a cup. They're eligible if they have no `bars`.
 pub data Candidate is Json { bars: List<Bar>, tally: Tally }
 
 pub data Winner is Json { member_id: Int, name: Text, points: Int, prize: Money }
@@ -141,10 +155,9 @@ fn eligible_tallies(everyone: [Candidate]) -> List<Tally> {
 }
 
 fn candidate(terms: Terms, year: Year, member: Exhibitor, has_won_before: Bool) -> Candidate? {
-  claim (result is not none) == member.placings.any(each => terms.class_ids.has(each.class_id))
+  claim (result is not none) == member.placings.any(each => terms.covers(each))
   claim if result is some(found) {
-    results =
-      scoring.best_in_each_class(member.placings.filter(each => terms.class_ids.has(each.class_id)))
+    results = scoring.best_in_each_class(member.placings.filter(each => terms.covers(each)))
     found.tally.member_id == member.id
       and found.tally.name == member.name
       and scoring.is_score_of(found.tally.score, results, terms.counting)
@@ -152,7 +165,7 @@ fn candidate(terms: Terms, year: Year, member: Exhibitor, has_won_before: Bool) 
 
   // The member is given every reason that bars them, and no other.
   claim if result is some(found) {
-    in_cup = member.placings.filter(each => terms.class_ids.has(each.class_id))
+    in_cup = member.placings.filter(each => terms.covers(each))
     every bar: Bar {
       found.bars.has(bar)
         == is_barred_by(bar, terms.limits, has_won_before, member.born, year, in_cup)
@@ -161,12 +174,15 @@ fn candidate(terms: Terms, year: Year, member: Exhibitor, has_won_before: Bool) 
 
   // The results that are shown are the member's best, and they add up to the points.
   claim if result is some(found) {
-    in_cup = member.placings.filter(each => terms.class_ids.has(each.class_id))
+    in_cup = member.placings.filter(each => terms.covers(each))
     scoring.are_best_of(found.tally.counted, in_cup, terms.counting.best_results)
       and found.tally.score.points == scoring.worth(found.tally.counted, terms.counting.scale)
   }
 
-  placings = member.placings.filter(each => terms.class_ids.has(each.class_id))
+  placings = member.placings.filter(each => {
+    terms.show_ids.has(each.show_id) and terms.class_ids.has(each.class_id)
+  })
+
   if placings.is_empty() { return none }
 
   results = scoring.best_in_each_class(placings)

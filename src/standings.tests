@@ -2,6 +2,7 @@ import sim
 import ./scoring { Place, Positive, Scale }
 
 const open_cup: Terms = Terms {
+  show_ids: Set.of([1]),
   class_ids: Set.of([1, 2, 3]),
   counting: Counting {
     scale: Scale { first: 3, second: 2, third: 1 },
@@ -25,7 +26,7 @@ fn season_with(wins: List<Win>) -> Season {
     exhibitor(3, "Cy", [(2, :second), (3, :first)]),
     exhibitor(4, "Di", [(4, :first)]),
   ]
-  Season { year: 2027, exhibitors, wins }
+  Season { year: 2027, shows: [], exhibitors, wins }
 }
 
 fn prizes(found: Standings) -> Text {
@@ -59,7 +60,7 @@ test "a cup that nobody is eligible for has no winner" {
 test "the results that are shown are only those that earned the points" {
   best_two = Terms { ..open_cup, counting: Counting { ..open_cup.counting, best_results: 2 } }
   ann = exhibitor(1, "Ann", [(1, :second), (1, :first), (2, :third), (3, :second), (4, :first)])
-  season = Season { year: 2027, exhibitors: [ann], wins: [] }
+  season = Season { year: 2027, shows: [], exhibitors: [ann], wins: [] }
   shown = [best_two, open_cup].map(terms => {
     tally = standings(terms, season).ranked[0].tally
     "{tally.score.points}: "
@@ -90,6 +91,7 @@ fn random_card() -> Card {
 fn random_terms() -> Terms {
   (third, gap, lead) = (1 + Sim.below(2), Sim.below(2), Sim.below(2))
   Terms {
+    show_ids: Set.of([0, 1].filter(_ => Sim.below(6) > 0)),
     class_ids: Set.of([0, 1, 2, 3].filter(_ => Sim.below(4) > 0)),
     counting: Counting {
       scale: Scale { first: third + gap + lead, second: third + gap, third },
@@ -121,15 +123,15 @@ fn season_of(card: Card, wins: List<Win>) -> Season {
     }
   }
 
-  Season { year: 2027, exhibitors, wins }
+  Season { year: 2027, shows: [], exhibitors, wins }
 }
 
 // Returns the member's points, firsts, seconds and thirds, or none if they can't take the cup.
 fn plain_score(terms: Terms, card: Card, wins: [Win], member: Int) -> List<Int>? {
   var places = List<Int>(), classes = Set<Int>(), sections = Set<Int>()
-  for show in card {
+  for show_id in terms.show_ids {
     for class_id in terms.class_ids {
-      places.push(show[class_id].find(member) else continue)
+      places.push(card[show_id][class_id].find(member) else continue)
       classes.add(class_id)
       sections.add(class_id / 2)
     }
@@ -169,5 +171,13 @@ test "the standings agree with a plain model" (_seed: u64) {
     expect found.winners.map(winner => winner.member_id)
       == expected.filter(line => line.0 == 1).map(line => line.1)
     expect found.tie_breaks.size == scores.size - Set.of(scores.map(each => each.1[0])).size
+  }
+}
+
+test "no placing at another show changes the standings of a cup for one show" (_seed: u64) {
+  for _ in 0..20 {
+    (terms, card) = (Terms { ..random_terms(), show_ids: Set.of([0]) }, random_card())
+    expect standings(terms, season_of(card, []))
+      == standings(terms, season_of([card[0], random_card()[1]], []))
   }
 }

@@ -3,6 +3,7 @@
 import error
 import format { Flat }
 import json { AsText, Json }
+import sql { Row }
 import tasks
 import server/db { Tx }
 import server/http
@@ -10,6 +11,7 @@ import server/verbs { Verbs }
 import ./access { Bearer, Insider }
 import ./cups { Cup }
 import ./fields { Year }
+import ./names
 import ./ranking { Ranked, TieBreak, explains }
 import ./season
 import ./standings { Season, Standings, Winner }
@@ -23,10 +25,11 @@ pub data CupTable is Json { cup: Cup, standings: Flat<Standings> }
 
 pub fn work_out(cup: Cup, season: Season) -> CupTable {
   proved require season.lists_each_once()
-  claim result.cup == cup and result.standings.value == standings.standings(cup.terms(), season)
+  claim result.cup == cup
+    and result.standings.value == standings.standings(cup.terms(season.shows), season)
   claim result.standings.value.is_consistent()
 
-  CupTable { cup, standings: Flat(standings.standings(cup.terms(), season)) }
+  CupTable { cup, standings: Flat(standings.standings(cup.terms(season.shows), season)) }
 }
 
 // A line of the trophy table. Its tie-breaks are the ones that decided the cup.
@@ -86,14 +89,31 @@ spec fn are_leaders(a: Ranked, b: Ranked, lines: [Ranked]) -> Bool {
     and every other in lines { other.tally.score.points <= a.tally.score.points }
 }
 
-data TrophyTable is Json { is_final: Bool, waiting_for_years: List<Int>, cups: List<Trophy> }
+data TrophyTable is Json {
+  is_final: Bool,
+  waiting_for_years: List<Int>,
+  cups_without_show: List<Int>,
+  cups: List<Trophy>,
+}
 
 fn trophy_table(insider: Insider, edit tx: Tx, year: Year) -> TrophyTable {
+  is_final = is_awarded(edit tx, year)
   TrophyTable {
-    is_final: is_awarded(edit tx, year),
+    is_final,
     waiting_for_years: open_years_before(edit tx, year),
+    cups_without_show: if is_final { [] } else { cups_without_show(insider, edit tx, year) },
     cups: of_year(insider, edit tx, year),
   }
+}
+
+data CupForShow is Row { id: Int, show: Text }
+
+fn cups_without_show(insider: Insider, edit tx: Tx, year: Year) -> List<Int> {
+  held = Set.of(season.shows_of(edit tx, year).map(show => show.key))
+  for_one_show = tx.all<CupForShow>(
+    "select id, show from {access.cups(insider)} where show is not null order by id"
+  )
+  for_one_show.filter(cup => not held.has(names.key(cup.show))).map(cup => cup.id)
 }
 
 pub fn is_awarded(edit tx: Tx, year: Year) -> Bool {

@@ -3,6 +3,7 @@ import server/scenarios
 import ./scenes {
   Club, add_cup, hold_show, is_conflict, secretary, set_stage, winners_of, with_club,
 }
+import ./summer_show { roses, standings_of, with_summer_show }
 
 with scenarios, Keys, keys.KeyChecks = scenes.server_keys()
 
@@ -196,5 +197,59 @@ test "the tables name just the years that have to be awarded first" {
     check_waiting(2026, [])
     expect scenes.award(2026).status() == 204
     check_waiting(2026, [])
+  })
+}
+
+// ## A cup for one show
+
+test "a cup for one show counts only the shows of that name" {
+  with_summer_show(club => {
+    scenes.publish(
+      scenes.judge_show(club.judge, "2026-04-11", [(roses, [club.ann])], "Spring Show")
+    )
+    scenes.publish(1)
+    cups: List<Str> = [
+      `"class_ids":[1,2]`,
+      `"class_ids":[1,2],"show":"summer  SHOW"`,
+      `"class_ids":[1,2],"show":"Spring Show"`,
+      `"class_ids":[1,2],"show":"Sumer Show"`,
+    ]
+    for at, terms in cups { _ = add_cup("Cup {at + 1}", terms) }
+    expect winners_of(2026) == "Ann | Bo | Ann | "
+    expect [1, 2, 3].map(id => standings_of(id).int_at("winners.0.points")) == [6, 4, 3]
+    expect summer_show.cups_without_show() == "[4]"
+
+    summer = standings_of(2)
+    for (at, name) in [(1, "Ann"), (2, "Cy")] {
+      expect summer.text_at("ranked.{at}.tally.name") == name
+      expect summer.int_at("ranked.{at}.rank") == 2
+      expect summer.int_at("ranked.{at}.tally.score.points") == 3
+    }
+
+    expect scenes.redefine_cup(2, "Cup 2", cups[1] + `,"min_classes":2`).status() == 204
+    varied = standings_of(2)
+    for (at, name) in [(0, "Ann"), (1, "Cy")] {
+      expect varied.text_at("ineligible.{at}.tally.name") == name
+      expect varied.json_at("ineligible.{at}.bars") == `["too_few_classes"]`
+    }
+
+    expect scenes.redefine_cup(2, "Cup 2", `"class_ids":[1,2],"show":"\u200b"`).status() == 400
+    expect scenes.award(2026).status() == 204
+    expect winners_of(2026) == "Ann | Bo | Ann | " and summer_show.cups_without_show() == "[]"
+  })
+}
+
+test "a cup is without a show unless that year has one of its name, at any stage" {
+  with_summer_show(_ => {
+    _ = add_cup("Summer Cup", `"class_ids":[1,2],"show":"Summer Show"`)
+    _ = add_cup("Open Cup", `"class_ids":[1,2]`)
+    _ = add_cup("Gala Cup", `"class_ids":[1,2],"show":"Gala"`)
+    for stage in ["entries", "judging", "published"] {
+      expect set_stage(1, stage).status() == 204 and summer_show.cups_without_show() == "[3]"
+    }
+
+    expect summer_show.cups_without_show(2027) == "[1,3]"
+    summer_show.rename_show(" GA\u{ad}LA")
+    expect winners_of(2026) == " | Bo | Bo" and summer_show.cups_without_show() == "[1]"
   })
 }
