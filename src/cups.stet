@@ -23,10 +23,15 @@ pub fn add_routes(edit router: http.Router<Bearer>) {
   router.change("DELETE /cups/:id", remove_cup)
 }
 
+pub type AwardedFor = points | best_exhibit
+pub AwardedFor is Json
+pub AwardedFor is Row
+
 pub data Definition is Json, Row {
   name: Name,
   class_ids: List<Int>,
   show: Name? = none,
+  awarded_for: AwardedFor = :points,
   points: Scale = Scale { first: 3, second: 2, third: 1 },
   best_results: Positive? = none,
   ties_on: TieBasis = :counted_results,
@@ -39,6 +44,23 @@ pub data Definition is Json, Row {
 
 fn Definition.check_terms(self) {
   if @show is some(name) { names.require_not_blank("show", name) }
+  if @awarded_for is :best_exhibit {
+    error.check(@show is not none, "A best-exhibit cup needs a show.", code: "bad_terms")
+    error.check(
+      @has_default_scoring(),
+      "A best-exhibit cup can't have terms about points, ties or variety.",
+      code: "bad_terms",
+    )
+  }
+}
+
+fn Definition.has_default_scoring(self) -> Bool {
+  plain = Definition { name: @name, class_ids: [] }
+  @points == plain.points
+    and @best_results == plain.best_results
+    and @ties_on == plain.ties_on
+    and @min_classes == plain.min_classes
+    and @min_sections == plain.min_sections
 }
 
 // `sections` has the key of the section that each of the cup's classes is in.
@@ -110,10 +132,10 @@ fn add_cup(secretary: Secretary, edit tx: Tx, cup: Definition) -> Created<Added>
   cup.check_terms()
   id = row.required(tx.execute_one<Int>("""
     insert into {cups} (name, name_key, first_points, second_points, third_points, best_results,
-      ties_on, min_classes, min_sections, novices_only, max_age, purse, show)
+      ties_on, min_classes, min_sections, novices_only, max_age, purse, show, awarded_for)
     values ({cup.name}, {names.key(cup.name)}, {cup.points.first}, {cup.points.second},
       {cup.points.third}, {cup.best_results}, {cup.ties_on}, {cup.min_classes}, {cup.min_sections},
-      {cup.novices_only}, {cup.max_age}, {cup.purse}, {cup.show})
+      {cup.novices_only}, {cup.max_age}, {cup.purse}, {cup.show}, {cup.awarded_for})
     returning id
     """))
   set_classes(secretary, edit tx, id, cup)
@@ -129,7 +151,8 @@ fn redefine_cup(secretary: Secretary, edit tx: Tx, id: Int, cup: Definition) {
       second_points = {cup.points.second}, third_points = {cup.points.third},
       best_results = {cup.best_results}, ties_on = {cup.ties_on}, min_classes = {cup.min_classes},
       min_sections = {cup.min_sections}, novices_only = {cup.novices_only},
-      max_age = {cup.max_age}, purse = {cup.purse}, show = {cup.show}
+      max_age = {cup.max_age}, purse = {cup.purse}, show = {cup.show},
+      awarded_for = {cup.awarded_for}
     where id = {id}
     """)
   set_classes(secretary, edit tx, id, cup)

@@ -7,8 +7,9 @@ with scenarios, Keys, keys.KeyChecks = scenes.server_keys()
 const plain: Str = `{"name":"Onion Cup","class_ids":[1]}`
 
 const every_term: Str = `"name":"Junior Bowl","class_ids":[1,2,3],"show":"Summer  Show",`
-  + `"points":{"first":7,"second":5,"third":4},"best_results":6,"ties_on":"all_results",`
-  + `"min_classes":3,"min_sections":2,"novices_only":true,"max_age":16,"purse":12.50`
+  + `"awarded_for":"points","points":{"first":7,"second":5,"third":4},"best_results":6,`
+  + `"ties_on":"all_results","min_classes":3,"min_sections":2,"novices_only":true,"max_age":16,`
+  + `"purse":12.50`
 
 fn with_classes(scene: fn()) {
   with_server(() => {
@@ -23,7 +24,7 @@ test "a cup has defaults, and keeps each term that it's given" {
     expect ann.post("/cups", plain).status() == 403
     expect secretary().post("/cups", plain).body == `{"id":1}`
     expect ann.get("/cups").json_at("0")
-      == `{"id":1,"name":"Onion Cup","class_ids":[1],`
+      == `{"id":1,"name":"Onion Cup","class_ids":[1],"awarded_for":"points",`
         + `"points":{"first":3,"second":2,"third":1},"ties_on":"counted_results",`
         + `"min_classes":1,"min_sections":1,"novices_only":false,"purse":0.00}`
 
@@ -49,6 +50,7 @@ test "terms that make no sense are refused" {
       `"class_ids":[1],"best_results":0`,
       `"class_ids":[1],"points":{"first":1,"second":2,"third":1}`,
       `"class_ids":[1],"novice_only":true`,
+      `"class_ids":[1],"awarded_for":"effort"`,
       `"class_ids":[1],"show":""`,
       `"class_ids":[1],"show":"\u200b"`,
       `"class_ids":[1],"show":"Summer\nShow"`,
@@ -58,5 +60,45 @@ test "terms that make no sense are refused" {
     }
 
     expect secretary().get("/cups").body == "[]"
+  })
+}
+
+const best_onion: Str = `"class_ids":[1],"show":"Summer Show","awarded_for":"best_exhibit"`
+
+test "a best-exhibit cup may spell out the default terms, and have limits and a purse" {
+  with_classes(() => {
+    id = scenes.add_cup("Best Onion", best_onion + `,"min_classes":1`)
+    expect secretary().get("/cups").text_at("0.awarded_for") == "best_exhibit"
+
+    whole = best_onion
+      + `,"points":{"first":3,"second":2,"third":1},"ties_on":"counted_results",`
+      + `"min_classes":1,"min_sections":1,"novices_only":true,"max_age":16,"purse":12.50`
+    expect scenes.redefine_cup(id, "Best Onion", whole).status() == 204
+    expect secretary().get("/cups").body == `[{"id":1,"name":"Best Onion",` + whole + "}]"
+  })
+}
+
+test "a best-exhibit cup needs a show, and takes no terms about points, ties or variety" {
+  with_classes(() => {
+    _ = secretary().post("/cups", plain)
+    before = secretary().get("/cups").body
+    any_class: Str = `"class_ids":[1,2,3],"show":"Summer Show","awarded_for":"best_exhibit"`
+    refused: List<Text> = [
+      `"class_ids":[1,2,3],"awarded_for":"best_exhibit"`,
+      any_class + `,"points":{"first":4,"second":2,"third":1}`,
+      any_class + `,"best_results":3`,
+      any_class + `,"ties_on":"all_results"`,
+      any_class + `,"min_classes":2`,
+      any_class + `,"min_sections":2`,
+      best_onion + `,"min_classes":2`,
+    ]
+    for terms in refused {
+      body = "\{\"name\":\"Cup\",{terms}}"
+      for reply in [secretary().post("/cups", body), secretary().put("/cups/1", body)] {
+        expect reply.status() == 400 and reply.text_at("code") == "bad_terms"
+      }
+    }
+
+    expect secretary().get("/cups").body == before
   })
 }

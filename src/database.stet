@@ -267,5 +267,14 @@ pub Migrations is db.Schema {
 
     // An older build would count every show toward a cup that's for one.
     db.step("add_cup_show", "alter table cup add show text").block_rollback(),
+
+    // It would also award a best-exhibit cup on points.
+    db.step(
+      "add_cup_awarded_for",
+      """
+        alter table cup add awarded_for text not null default 'points'
+          check (awarded_for = 'points' or (awarded_for = 'best_exhibit' and show is not null))
+        """,
+    ).block_rollback(),
   ]
 }
