@@ -78,6 +78,20 @@ pub Judge is verbs.Caller<Bearer> {
   }
 }
 
+// A judge or a secretary. It reaches nothing that says whose an exhibit is.
+pub check Official { pub readonly is_judge: Bool }
+
+pub Official is verbs.Caller<Bearer> {
+  checks = ["current token", "not a member"]
+  fn admit(take by: User, _given: (), edit tx: Tx) -> Official {
+    if not (is_judge(by) or by.role == Int(Role.secretary)) { fail error.forbidden() }
+    by.id.require_current(edit tx)
+    Official { is_judge: is_judge(by) }
+  }
+}
+
+pub fn as_official(_: Judge) -> Official { Official { is_judge: true } }
+
 // The first migration adds this account, which is a secretary's.
 pub const admin_id = 1
 
@@ -264,6 +278,46 @@ CupClasses is tables.Shared { name = "cup_class" }
 
 pub fn cup_classes(_: Insider) -> Rows<CupClasses> { CupClasses.rows().read_only() }
 pub fn editable_cup_classes(_: Secretary) -> Writable<CupClasses, Everyone> { CupClasses.rows() }
+
+pub data BestExhibitCup is Row { id: Int, name: Text, show: Text, class_ids: List<Int> }
+
+// This is all that a judge can read of the cups.
+pub fn best_exhibit_cups(_: Official) -> Rows<BestExhibitCup> {
+  """
+    select id, name, cup.show, array(
+      select class_id from {CupClasses.rows()} where cup_id = cup.id order by class_id
+    ) as class_ids
+    from {Cups.rows()} where awarded_for = 'best_exhibit'
+    """
+}
+
+// ## Choices
+
+pub type ChoiceLists {}
+ChoiceLists is tables.Shared { name = "choice_list" }
+
+pub fn editable_choice_lists(_: Judge) -> Writable<ChoiceLists, Everyone> { ChoiceLists.rows() }
+
+pub type Choices {}
+Choices is tables.Shared { name = "choice" }
+
+pub fn choices(_: Official) -> Rows<Choices> { Choices.rows().read_only() }
+pub fn editable_choices(_: Judge) -> Writable<Choices, Everyone> { Choices.rows() }
+
+pub data Unchosen is Row { id: Int, show: Text }
+
+// The best-exhibit cups that have a placed exhibit in their classes at this show, and no list
+// there. The caller has to leave out those that are for a show of another name.
+pub fn unchosen(show_id: Int) -> Rows<Unchosen> {
+  """
+    select id, cup.show from {Cups.rows()}
+    where awarded_for = 'best_exhibit'
+      and id not in (select cup_id from {ChoiceLists.rows()} where show_id = {show_id})
+      and exists (
+        select 1 from {CupClasses.rows()} join {Placed.rows()} using (class_id)
+        where cup_id = cup.id and show_id = {show_id})
+    """
+}
 
 // ## Winners
 

@@ -276,5 +276,29 @@ pub Migrations is db.Schema {
           check (awarded_for = 'points' or (awarded_for = 'best_exhibit' and show is not null))
         """,
     ).block_rollback(),
+
+    // A list has a row of its own, since an empty one differs from none. The key to `placed` waits
+    // for the commit, since judging a class again deletes its placings and then adds the new ones.
+    db.step(
+      "create_choice",
+      """
+        create table choice_list (
+          show_id bigint not null references show on delete cascade,
+          cup_id bigint not null references cup on delete cascade,
+          primary key (show_id, cup_id));
+        create index on choice_list (cup_id);
+        create table choice (
+          show_id bigint not null,
+          cup_id bigint not null,
+          rank bigint not null,
+          class_id bigint not null,
+          number bigint not null,
+          primary key (show_id, cup_id, rank),
+          unique (show_id, class_id, number, cup_id),
+          foreign key (show_id, cup_id) references choice_list on delete cascade,
+          foreign key (show_id, class_id, number) references placed (show_id, class_id, number)
+            deferrable initially deferred)
+        """,
+    ),
   ]
 }

@@ -6,6 +6,7 @@ import server/db { Tx }
 import server/http
 import server/verbs { Verbs }
 import ./access { Bearer, Judge }
+import ./choices
 import ./scoring { Place }
 import ./shows
 
@@ -57,6 +58,7 @@ fn place_exhibits(judge: Judge, edit tx: Tx, id: Int, class_id: Int, placings: P
   tx.must_change(access.mark_judged(judge, id, class_id))
   tx.execute("delete from {access.placed(judge)} where show_id = {id} and class_id = {class_id}")
   _ = tx.insert_all(access.placed(judge), placed)
+  choices.cancel_lists_with_unplaced(judge, edit tx, id, class_id, placed.map(each => each.number))
 }
 
 fn Placings.at(self, place: Place) -> Int? {

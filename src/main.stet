@@ -11,6 +11,7 @@ import server/http
 import ./access { Bearer, Role }
 import ./accounts
 import ./awards
+import ./choices
 import ./classes
 import ./cups
 import ./database
@@ -29,6 +30,7 @@ fn add_routes(edit router: http.Router<Bearer>) {
   shows.add_routes(edit router)
   exhibits.add_routes(edit router)
   judging.add_routes(edit router)
+  choices.add_routes(edit router)
   results.add_routes(edit router)
   cups.add_routes(edit router)
   winners.add_routes(edit router)

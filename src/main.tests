@@ -2,6 +2,7 @@
 import codec
 import keys
 import sha256
+import sql
 import server/access_test { Customer }
 import server/request_search
 import server/scenarios { TestClient }
@@ -13,7 +14,12 @@ with scenarios, Keys, keys.KeyChecks = scenes.server_keys()
 const secretary_writes: Str = "POST PUT DELETE /accounts/* /classes/* /cups/* /winners/* /years/*"
 
 const judge_routes: Str = "/healthz /classes /years/:year/shows /shows/:id/classes "
-  + "/shows/:id/classes/:class_id/judging"
+  + "/shows/:id/classes/:class_id/judging /shows/:id/cups /shows/:id/cups/:cup_id/choices"
+
+// The test makes up names from the set-up's first, which is the judge's. It gives the same ones to
+// new members and to new best-exhibit cups, whose names a judge is rightly shown.
+const member_names: sql.Sql =
+  "select name from account where role = 'member' and name not like '% the judge'"
 
 // The search repeats the set-up's requests, and a repeated request for a token would sign its owner
 // out. So this saves the token's hash directly.
@@ -39,7 +45,7 @@ fn set_up(name: Str) -> Customer {
   _ = scenes.record_win(rival, 2020)
   _ = scenes.hold_show(judge, "2026-08-15", [(class_id, [rival, member])])
 
-  (judged, open) = (add_show("2027-06-12", [class_id]), add_show("2027-08-14", [class_id]))
+  (judged, open) = (add_show("2027-06-12", [class_id], "Gala"), add_show("2027-08-14", [class_id]))
   for show_id in [judged, open] {
     _ = (member.enter(show_id, class_id), rival.enter(show_id, class_id))
   }
@@ -51,6 +57,10 @@ fn set_up(name: Str) -> Customer {
   _ = set_stage(judged, "judging")
   _ = judge.client.put("/shows/{judged}/classes/{class_id}/judging", `{"first":1}`)
   _ = judge.client.get("/shows/{judged}/classes/{class_id}/judging")
+  terms = "\"class_ids\":[{class_id}]," + `"show":"Gala","awarded_for":"best_exhibit"`
+  best = scenes.add_cup("{name}'s best", terms)
+  _ = scenes.redefine_cup(best, "{name}'s best", terms + `,"novices_only":true`)
+  _ = (judge.choose(judged, best, [(class_id, 1)]), judge.client.get("/shows/{judged}/cups"))
   _ = (scenes.award(2026), secretary().delete("/years/2026/awards"))
 
   others: List<TestClient> = [member.client, judge.client]
@@ -58,13 +68,14 @@ fn set_up(name: Str) -> Customer {
     people: [secretary(), member.client, judge.client],
     refused: [
       (member.client, secretary_writes),
-      (member.client, "GET /accounts"),
+      (member.client, "GET /accounts /shows/:id/cups"),
       (judge.client, "/* except {judge_routes}"),
       (judge.client, secretary_writes),
     ],
-    never_sees: [([judge.client], "select name from account where role = 'member'")],
+    never_sees: [([judge.client], member_names)],
     never_changes: [
       ([secretary(), member.client], "select * from placed"),
+      ([member.client], "select * from choice"),
       ([member.client], "select * from exhibit where member_id <> {member.id}"),
       (others, "select * from show"),
       (others, "select show_id, class_id, first_prize, second_prize, third_prize from show_class"),
@@ -142,6 +153,10 @@ fn award_and_reopen(name: Str) -> Customer {
 
 test "no run of requests breaks a rule as years are awarded and reopened" {
   set_time_limit(20m)
-  searched_above: List<Str> = ["DELETE /shows/:id", "PUT /shows/:id/classes/:class_id/judging"]
+  searched_above: List<Str> = [
+    "DELETE /shows/:id",
+    "PUT /shows/:id/classes/:class_id/judging",
+    "PUT /shows/:id/cups/:cup_id/choices",
+  ]
   request_search.run(with_two_years, 0, award_and_reopen, except: searched_above, requests: 250)
 }

@@ -1,4 +1,5 @@
-// When two names, or two sections, are the same. Each is stored as it was typed, beside its key.
+// When two names, or two sections, are the same. Each is stored as it was typed, and beside its key
+// if a statement has to compare it.
 import error
 import sql { Row, Rows }
 import unicode
@@ -14,6 +15,8 @@ pub fn key(name: Str) -> Text {
   visible = unicode.split_where(name, is_invisible).join("")
   unicode.name_key(unicode.words(visible).join(" "))
 }
+
+pub fn are_same(a: Str, b: Str) -> Bool { key(a) == key(b) }
 
 // This isn't a rule of the type Name, since one that's already stored has to be read and kept.
 pub fn require_not_blank(field: Str, name: Str) {

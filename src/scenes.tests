@@ -134,6 +134,19 @@ pub fn redefine_cup(id: Int, name: Str, terms: Str) -> Reply {
   secretary().put("/cups/{id}", "\{\"name\":{json.quote(name)},{terms}}")
 }
 
+// Each exhibit is a class's id and a number.
+pub fn choices_json(exhibits: [(Int, Int)]) -> Text {
+  listed = exhibits.map(((class_id, number)) => {
+    json.object().put("class_id", class_id).put("number", number).finish()
+  })
+
+  "[{listed.join(",")}]"
+}
+
+pub fn Person.choose(self, show_id: Int, cup_id: Int, exhibits: [(Int, Int)]) -> Reply {
+  @client.put("/shows/{show_id}/cups/{cup_id}/choices", "\{\"choices\":{choices_json(exhibits)}}")
+}
+
 // Each cup's winners, as in "Ann | Bo & Cy | ", where nobody has won the third cup.
 pub fn winners_of(year: Int) -> Text {
   table = secretary().get("/years/{year}/cups")

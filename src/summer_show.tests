@@ -6,6 +6,9 @@ import ./scenes { Club, add_class, add_person, secretary }
 pub const onions = 1
 pub const roses = 2
 
+pub const best_in_show: Str =
+  `"class_ids":[1,2],"show":"Summer Show","awarded_for":"best_exhibit","purse":10.01`
+
 // Show 1, the "Summer Show" of 2026, is at `judging`, and its classes pay no prizes. In onions,
 // Ann's 1 is first, Bo's 2 is second and Cy's 3 is unplaced. In roses, Cy's 1 is first and Bo's 2
 // is second. Ann won a cup in 2020.

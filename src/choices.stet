@@ -1,0 +1,111 @@
+// A judge can't know who is eligible for a best-exhibit cup, so they list exhibits for it, best
+// first. A list is kept when its cup or its show changes, and counts whenever the two match.
+import error
+import json { Json }
+import sql { Row }
+import server/db { Tx }
+import server/http
+import server/verbs { Verbs }
+import ./access { Bearer, BestExhibitCup, Judge, Official, Unchosen }
+import ./names
+import ./shows
+
+pub fn add_routes(edit router: http.Router<Bearer>) {
+  router.query("GET /shows/:id/cups", list_cups)
+  router.change("PUT /shows/:id/cups/:cup_id/choices", choose)
+}
+
+const longest_list = 20
+
+data ExhibitNumber is Json, Row { class_id: Int, number: Int }
+data StoredChoice is Row { show_id: Int, cup_id: Int, rank: Int, exhibit: ExhibitNumber }
+
+data ShowCup is Json {
+  cup_id: Int,
+  name: Text,
+  class_ids: List<Int>,
+  choices: List<ExhibitNumber>,
+  awaits_choice: Bool,
+}
+
+fn list_cups(official: Official, edit tx: Tx, id: Int) -> List<ShowCup> {
+  show = shows.find(edit tx, id)
+  if official.is_judge { show.require_stage([:judging]) }
+
+  cups = tx.all<BestExhibitCup>("select * from {access.best_exhibit_cups(official)} order by id")
+  stored = tx.all<StoredChoice>(
+    "select * from {access.choices(official)} where show_id = {id} order by cup_id, rank"
+  )
+  waiting = awaiting(edit tx, id, show.name)
+  cups.filter(cup => names.are_same(cup.show, show.name)).map(cup => ShowCup {
+    cup_id: cup.id,
+    name: cup.name,
+    class_ids: cup.class_ids,
+    choices: stored.filter(choice => choice.cup_id == cup.id).map(choice => choice.exhibit),
+    awaits_choice: waiting.has(cup.id),
+  })
+}
+
+// The ids of the cups that await a choice at this show.
+fn awaiting(edit tx: Tx, show_id: Int, show_name: Str) -> List<Int> {
+  unchosen = tx.all<Unchosen>("select * from {access.unchosen(show_id)}")
+  unchosen.filter(cup => names.are_same(cup.show, show_name)).map(cup => cup.id)
+}
+
+data NewList is Json { choices: List<ExhibitNumber> }
+
+// Replaces the cup's list at this show.
+fn choose(judge: Judge, edit tx: Tx, id: Int, cup_id: Int, new: NewList) {
+  show = shows.find(edit tx, id)
+  show.require_stage([:judging])
+  cups = access.best_exhibit_cups(access.as_official(judge))
+  cup = error.found(tx.find<BestExhibitCup>(cups, cup_id))
+  if not names.are_same(cup.show, show.name) { fail error.not_found() }
+
+  new.check_against(tx.all<ExhibitNumber>("""
+    select class_id, number from {access.placed(judge)}
+    where show_id = {id} and class_id = any({cup.class_ids})
+    """))
+
+  lists = access.editable_choice_lists(judge)
+  tx.execute("delete from {lists} where show_id = {id} and cup_id = {cup_id}")
+  tx.execute("insert into {lists} (show_id, cup_id) values ({id}, {cup_id})")
+  _ = tx.insert_all(
+    access.editable_choices(judge),
+    List.filled_by(new.choices.size, at => {
+      StoredChoice { show_id: id, cup_id, rank: at + 1, exhibit: new.choices[at] }
+    }),
+  )
+}
+
+fn NewList.check_against(self, placed: [ExhibitNumber]) {
+  error.check(@choices.size <= longest_list, "The list is too long.", code: "bad_choice")
+  error.check(
+    Set.of(@choices).size == @choices.size,
+    "An exhibit is listed twice.",
+    code: "bad_choice",
+  )
+  error.check(
+    @choices.all(choice => placed.has(choice)),
+    "An exhibit isn't placed in one of the cup's classes.",
+    code: "bad_choice",
+  )
+}
+
+// `placed` has the numbers that are still placed in the class. This also cancels lists that don't
+// count just now, since they may count again.
+pub fn cancel_lists_with_unplaced(
+  judge: Judge,
+  edit tx: Tx,
+  show_id: Int,
+  class_id: Int,
+  placed: [Int],
+) {
+  tx.execute("""
+    delete from {access.editable_choice_lists(judge)}
+    where show_id = {show_id} and cup_id in (
+      select choice.cup_id from {access.editable_choices(judge)}
+      where choice.show_id = {show_id} and choice.class_id = {class_id}
+        and choice.number <> all({placed}))
+    """)
+}
