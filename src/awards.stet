@@ -8,10 +8,11 @@ import server/db { Tx }
 import server/http
 import server/verbs { Verbs }
 import ./access { Bearer, Insider, Secretary }
+import ./choices
 import ./cups { Cup }
 import ./fields { Year }
 import ./names
-import ./season
+import ./season { ShowName }
 import ./shows { Stage }
 import ./trophies { CupTable, Trophy }
 
@@ -40,6 +41,7 @@ fn award(secretary: Secretary, edit tx: Tx, year: Year) {
   insider = access.as_insider(secretary)
   every_cup = cups.all(insider, edit tx)
   require_unwon(insider, edit tx, year, every_cup)
+  require_chosen(edit tx, year)
 
   whole_year = season.load(insider, edit tx, year)
   tx.execute("insert into {access.editable_awarded_years(secretary)} (year) values ({year})")
@@ -97,6 +99,13 @@ fn require_unwon(insider: Insider, edit tx: Tx, year: Year, every_cup: [Cup]) {
       "One of the cups already has a winner recorded for that year. Remove that win first.",
       code: "already_won",
     )
+  }
+}
+
+// A cup can come to await a choice after its show is published, as when it's added late.
+fn require_chosen(edit tx: Tx, year: Year) {
+  for show in tx.all<ShowName>("select id, name from {access.shows()} where year = {year}") {
+    choices.require_made(edit tx, show.id, show.name)
   }
 }
 

@@ -52,6 +52,12 @@ fn awaiting(edit tx: Tx, show_id: Int, show_name: Str) -> List<Int> {
   unchosen.filter(cup => names.are_same(cup.show, show_name)).map(cup => cup.id)
 }
 
+pub fn require_made(edit tx: Tx, show_id: Int, show_name: Str) {
+  if not awaiting(edit tx, show_id, show_name).is_empty() {
+    fail error.conflict("A best-exhibit cup awaits a judge's choice.", code: "not_chosen")
+  }
+}
+
 data NewList is Json { choices: List<ExhibitNumber> }
 
 // Replaces the cup's list at this show.

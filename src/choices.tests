@@ -109,6 +109,52 @@ test "a cup awaits a choice only while an exhibit is placed in its classes" {
   })
 }
 
+// ## Publishing and awarding
+
+test "a show isn't published while one of its cups awaits a choice" {
+  with_summer_show(club => {
+    _ = add_cup("Best in Show", best_in_show)
+    _ = add_cup("Best of Spring", best_in_show.replace("Summer", "Spring"))
+    _ = add_cup("Best Leek", best_in_show.replace("[1,2]", "[{scenes.add_class("Leeks")}]"))
+    expect set_stage(1, "entries").status() == 204
+    _ = club.ann.enter(1, roses)
+    expect is_conflict(set_stage(1, "published"), "not_judged")
+
+    expect set_stage(1, "judging").status() == 204
+    place(club, roses, `{"first":3}`)
+    expect is_conflict(set_stage(1, "published"), "not_chosen")
+    expect club.judge.choose(1, 1, []).status() == 204
+    scenes.publish(1)
+  })
+}
+
+test "a year isn't awarded while a cup awaits a choice, and any other refusal comes first" {
+  with_summer_show(club => {
+    _ = add_cup("Best in Show", best_in_show)
+    rename_show("Gala")
+    scenes.publish(1)
+    rename_show("Summer Show")
+
+    for (held_on, code) in [("2026-09-12", "not_published"), ("2025-09-13", "earlier_year_open")] {
+      show_id = scenes.add_show(held_on, [])
+      expect is_conflict(scenes.award(2026), code)
+      _ = secretary().delete("/shows/{show_id}")
+    }
+
+    win_id = scenes.record_win(club.bo, 2026, "Best in Show").int_at("id")
+    expect is_conflict(scenes.award(2026), "already_won")
+    _ = secretary().delete("/winners/{win_id}")
+    expect is_conflict(scenes.award(2026), "not_chosen")
+
+    _ = (set_stage(1, "judging"), club.judge.choose(1, 1, []), set_stage(1, "published"))
+    _ = scenes.judge_show(club.judge, "2027-08-14", [(onions, [club.ann])])
+    expect scenes.award(2026).status() == 204
+    _ = add_cup("Reserve", best_in_show)
+    expect is_conflict(scenes.award(2026), "year_closed")
+    expect is_conflict(set_stage(1, "published"), "year_closed")
+  })
+}
+
 // ## Changes
 
 test "a list is canceled whole once one of its exhibits is left unplaced" {
@@ -118,7 +164,7 @@ test "a list is canceled whole once one of its exhibits is left unplaced" {
     place(club, onions, `{"first":2,"second":1}`)
     expect has_list([(roses, 1), (onions, 2)])
     place(club, onions, `{"first":1,"second":3}`)
-    expect awaits_list()
+    expect awaits_list() and is_conflict(set_stage(1, "published"), "not_chosen")
     place(club, onions, `{"first":1,"second":2}`)
     expect awaits_list()
   })
@@ -195,6 +241,23 @@ test "an exhibit that's unplaced just as it's chosen is left on no list" {
 
     expect replies[0].status() == 204 or is_bad_choice(replies[0])
     expect replies[1].status() == 204 and awaits_list()
+  })
+}
+
+test "a show isn't published just as its list is canceled" {
+  with_summer_show(club => {
+    _ = add_cup("Best in Show", best_in_show)
+    _ = club.judge.choose(1, 1, [(onions, 2)])
+    replies = tasks.map_index(2, i => {
+      if i == 0 { return set_stage(1, "published") }
+      club.judge.client.put("/shows/1/classes/{onions}/judging", `{"first":1}`)
+    })
+
+    expect if replies[0].status() == 204 {
+      is_conflict(replies[1], "wrong_stage") and has_list([(onions, 2)])
+    } else {
+      is_conflict(replies[0], "not_chosen") and replies[1].status() == 204 and awaits_list()
+    }
   })
 }
 

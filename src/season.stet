@@ -29,7 +29,7 @@ pub fn load(insider: Insider, edit tx: Tx, year: Year) -> Season {
   Season { year, shows: shows_of(edit tx, year), exhibitors: by_member(rows), wins }
 }
 
-data ShowName is Row { id: Int, name: Text }
+pub data ShowName is Row { id: Int, name: Text }
 
 pub fn shows_of(edit tx: Tx, year: Year) -> List<KeyedShow> {
   shows = tx.all<ShowName>("select id, name from {access.shows()} where year = {year} order by id")

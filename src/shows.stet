@@ -9,6 +9,7 @@ import server/row
 import server/row_ids { Id }
 import server/verbs { Verbs }
 import ./access { Bearer, Secretary, Shows, User }
+import ./choices
 import ./fields { Name, Year }
 import ./money { Money, Prize }
 import ./names
@@ -89,12 +90,14 @@ data NewStage is Json { stage: Stage }
 
 // A show may go back, for a late entry or to correct a placing.
 fn set_stage(secretary: Secretary, edit tx: Tx, id: Int, new: NewStage) {
-  require_open_year(edit tx, find(edit tx, id).year)
+  show = find(edit tx, id)
+  require_open_year(edit tx, show.year)
   unjudged = tx.one<Int>("select class_id from {access.unjudged()} where show_id = {id} limit 1")
   if new.stage is :published and unjudged is not none {
     fail error.conflict("Some classes haven't been judged.", code: "not_judged")
   }
 
+  if new.stage is :published { choices.require_made(edit tx, id, show.name) }
   tx.must_change(
     "update {access.editable_shows(secretary)} set stage = {new.stage} where id = {id}"
   )
