@@ -304,6 +304,27 @@ Choices is tables.Shared { name = "choice" }
 pub fn choices(_: Official) -> Rows<Choices> { Choices.rows().read_only() }
 pub fn editable_choices(_: Judge) -> Writable<Choices, Everyone> { Choices.rows() }
 
+pub data OwnedChoice is Row {
+  year: Int,
+  show_id: Int,
+  cup_id: Int,
+  rank: Int,
+  class_id: Int,
+  number: Int,
+  member_id: Int,
+}
+
+// Whose exhibits were chosen at the shows that have been published.
+pub fn published_choices(_: Insider) -> Rows<OwnedChoice> {
+  """
+    select year, show_id, cup_id, rank, class_id, number, member_id
+    from {Choices.rows()}
+      join {Exhibits.rows()} using (show_id, class_id, number)
+      join {Shows.rows()} on show.id = show_id
+    where stage = 'published'
+    """
+}
+
 pub data Unchosen is Row { id: Int, show: Text }
 
 // The best-exhibit cups that have a placed exhibit in their classes at this show, and no list

@@ -47,7 +47,7 @@ fn award(secretary: Secretary, edit tx: Tx, year: Year) {
   tx.execute("insert into {access.editable_awarded_years(secretary)} (year) values ({year})")
 
   for cup in every_cup {
-    cup_table = trophies.work_out(cup, whole_year)
+    cup_table = trophies.work_out(cup, whole_year, season.listed_for(insider, edit tx, year, cup))
     trophy = cup_table.trophy()
     wins = trophy.winners.map(winner => AwardedWin {
       year,

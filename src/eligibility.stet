@@ -38,11 +38,13 @@ pub fn facts(has_won_before: Bool, born: Year?, year: Year, placings: [Placing])
 
   Facts {
     has_won_before,
-    age: if born is some(born_in) { Size.of(year - born_in) } else { none },
+    age: age_in(year, born),
     classes: count_different(placings.map(each => each.class_id)),
     sections: count_different(placings.map(each => each.section)),
   }
 }
+
+pub fn age_in(year: Year, born: Year?) -> Size? { Size.of(year - (try born)) }
 
 // The items, without their repeats.
 spec fn different<T: Exact>(items: [T]) -> [T] {
@@ -66,10 +68,17 @@ fn count_different<T: Key + Copy>(items: [T]) -> Size {
   found.size
 }
 
-pub type Bar = not_a_novice | too_old | age_unknown | too_few_classes | too_few_sections
+pub type Bar =
+  | not_a_novice
+  | too_old
+  | age_unknown
+  | too_few_classes
+  | too_few_sections
+  | not_in_cup
+
 pub Bar is Json
 
-// Whether `bar` keeps a cup from a member who has these `placings` in its classes.
+// Whether `bar` keeps a points cup from a member who has these `placings` in its classes.
 pub spec fn is_barred_by(
   bar: Bar,
   limits: Limits,
@@ -84,6 +93,7 @@ pub spec fn is_barred_by(
     :age_unknown => limits.max_age is not none and not (born is some(born_in) and born_in <= year)
     :too_few_classes => different(placings.map(each => each.class_id)).size < limits.min_classes
     :too_few_sections => different(placings.map(each => each.section)).size < limits.min_sections
+    :not_in_cup => false
   }
 }
 
@@ -98,16 +108,22 @@ spec fn is_eligible(limits: Limits, member: Facts) -> Bool {
 pub fn bars(limits: Limits, member: Facts) -> List<Bar> {
   claim result.is_empty() == is_eligible(limits, member)
 
+  var found = personal_bars(limits, member.has_won_before, member.age)
+  if member.classes < limits.min_classes { found.push(:too_few_classes) }
+  if member.sections < limits.min_sections { found.push(:too_few_sections) }
+  found
+}
+
+// The reasons that don't depend on what the member has shown.
+pub fn personal_bars(limits: Limits, has_won_before: Bool, age: Size?) -> List<Bar> {
   var found = List<Bar>()
-  if limits.novices_only and member.has_won_before { found.push(:not_a_novice) }
+  if limits.novices_only and has_won_before { found.push(:not_a_novice) }
   if limits.max_age is some(most) {
-    match member.age {
+    match age {
       none => found.push(:age_unknown)
-      some(age) => if age > most { found.push(:too_old) }
+      some(years) => if years > most { found.push(:too_old) }
     }
   }
 
-  if member.classes < limits.min_classes { found.push(:too_few_classes) }
-  if member.sections < limits.min_sections { found.push(:too_few_sections) }
   found
 }

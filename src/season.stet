@@ -2,6 +2,8 @@
 import sql { Row }
 import server/db { Tx }
 import ./access { Insider }
+import ./best_exhibit { Listed }
+import ./cups { Cup }
 import ./eligibility { Win }
 import ./fields { Year }
 import ./names
@@ -34,6 +36,18 @@ pub data ShowName is Row { id: Int, name: Text }
 pub fn shows_of(edit tx: Tx, year: Year) -> List<KeyedShow> {
   shows = tx.all<ShowName>("select id, name from {access.shows()} where year = {year} order by id")
   shows.map(show => KeyedShow { id: show.id, key: names.key(show.name) })
+}
+
+// The judges' lists for one cup at the year's published shows, whatever those are now called.
+pub fn listed_for(insider: Insider, edit tx: Tx, year: Year, cup: Cup) -> List<Listed> {
+  if cup.definition.value.awarded_for is :points { return [] }
+
+  tx.all<Listed>("""
+    select show_id, class_id, number, member_id, name, born
+    from {access.published_choices(insider)} choice
+      join {access.members(insider)} member on member.id = member_id
+    where year = {year} and cup_id = {cup.id} order by show_id, rank
+    """)
 }
 
 fn by_member(rows: [PlacedMember]) -> List<Exhibitor> {

@@ -1,4 +1,4 @@
-// Works out one cup from its terms and a year's placings. Nothing here reads the database.
+// Works out a points cup from its terms and a year's placings. Nothing here reads the database.
 import json { Json }
 import ./eligibility { Bar, Limits, Win, is_barred_by, won_before }
 import ./fields { Year }
@@ -34,11 +34,23 @@ pub data Candidate is Json { bars: List<Bar>, tally: Tally }
 
 pub data Winner is Json { member_id: Int, name: Text, points: Int, prize: Money }
 
+// An exhibit on a judge's list. It's passed over if it has any `bars`.
+pub data Choice is Json {
+  show_id: Int,
+  class_id: Int,
+  number: Int,
+  member_id: Int,
+  name: Text,
+  bars: List<Bar>,
+}
+
+// A points cup has no `choices`, and a best-exhibit cup has only those and its `winners`.
 pub data Standings is Json {
   winners: List<Winner>,
   tie_breaks: List<TieBreak>,
   ranked: List<Ranked>,
   ineligible: List<Candidate>,
+  choices: List<Choice> = [],
 }
 
 // Nobody is ranked twice, the winners have the most points, and the tie-breaks are just those of
@@ -53,6 +65,10 @@ pub spec fn Standings.is_consistent(self) -> Bool {
     and ranking.is_in_order_of_points(@ranked)
     and ranking.explains_every_tie(@tie_breaks, @ranked)
     and every tie in @tie_breaks { ranking.is_real_tie(tie, @ranked) }
+}
+
+pub spec fn Standings.has_no_ranking(self) -> Bool {
+  @ranked.is_empty() and @ineligible.is_empty() and @tie_breaks.is_empty()
 }
 
 pub fn standings(terms: Terms, season: Season) -> Standings {
@@ -80,6 +96,7 @@ pub fn standings(terms: Terms, season: Season) -> Standings {
   claim result.is_consistent()
   claim shares_out(terms.purse, result.winners)
   claim result.ineligible == candidates(terms, season).filter(each => each.bars.size > 0)
+  claim result.choices.is_empty()
 
   // Nobody takes two shares of the purse.
   claim result.winners.all_distinct(winner => winner.member_id)
@@ -111,7 +128,7 @@ spec fn are_winners_among(chosen: [Winner], tallies: [Tally]) -> Bool {
 
 // The purse is never overspent. It's shared equally, with less than a penny for each winner left
 // over.
-spec fn shares_out(purse: Prize, chosen: [Winner]) -> Bool {
+pub spec fn shares_out(purse: Prize, chosen: [Winner]) -> Bool {
   chosen.sum(winner => winner.prize.units) <= purse.units and every winner in chosen {
     0 <= purse.units - winner.prize.units * chosen.size < chosen.size
   }
@@ -183,6 +200,7 @@ fn candidate(terms: Terms, year: Year, member: Exhibitor, has_won_before: Bool) 
     terms.show_ids.has(each.show_id) and terms.class_ids.has(each.class_id)
   })
 
+  prove placings == member.placings.filter(each => terms.covers(each))
   if placings.is_empty() { return none }
 
   results = scoring.best_in_each_class(placings)

@@ -9,6 +9,7 @@ import server/db { Tx }
 import server/http
 import server/verbs { Verbs }
 import ./access { Bearer, Insider }
+import ./best_exhibit { Listed }
 import ./cups { Cup }
 import ./fields { Year }
 import ./names
@@ -23,13 +24,24 @@ pub fn add_routes(edit router: http.Router<Bearer>) {
 
 pub data CupTable is Json { cup: Cup, standings: Flat<Standings> }
 
-pub fn work_out(cup: Cup, season: Season) -> CupTable {
+pub fn work_out(cup: Cup, season: Season, listed: [Listed]) -> CupTable {
   proved require season.lists_each_once()
   claim result.cup == cup
-    and result.standings.value == standings.standings(cup.terms(season.shows), season)
-  claim result.standings.value.is_consistent()
+  claim match cup.definition.value.awarded_for {
+    :points => result.standings.value == standings.standings(cup.terms(season.shows), season)
+      and result.standings.value.is_consistent()
+    :best_exhibit => result.standings.value
+        == best_exhibit.work_out(cup.terms(season.shows), season, listed)
+      and result.standings.value.has_no_ranking()
+  }
 
-  CupTable { cup, standings: Flat(standings.standings(cup.terms(season.shows), season)) }
+  terms = cup.terms(season.shows)
+  found = match cup.definition.value.awarded_for {
+    :points => standings.standings(terms, season)
+    :best_exhibit => best_exhibit.work_out(terms, season, listed)
+  }
+
+  CupTable { cup, standings: Flat(found) }
 }
 
 // A line of the trophy table. Its tie-breaks are the ones that decided the cup.
@@ -41,7 +53,7 @@ pub data Trophy is Json {
 }
 
 pub fn CupTable.trophy(self) -> Trophy {
-  proved require @standings.value.is_consistent()
+  proved require @standings.value.is_consistent() or @standings.value.has_no_ranking()
   claim result.cup_id == @cup.id and result.name == @cup.definition.value.name
   claim result.winners == @standings.value.winners
 
@@ -141,7 +153,7 @@ pub fn of_year(insider: Insider, edit tx: Tx, year: Year) -> List<Trophy> {
   cups.all(insider, edit tx).map(cup => {
     // Other requests on this core get a turn between cups.
     if not tasks.yield_now() { fail error.unavailable("the request was canceled") }
-    work_out(cup, so_far).trophy()
+    work_out(cup, so_far, season.listed_for(insider, edit tx, year, cup)).trophy()
   })
 }
 
@@ -158,9 +170,10 @@ fn cup_table(insider: Insider, edit tx: Tx, year: Year, id: Int) -> CupReply {
 
   every_cup = cups.all(insider, edit tx)
   cup = error.found(every_cup.first_where(each => each.id == id))
+  listed = season.listed_for(insider, edit tx, year, cup)
   CupReply {
     is_final: false,
     waiting_for_years,
-    cup_table: Flat(work_out(cup, season.load(insider, edit tx, year))),
+    cup_table: Flat(work_out(cup, season.load(insider, edit tx, year), listed)),
   }
 }
