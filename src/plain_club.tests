@@ -18,13 +18,25 @@ const members: List<Int> = [3, 4, 5]
 const years: List<Int> = [2025, 2026]
 const place_names: List<Text> = ["first", "second", "third"]
 const section_names: List<Text> = ["Vegetables", "Flowers", "Pot plants"]
+
+// The first is likelier.
+const show_names: List<Text> = ["Summer Show", "Summer Show", "Late Gala"]
 const class_prizes: List<Int> = [300, 200, 50]
 
 // Every class has four exhibits, so one member has two.
 fn owner(class: Int, exhibit: Int) -> Int { members[(class + exhibit) % 3] }
 
-// For each class and place, `placed` has the exhibit that took it.
-data Show { year: Int, is_published: Bool, placed: [[Int?; 3]; 3] }
+// For each class and place, `placed` has the exhibit that took it. For a cup, `lists` has the class
+// and the exhibit of each choice.
+data Show {
+  year: Int,
+  is_published: Bool,
+  placed: [[Int?; 3]; 3],
+  name: Text = "Summer Show",
+  lists: Map<Int, List<(Int, Int)>> = Map(),
+}
+
+fn Show.list(self, cup: Int) -> List<(Int, Int)> { @lists.get(cup) else [] }
 
 data Points { first: Int, second: Int, third: Int }
 
@@ -40,6 +52,17 @@ data Cup is Json {
   novices_only: Bool,
   max_age: Int?,
   purse: Int,
+  show: Text? = none,
+  awarded_for: Text = "points",
+}
+
+fn Cup.counts(self, show: Show) -> Bool { are_alike(@show else show.name, show.name) }
+
+fn Cup.is_chosen_at(self, show: Show) -> Bool { @awarded_for == "best_exhibit" and @counts(show) }
+
+// The class and the exhibit of each placing in the cup's classes.
+fn Cup.placed_at(self, show: Show) -> List<(Int, Int)> {
+  @class_ids.flat_map(id => show.placed[id - 1].filter_map(exhibit => (id - 1, try exhibit)))
 }
 
 data Win { year: Int, member: Int, cup: Text, is_awarded: Bool, is_novice_cup: Bool }
@@ -47,11 +70,15 @@ data Win { year: Int, member: Int, cup: Text, is_awarded: Bool, is_novice_cup: B
 // The `score` is points, firsts, seconds and thirds, and `counted` has the places that earn points.
 data Line { member: Int, score: List<Int>, counted: List<Text>, bars: List<Text> }
 
+// As it's served.
+data Choice is Json { show_id: Int, class_id: Int, number: Int, member_id: Int, bars: List<Text> }
+
 data Outcome {
   ranked: List<Line>,
   ineligible: List<Line>,
   shares: List<(Int, Int)>,
   leading_ties: List<(Int, Int, Text)>,
+  choices: List<Choice> = [],
 }
 
 data Model {
@@ -76,18 +103,7 @@ fn Cup.can_be_won(self, sections: [Text]) -> Bool {
   @min_classes <= @class_ids.size and @min_sections <= count_sections(sections, @class_ids)
 }
 
-fn Model.line(self, cup: Cup, year: Int, member: Int) -> Line? {
-  var places = List<Int>(), class_ids = List<Int>()
-  for show in @published(year) {
-    for id in cup.class_ids {
-      takers = show.placed[id - 1].map(exhibit => exhibit.map(at => owner(id - 1, at)))
-      places.push(takers.find(member) else continue)
-      class_ids.push_unique(id)
-    }
-  }
-
-  if places.is_empty() { return none }
-
+fn Model.own_bars(self, cup: Cup, year: Int, member: Int) -> List<Text> {
   var bars = List<Text>()
   if cup.novices_only and @wins.any(win => win.member == member and win.year < year) {
     bars.push("not_a_novice")
@@ -98,6 +114,22 @@ fn Model.line(self, cup: Cup, year: Int, member: Int) -> Line? {
     if not @born.has(member) { bars.push("age_unknown") }
   }
 
+  bars
+}
+
+fn Model.line(self, cup: Cup, year: Int, member: Int) -> Line? {
+  var places = List<Int>(), class_ids = List<Int>()
+  for show in @published(year).filter(each => cup.counts(each)) {
+    for id in cup.class_ids {
+      takers = show.placed[id - 1].map(exhibit => exhibit.map(at => owner(id - 1, at)))
+      places.push(takers.find(member) else continue)
+      class_ids.push_unique(id)
+    }
+  }
+
+  if places.is_empty() { return none }
+
+  var bars = @own_bars(cup, year, member)
   if class_ids.size < cup.min_classes { bars.push("too_few_classes") }
   if count_sections(@sections, class_ids) < cup.min_sections { bars.push("too_few_sections") }
 
@@ -137,9 +169,46 @@ fn Model.outcome(self, cup: Cup, year: Int) -> Outcome {
   }
 }
 
+fn Model.chosen_outcome(self, at: Int, year: Int) -> Outcome {
+  cup = @cups[at]
+  var choices = List<Choice>(), winners = List<Int>()
+  for position, show in @shows {
+    if not (show.year == year and show.is_published and cup.counts(show)) { continue }
+
+    listed = show.list(at).map(((class, exhibit)) => {
+      member_id = owner(class, exhibit)
+      var bars = @own_bars(cup, year, member_id)
+      if not cup.class_ids.has(class + 1) { bars.push("not_in_cup") }
+      Choice { show_id: position + 1, class_id: class + 1, number: exhibit + 1, member_id, bars }
+    })
+
+    choices.extend(listed)
+    best = listed.first_where(choice => choice.bars.is_empty()) else continue
+    winners.push_unique(best.member_id)
+  }
+
+  shares = winners.sorted().map(member => (member, cup.purse * 100 / winners.size))
+  Outcome { ranked: [], ineligible: [], shares, leading_ties: [], choices }
+}
+
+// The cups that await a choice at this show.
+fn Model.awaiting(self, show: Show) -> List<Int> {
+  List.filled_by(@cups.size, at => at).filter(at => {
+    @cups[at].is_chosen_at(show)
+      and not @cups[at].placed_at(show).is_empty()
+      and not show.lists.has(at)
+  })
+}
+
 fn Model.outcomes(self, year: Int) -> List<Outcome> {
   if @awarded.get(year) is some(saved) { return saved }
-  @cups.map(cup => @outcome(cup, year))
+  List.filled_by(@cups.size, at => {
+    if @cups[at].awarded_for == "points" {
+      @outcome(@cups[at], year)
+    } else {
+      @chosen_outcome(at, year)
+    }
+  })
 }
 
 // Each member who has a prize, with their total.
@@ -190,6 +259,7 @@ fn served_outcomes(year: Int) -> List<Outcome> {
       leading_ties: trophy.at("tie_breaks").items().map(tie => {
         (tie.at("above").int(), tie.at("below").int(), tie.at("decided_by").decode<Text>())
       }),
+      choices: cup.at("choices").decode<List<Choice>>(),
     }
   })
 }
@@ -236,6 +306,33 @@ fn Model.compare(self) {
   }
 }
 
+fn Model.compare_shows(self) {
+  for year in years {
+    var missing = List<Int>()
+    for at, cup in @cups {
+      is_held = cup.show is none or @shows.any(show => show.year == year and cup.counts(show))
+      if not (is_held or @awarded.has(year)) { missing.push(at + 1) }
+    }
+
+    expect fetch("/years/{year}/cups").at("cups_without_show").decode<List<Int>>() == missing
+  }
+
+  for position, show in @shows {
+    var expected = List<(Int, List<(Int, Int)>, Bool)>()
+    for at, cup in @cups {
+      if cup.is_chosen_at(show) { expected.push((at, show.list(at), @awaiting(show).has(at))) }
+    }
+
+    served = fetch("/shows/{position + 1}/cups")
+    expect expected == served.root().items().map(cup => {
+      listed = cup.at("choices")
+        .items()
+        .map(each => (each.at("class_id").int() - 1, each.at("number").int() - 1))
+      (cup.at("cup_id").int() - 1, listed, cup.at("awaits_choice").bool())
+    })
+  }
+}
+
 // ## Steps
 
 // Checks that the server refused the request just if the model does.
@@ -246,7 +343,8 @@ fn is_accepted(reply: Reply, is_allowed: Bool, refusal: Int = 409) -> Bool {
 
 fn Model.move_show(edit self, show: Int, stage: Str) -> Bool {
   is_open = @awarded.keys().all(year => year < @shows[show].year)
-  if is_accepted(set_stage(show + 1, stage), is_open) {
+  is_held_up = stage == "published" and not @awaiting(@shows[show]).is_empty()
+  if is_accepted(set_stage(show + 1, stage), is_open and not is_held_up) {
     @shows[show].is_published = stage == "published"
   }
 
@@ -264,10 +362,33 @@ fn Model.judge(edit self, edit rng: Rng, club: Club, show: Int) {
     path = "/shows/{show + 1}/classes/{class + 1}/judging"
     if is_accepted(club.judge.client.put(path, body.finish()), is_open) {
       @shows[show].placed[class] = [order[0], order[1], order[2]]
+      @shows[show].lists.retain((_, list) => {
+        list.all(choice => choice.0 != class or order[..3].has(choice.1))
+      })
     }
   }
 
+  if is_open { @choose_awaited(edit rng, club, show) }
   _ = @move_show(show, "published")
+}
+
+// The show has to be at `judging`. Now and then, a list ends with any exhibit at all.
+fn Model.choose(edit self, edit rng: Rng, club: Club, show: Int, cup: Int) {
+  var placed = @cups[cup].placed_at(@shows[show])
+  rng.shuffle(edit placed)
+  var list: List<(Int, Int)> = placed.first_items(rng.below(5))
+  if rng.below(6) == 0 { list.push((rng.below(3), rng.below(4))) }
+
+  reply = club.judge.choose(show + 1, cup + 1, list.map(choice => (choice.0 + 1, choice.1 + 1)))
+  applies = @cups[cup].is_chosen_at(@shows[show])
+  is_valid = list.all(choice => placed.has(choice) and list.count(other => other == choice) == 1)
+  if is_accepted(reply, applies and is_valid, refusal: if applies { 400 } else { 404 }) {
+    @shows[show].lists[cup] = list
+  }
+}
+
+fn Model.choose_awaited(edit self, edit rng: Rng, club: Club, show: Int) {
+  for cup in @awaiting(@shows[show]) { @choose(edit rng, club, show, cup) }
 }
 
 fn random_cup(edit rng: Rng, at: Int) -> Cup {
@@ -288,11 +409,43 @@ fn random_cup(edit rng: Rng, at: Int) -> Cup {
 
 fn Model.redefine_cup(edit self, edit rng: Rng) {
   at = rng.below(@cups.size)
-  cup = random_cup(edit rng, at)
+  @put_cup(at, random_cup(edit rng, at))
+}
+
+fn Model.put_cup(edit self, at: Int, cup: Cup) {
   can_be_won = cup.can_be_won(@sections)
   if is_accepted(secretary().put("/cups/{at + 1}", json.encode(cup)), can_be_won, refusal: 400) {
     @cups[at] = cup
   }
+}
+
+fn Model.make_show_cup(edit self, edit rng: Rng) {
+  (at, name) = (rng.below(@cups.size), show_names[rng.below(3)])
+  drawn = random_cup(edit rng, at)
+  var cup = Cup { ..drawn, show: respell(edit rng, name) }
+  if rng.below(4) > 0 {
+    cup = Cup {
+      ..cup,
+      awarded_for: "best_exhibit",
+      points: Points { first: 3, second: 2, third: 1 },
+      best_results: none,
+      ties_on: "counted_results",
+      min_classes: 1,
+      min_sections: 1,
+    }
+  }
+
+  @put_cup(at, cup)
+}
+
+fn Model.rename_show(edit self, edit rng: Rng, show: Int) {
+  name = show_names[rng.below(3)]
+  body = json.object()
+    .put("name", respell(edit rng, name))
+    .put("held_on", "{@shows[show].year}-08-15")
+    .finish()
+  expect secretary().put("/shows/{show + 1}", body).status() == 204
+  @shows[show].name = name
 }
 
 fn Model.move_class(edit self, edit rng: Rng) {
@@ -348,6 +501,7 @@ fn Model.award(edit self, year: Int) {
     and @shows.all(show => show.year != year or show.is_published)
     and @shows.all(show => show.year >= year or @awarded.has(show.year))
     and not @wins.any(win => win.year == year and @has_cup(win.cup))
+    and @shows.all(show => show.year != year or @awaiting(show).is_empty())
   if not is_accepted(scenes.award(year), is_ready) { return }
 
   outcomes = @outcomes(year)
@@ -398,6 +552,20 @@ fn Model.step(edit self, edit rng: Rng, club: Club) {
   }
 }
 
+// A step that concerns the cups for one show.
+fn Model.show_step(edit self, edit rng: Rng, club: Club) {
+  (show, cup) = (rng.below(@shows.size), rng.below(@cups.size))
+  match rng.below(8) {
+    0 | 1 => @make_show_cup(edit rng)
+    2 => @rename_show(edit rng, show)
+    else => if @move_show(show, "judging") {
+      @choose(edit rng, club, show, cup)
+      @choose_awaited(edit rng, club, show)
+      _ = @move_show(show, "published")
+    }
+  }
+}
+
 fn set_up(edit rng: Rng, club: Club, past_cups: [Text]) -> Model {
   var model = Model { past_cups }
   for at in 0..3 {
@@ -441,4 +609,18 @@ test "the server agrees with a plain model of the club" {
 test "the server agrees with the model when past wins name the club's own cups" {
   set_time_limit(5m)
   take_steps(each(12..20), ["Old Cup", "Cup 0", " CUP 1", "cup 2 "])
+}
+
+test "the server agrees with the model when cups are for one show, or for the best exhibit" {
+  set_time_limit(5m)
+  var rng = random.new(each(20..30))
+  with_club(club => {
+    var model = set_up(edit rng, club, ["Old Cup"])
+    for _ in 0..3 { model.make_show_cup(edit rng) }
+    for count in 0..80 {
+      if count % 2 == 0 { model.show_step(edit rng, club) } else { model.step(edit rng, club) }
+      model.compare()
+      model.compare_shows()
+    }
+  })
 }
