@@ -84,15 +84,20 @@ test "when two judges place a class at once, one's placings stand whole" {
   })
 }
 
+const best_novice: Str =
+  `"class_ids":[1],"show":"Summer Show","awarded_for":"best_exhibit","novices_only":true`
+
 // The scene is played twice, once for each entrant. The judge then calls every route, including any
-// that's added later, and has to get the same replies both times.
+// that's added later, and has to get the same replies both times. Only Bo is eligible for cup 2.
 test "a judge can't tell whose an exhibit is" {
   set_time_limit(10m)
   (last_stage, is_awarded) = each(("judging", false), ("published", false), ("published", true))
   two_worlds.run(with_server, worlds => {
-    (judge, ann, bo) = (add_person("Jo", "judge").client, add_person("Ann"), add_person("Bo"))
+    (jo, ann, bo) = (add_person("Jo", "judge"), add_person("Ann"), add_person("Bo"))
+    judge = jo.client
     _ = add_show("2027-08-14", [add_class("Onions")])
     _ = scenes.add_cup("Onion Cup", `"class_ids":[1],"purse":5`)
+    _ = (scenes.add_cup("Best Novice", best_novice), scenes.record_win(ann, 2020))
     _ = ann.enter(1, 1)
     _ = worlds.secretly_either(
       owner: secretary(),
@@ -103,6 +108,11 @@ test "a judge can't tell whose an exhibit is" {
     expect judge.delete("/shows/1/classes/1/exhibits/2").status() == 403
     _ = set_stage(1, "judging")
     expect judge.put(onions, `{"first":2,"second":1}`).status() == 204
+    for (number, status) in [(3, 400), (2, 204)] {
+      expect jo.choose(1, 2, [(1, number), (1, 1)]).status() == status
+      expect judge.get("/shows/1/cups").status() == 200
+    }
+
     expect set_stage(1, last_stage).status() == 204
     if is_awarded { expect scenes.award(2027).status() == 204 }
     expect judge.post("/years/2027/awards", "").status() == 403
@@ -115,9 +125,35 @@ test "a judge can't tell when an entry is made" {
   two_worlds.run(with_server, worlds => {
     (judge, ann) = (add_person("Jo", "judge").client, add_person("Ann"))
     _ = add_show("2027-08-14", [add_class("Onions")])
+    _ = scenes.add_cup("Best Novice", best_novice)
     _ = worlds.secretly(owner: secretary(), outsiders: [judge], () => ann.enter(1, 1))
     expect judge.delete("/shows/1/classes/1/exhibits/1").status() == 403
     expect is_conflict(judge.put(onions, `{"first":1}`), "wrong_stage")
+    list: Str = `{"choices":[{"class_id":1,"number":1}]}`
+    expect is_conflict(judge.put("/shows/1/cups/1/choices", list), "wrong_stage")
     expect judge.post("/years/2027/awards", "").status() == 403
+  })
+}
+
+// In the first world, Ann is too old and isn't a novice.
+test "a judge can't tell whether an exhibit's owner is eligible" {
+  set_time_limit(10m)
+  two_worlds.run(with_server, worlds => {
+    (jo, ann) = (add_person("Jo", "judge"), add_person("Ann"))
+    _ = secretary().put("/accounts/{ann.id}", `{"name":"Ann","born":2015}`)
+    _ = scenes.judge_show(jo, "2027-08-14", [(add_class("Onions"), [ann])])
+    _ = scenes.add_cup("Best Young Novice", best_novice + `,"max_age":16`)
+    _ = worlds.secretly(owner: secretary(), outsiders: [jo.client], () => {
+      _ = secretary().put("/accounts/{ann.id}", `{"name":"Ann","born":1950}`)
+      scenes.record_win(ann, 2020)
+    })
+
+    for (number, status) in [(2, 400), (1, 204)] {
+      expect jo.choose(1, 1, [(1, number)]).status() == status
+      expect jo.client.get("/shows/1/cups").status() == 200
+    }
+
+    expect jo.client.delete("/shows/1/classes/1/exhibits/1").status() == 403
+    expect jo.client.post("/years/2027/awards", "").status() == 403
   })
 }
