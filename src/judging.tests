@@ -106,6 +106,7 @@ test "a judge can't tell whose an exhibit is" {
       () => bo.enter(1, 1),
     )
     expect judge.delete("/shows/1/classes/1/exhibits/2").status() == 403
+    expect judge.delete("/shows/1/classes/1").status() == 403
     _ = set_stage(1, "judging")
     expect judge.put(onions, `{"first":2,"second":1}`).status() == 204
     for (number, status) in [(3, 400), (2, 204)] {
