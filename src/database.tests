@@ -1,0 +1,74 @@
+import keys
+import sql { Sql }
+import server/db { Schema }
+import server/scenarios
+import server/test_db
+import ./main
+import ./scenes { secretary }
+
+with scenarios, Keys, keys.KeyChecks = scenes.server_keys()
+
+// What the last build without best-exhibit cups saved for the club of summer_show.tests. It takes
+// two transactions, since places can only be given at `judging`.
+const judged: Sql = """
+  insert into account (name, name_key, role) values
+    ('Ann', 'ann', 'member'), ('Bo', 'bo', 'member'), ('Cy', 'cy', 'member'), ('Jo', 'jo', 'judge');
+  insert into winner (year, cup, member_id) values (2020, 'Old Cup', 2);
+  insert into class (name, name_key, section, section_key) values
+    ('Onions', 'onions', 'Vegetables', 'vegetables'), ('Roses', 'roses', 'Flowers', 'flowers');
+  insert into cup (name, name_key, first_points, second_points, third_points, ties_on,
+      min_classes, min_sections, novices_only, purse)
+    values ('Open Cup', 'open cup', 3, 2, 1, 'counted_results', 1, 1, false, 10.01);
+  insert into cup_class values (1, 1), (1, 2);
+  insert into show (name, held_on, stage) values ('Summer Show', '2026-08-15', 'judging');
+  insert into show_class values (1, 1, 0, 0, 0, 3, true), (1, 2, 0, 0, 0, 2, true);
+  insert into exhibit values (1, 1, 1, 2), (1, 1, 2, 3), (1, 1, 3, 4), (1, 2, 1, 4), (1, 2, 2, 3);
+  insert into placed values
+    (1, 1, 'first', 1), (1, 1, 'second', 2), (1, 2, 'first', 1), (1, 2, 'second', 2)
+  """
+
+const awarded: Sql = """
+  update show set stage = 'published';
+  insert into awarded_year values (2026);
+  insert into winner (year, cup, member_id, awarded_year) values (2026, 'Open Cup', 3, 2026);
+  insert into awarded_cup values (2026, 1,
+    '\{"cup_id":1,"name":"Open Cup",
+      "winners":[\{"member_id":3,"name":"Bo","points":4,"prize":10.01}],"tie_breaks":[]}',
+    '\{"cup":\{"id":1,"name":"Open Cup","class_ids":[1,2],
+        "points":\{"first":3,"second":2,"third":1},"ties_on":"counted_results",
+        "min_classes":1,"min_sections":1,"novices_only":false,"purse":10.01},
+      "winners":[\{"member_id":3,"name":"Bo","points":4,"prize":10.01}],
+      "tie_breaks":[\{"above":2,"below":4,"decided_by":"shared","explanation":
+        "Ann and Cy each have 3 points, 1 first, 0 seconds and 0 thirds, so they share the place."
+      }],
+      "ranked":[
+        \{"rank":1,"tally":\{"member_id":3,"name":"Bo",
+          "score":\{"points":4,"firsts":0,"seconds":2,"thirds":0},
+          "counted":[\{"show_id":1,"class_id":1,"section":"vegetables","place":"second"},
+            \{"show_id":1,"class_id":2,"section":"flowers","place":"second"}]}},
+        \{"rank":2,"tally":\{"member_id":2,"name":"Ann",
+          "score":\{"points":3,"firsts":1,"seconds":0,"thirds":0},
+          "counted":[\{"show_id":1,"class_id":1,"section":"vegetables","place":"first"}]}},
+        \{"rank":2,"tally":\{"member_id":4,"name":"Cy",
+          "score":\{"points":3,"firsts":1,"seconds":0,"thirds":0},
+          "counted":[\{"show_id":1,"class_id":2,"section":"flowers","place":"first"}]}}],
+      "ineligible":[]}')
+  """
+
+test "a stored cup is a points cup for every show, and its awarded year keeps every value" {
+  test_db.run(main.main, Migrations.steps[..34], inserts: [judged, awarded], () => {
+    cups = secretary().get("/cups")
+    expect cups.text_at("0.awarded_for") == "points" and not cups.body.contains(`"show"`)
+    table = secretary().get("/years/2026/cups/1")
+    expect table.json_at("is_final") == "true" and table.json_at("choices") == "[]"
+    expect table.json_at("winners") == `[{"member_id":3,"name":"Bo","points":4,"prize":10.01}]`
+    expect scenes.winners_of(2026) == "Bo"
+    expect secretary().get("/years/2026/prize-money").json_at("members.1.from_cups") == "10.01"
+
+    paths = ["/years/2026/cups", "/years/2026/cups/1", "/years/2026/prize-money"]
+    saved = paths.map(path => secretary().get(path).body)
+    expect secretary().delete("/years/2026/awards").status() == 204
+    expect scenes.award(2026).status() == 204
+    expect paths.map(path => secretary().get(path).body) == saved
+  })
+}
