@@ -31,7 +31,12 @@ class Server:
 
     def hold_show(self, judge, held_on, classes, prizes):
         """`classes` has the members who take each class's places, first to third."""
-        show = f"/shows/{self.add('/shows', name='Show', held_on=held_on)}"
+        show = self.judge_show(judge, held_on, classes, prizes)
+        self.call("PUT", f"{show}/stage", {"stage": "published"})
+
+    def judge_show(self, judge, held_on, classes, prizes, name="Show"):
+        """The same, but it leaves the show at `judging`, and returns its path."""
+        show = f"/shows/{self.add('/shows', name=name, held_on=held_on)}"
         for class_id, members in classes.items():
             self.call("PUT", f"{show}/classes/{class_id}", prizes)
             for member in members:
@@ -40,7 +45,7 @@ class Server:
         for class_id, members in classes.items():
             placings = dict(zip(["first", "second", "third"], range(1, len(members) + 1)))
             self.call("PUT", f"{show}/classes/{class_id}/judging", placings, token=judge)
-        self.call("PUT", f"{show}/stage", {"stage": "published"})
+        return show
 
 
 @contextlib.contextmanager

@@ -1,0 +1,45 @@
+#!/usr/bin/env python3
+"""Awards a year with the most shows and best-exhibit cups, and the longest list for each pair."""
+import time
+
+from support import club
+
+SHOWS, CLASSES, CUPS, CHOICES = 100, 1000, 50, 20
+NAMES = [f"{number:04}" + "🌻" * 96 for number in range(CLASSES)]
+
+
+def timed(server, method, path):
+    began = time.monotonic()
+    reply = server.call(method, path)
+    print(f"{method} {path}: {time.monotonic() - began:.1f} s", flush=True)
+    return reply
+
+
+with club.running() as server:
+    judge = server.token_of(server.add("/accounts", name="Jo", role="judge"))
+    members = [server.add("/accounts", name=name, role="member") for name in NAMES[:SHOWS]]
+    classes = [server.add("/classes", name=name, section=name) for name in NAMES]
+    terms = {"class_ids": classes, "show": NAMES[0], "awarded_for": "best_exhibit"}
+    cups = [server.add("/cups", name=name, purse=1_000_000, **terms) for name in NAMES[:CUPS]]
+
+    # Each member takes every place at one show, so they all share every cup.
+    for at, member in enumerate(members):
+        scheduled = classes[at * CHOICES % CLASSES:][:CHOICES]
+        placed = dict.fromkeys(scheduled, [member] * 3)
+        show = server.judge_show(judge, "2026-08-15", placed, {}, NAMES[0])
+        choices = [{"class_id": class_id, "number": 1} for class_id in scheduled]
+        for cup in cups:
+            server.call("PUT", f"{show}/cups/{cup}/choices", {"choices": choices}, judge)
+        server.call("PUT", f"{show}/stage", {"stage": "published"})
+
+    for is_final in [False, True]:
+        if is_final:
+            timed(server, "POST", "/years/2026/awards")
+        table = timed(server, "GET", "/years/2026/cups")
+        assert [len(cup["winners"]) for cup in table["cups"]] == [SHOWS] * CUPS
+        assert len(timed(server, "GET", "/years/2026/cups/1")["choices"]) == SHOWS * CHOICES
+        owed = timed(server, "GET", "/years/2026/prize-money")["members"]
+        assert [member["total"] for member in owed] == [CUPS * 1_000_000 / SHOWS] * SHOWS
+
+    timed(server, "GET", "/shows/1/cups")
+    timed(server, "DELETE", "/cups/1")
