@@ -1,6 +1,6 @@
 # Garden Show Trophy Table
 
-An HTTP service on Postgres for a gardening club. Members enter classes, judges place numbered exhibits without seeing names, and the secretary defines the cups. The service works out each cup's standings, the prize money and an explanation of every tie-break. NOTES.md has the choices that were made where SPEC.md is silent.
+An HTTP service on Postgres for a gardening club. Members enter classes, judges place numbered exhibits without seeing names, and the secretary defines the cups, which go to the most points or to the judges' choice of the best exhibit. The service works out each cup's standings, the prize money and an explanation of every tie-break. NOTES.md has the choices that were made where SPEC.md is silent.
 
 ## Running it
 `stet build` writes tmp/main. It needs an empty database on Postgres 14 or later, and creates its own tables.
@@ -28,7 +28,7 @@ It listens on 127.0.0.1:8080, unless you set HOST and PORT. To try it on a devel
     call GET /years/2027/cups           # Bo wins
     call GET /years/2027/prize-money    # Ann gets 2.00, and Bo 13.00
 
-Stop a running build before you start a newer one, which brings the way that stored names are compared up to date as it starts. A build from before the migration `let_account_names_match` won't start on a database that has run it.
+Stop a running build before you start a newer one, which brings the way that stored names are compared up to date as it starts. A build from before the migration `add_cup_awarded_for` won't start on a database that has run it.
 
 ## Routes
 "Club" means members and secretaries, but not judges.
@@ -42,18 +42,20 @@ Stop a running build before you start a newer one, which brings the way that sto
 | `GET /years/:year/shows`, `GET /shows/:id/classes` | all | The shows, and each one's schedule, with the classes that await judging |
 | `POST /shows`, `PUT, DELETE /shows/:id` | secretary | `name` and `held_on` |
 | `PUT, DELETE /shows/:id/classes/:class_id` | secretary | `first_prize`, `second_prize` and `third_prize` |
-| `PUT /shows/:id/stage` | secretary | `stage`: `entries`, `judging` or `published` |
+| `PUT /shows/:id/stage` | secretary | `stage`: `entries`, `judging` or `published`. Publishing gets 409 `not_chosen` while a cup awaits a choice there |
 | `POST /shows/:id/classes/:class_id/exhibits` | club | A member sends `{}`, and a secretary a `member_id`. The reply has the exhibit's number |
 | `DELETE /shows/:id/classes/:class_id/exhibits/:number`, `GET /shows/:id/exhibits` | club | A member's own exhibits, or for a secretary everyone's |
 | `GET, PUT /shows/:id/classes/:class_id/judging` | judge | The numbers placed `first`, `second` and `third` |
+| `GET /shows/:id/cups` | secretary, or a judge at `judging` | The show's best-exhibit cups, each with `cup_id`, `name`, `class_ids`, `choices` and `awaits_choice` |
+| `PUT /shows/:id/cups/:cup_id/choices` | judge | `choices`: up to 20 placed exhibits, best first, each a `class_id` and a `number`. An empty list withholds the cup |
 | `GET /shows/:id/results` | club | A published show's placings, with names |
 | `GET /cups`, `GET /winners` | club | The cups' terms, and everyone who has won a cup |
 | `POST /cups`, `PUT, DELETE /cups/:id` | secretary | The terms below |
 | `POST /winners`, `DELETE /winners/:id` | secretary | A win from before the service: `year`, `cup` and `member_id` |
-| `GET /years/:year/cups` | club | The trophy table: each cup's winners, and the tie-breaks among its leaders |
-| `GET /years/:year/cups/:id` | club | One cup's standings, with the results counted, every tie-break, and who is ineligible and why |
+| `GET /years/:year/cups` | club | The trophy table: each cup's winners, and the tie-breaks among its leaders. `cups_without_show` has the ids of those whose `show` the year doesn't have |
+| `GET /years/:year/cups/:id` | club | One cup's standings, with the results counted, every tie-break, and who is ineligible and why. A best-exhibit cup has `choices` instead, each with its owner and any `bars` |
 | `GET /years/:year/prize-money` | club | What each member is owed |
-| `POST, DELETE /years/:year/awards` | secretary | Makes the year's cups final, or reopens them |
+| `POST, DELETE /years/:year/awards` | secretary | Makes the year's cups final, or reopens them. Awarding gets 409 `not_chosen` while a cup awaits a choice |
 | `GET /healthz` | anyone | Whether the server is up |
 
 A PUT replaces the whole record. Exhibits and winners come in pages, so pass a page's `next` as `?after=`. To retry an entry safely, send an `Idempotency-Key` header. A refusal is `{"error": "…"}`, often with a `code`.
@@ -62,7 +64,9 @@ A year's trophy table, standings and prize money each have `is_final`, and `wait
 
 | A cup's term | Meaning | Default |
 |-|-|-|
-| `name`, `class_ids` | What it's called, and the classes that count at any of the year's shows | required |
+| `name`, `class_ids` | What it's called, and the classes that count | required |
+| `show` | Only the year's shows of this name count | every show |
+| `awarded_for` | `points`, or `best_exhibit` for the first of a judge's choices that isn't barred. That needs a `show`, and leaves `points`, `best_results`, `ties_on`, `min_classes` and `min_sections` at their defaults | `points` |
 | `points` | For `first`, `second` and `third` | 3, 2 and 1 |
 | `best_results` | How many of a member's best results earn points | all |
 | `ties_on` | Whether ties look at `counted_results` or `all_results` | `counted_results` |
@@ -76,19 +80,21 @@ A year's trophy table, standings and prize money each have `is_final`, and `wait
 - Exhibits are numbered in order of entry, so a judge who knows who entered first can guess whose an exhibit is.
 - A win that's recorded by hand is taken on trust, so the roll can show an earlier winner with a cup that's now for novices.
 - A secretary is trusted not to judge, though they issue the judges' tokens.
+- A cup finds its show by name, so renaming a show takes it out of its cups in a year that isn't awarded. That doesn't block the award, so look at `cups_without_show` first.
 - There's no rate limit. A member in a loop can store about 500 idempotency keys a second, each for a day, and the remedy is to replace their token.
 
 ## What's proved and what's tested
 **Proved,** from the rows that were read for a year to the values that are sent or saved:
-- A cup is worked out by its own terms, and each member is listed once, with their own placings.
+- A cup is worked out by its own terms, and each member is listed once, with their own placings. A cup for one show counts just the placings and choices at the shows whose key is that of its `show`. That a show gets the right key is only tested.
 - Only a member's best exhibit in a class earns points, and the points come from their best results. The results that are shown are just those, and add up to the points.
-- A member is ineligible exactly when an earlier win, their age, or their number of different classes or sections bars them, and is given every such reason. So nobody listed as winning in an earlier year takes a novice cup, and a cup with an age limit goes only to someone born within it.
-- The winners are exactly the eligible members whom no other beats on points, then firsts, seconds and thirds.
+- A member is ineligible for a points cup exactly when an earlier win, their age, or their number of different classes or sections bars them, and is given every such reason. So nobody listed as winning in an earlier year takes a novice cup, and a cup with an age limit goes only to someone born within it.
+- A points cup's winners are exactly the eligible members whom no other beats on points, then firsts, seconds and thirds.
 - In a cup's standings, each member who is level on points with the next has a tie-break that names what decided it, and no tie-break is made up. The trophy table has the same winners, and just the tie-breaks among those with the most points. Their wording, their order and that none is repeated are only tested.
+- A best-exhibit cup's winners are exactly the owners of each show's highest choice that has no bars, each listed once, by id and with 0 points. Every choice at its shows is shown, with exactly the bars that apply: an earlier win, age, or a class that has left the cup. So its limits on novices and age hold too.
 - Joint winners get one equal share each. The shares never add up to more than the purse, and less than a penny each is left over.
 - Each member's prize money is their own prizes from classes plus their shares of cups, and the year's total is the sum of everyone's.
 
-The proofs stop at the database. They don't cover the SQL that finds the placings, sections, terms, earlier wins and prizes, or saving an awarded year and reading it back. Nor do they say that a request succeeds.
+The proofs stop at the database. They don't cover the SQL that finds the shows, placings, sections, terms, earlier wins, prizes, and choices in their order, or saving an awarded year and reading it back. Nor do they say that a request succeeds.
 
 **Checked by the database at each commit,** whichever route made the change:
 - No novice cup is awarded to an earlier winner. A win that's recorded by hand isn't checked against its cup's terms.
@@ -96,15 +102,17 @@ The proofs stop at the database. They don't cover the SQL that finds the placing
 - An awarded year's shows stay published. Its saved tables and winners are never edited, and are deleted only by reopening it. That its cups gain no other winner, even by `POST /winners`, is only tested.
 - Placings change only while a show is being judged, and a published show's prizes don't change. An exhibit keeps its owner, and a show its year.
 - In a class, no exhibit takes two places and no place goes to two exhibits.
+- Every exhibit on a judge's list is placed at that show, and is on that list once.
 - No account, class or cup is added with, or renamed to, a name whose key another of its kind has. Each role is a kind. That a name gets the right key is only tested.
 
 **Only tested:**
-- The SQL, and that valid requests are accepted. Beside the scenes, src/plain_club.tests takes 1,000 random steps on both the server and a plain model, such as judging, moving a class, recording a win, awarding and reopening. It compares the cups, winners, prize money and years waited for after each.
+- The SQL, and that valid requests are accepted. Beside the scenes, src/plain_club.tests takes 1,800 random steps on both the server and a plain model, such as judging, choosing exhibits, renaming a show, moving a class, recording a win, awarding and reopening. It compares the cups, winners, prize money and years waited for after each.
 - That no request leaves a cup's variety impossible to meet, which those steps check too, even when two changes race (src/classes.tests).
 - That names and sections match however they're spaced, including those that an older build stored (src/names.tests), and that a win is recorded once (src/winners.tests).
-- That nothing a judge is sent depends on whose an exhibit is, or shows an entry as it arrives (src/judging.tests), and that each role can do only its own job (src/main.tests).
+- Which lists are accepted, kept and canceled, and that a cup that awaits a choice holds up its show and its year (src/choices.tests). So are `cups_without_show` (src/trophies.tests), and opening a year that an older build awarded (src/database.tests).
+- That nothing a judge is sent depends on whose an exhibit is or whether they're eligible, or shows an entry as it arrives (src/judging.tests), and that each role can do only its own job (src/main.tests).
 - That no request panics or breaks one of the database's rules. Two searches in src/main.tests try every route that writes between them. The first reports some routes as not tested: the second is the one that awards and reopens years, withdraws exhibits and removes past wins.
 - That a replaced token can't begin a write (src/accounts.tests).
 - That a year is awarded whole or not at all, even with races and crashes.
 
-The scripts in test/ run the built server, with many callers at once and with the most classes and cups. slow/largest_club.py runs the largest club that the quotas allow. It takes over a minute, so the gate leaves it out: after `stet build`, run `DATA=$(mktemp -d) PORT=8081 PROGRAM=tmp/main kit/bin/with-database slow/largest_club.py`. That club's cups take about 8 s and 600 MB to award. Until then, dozens of requests at once for its year's tables can take 2 GB, and some get 503.
+The scripts in test/ run the built server, with many callers at once and with the most classes, cups and choices. slow/largest_club.py runs the largest club that the quotas allow. It takes over a minute, so the gate leaves it out: after `stet build`, run `DATA=$(mktemp -d) PORT=8081 PROGRAM=tmp/main kit/bin/with-database slow/largest_club.py`. That club's cups take about 8 s and 600 MB to award. Until then, dozens of requests at once for its year's tables can take 2 GB, and some get 503.
