@@ -111,7 +111,7 @@ The proofs stop at the database. They don't cover the SQL that finds the shows, 
 - That names and sections match however they're spaced, including those that an older build stored (src/names.tests), and that a win is recorded once (src/winners.tests).
 - Which lists are accepted, kept and canceled, and that a cup that awaits a choice holds up its show and its year (src/choices.tests). So are `cups_without_show` (src/trophies.tests), and opening a year that an older build awarded (src/database.tests).
 - That nothing a judge is sent depends on whose an exhibit is or whether they're eligible, or shows an entry as it arrives (src/judging.tests), and that each role can do only its own job (src/main.tests).
-- That no request panics or breaks one of the database's rules. Two searches in src/main.tests try every route that writes between them. The first reports some routes as not tested: the second is the one that awards and reopens years, withdraws exhibits and removes past wins.
+- That no request panics or breaks one of the database's rules. Two searches in src/main.tests try every route that writes between them. Each reports some of the other's routes as not tested: the second is the one that awards and reopens years, withdraws and chooses exhibits, and removes past wins.
 - That a replaced token can't begin a write (src/accounts.tests).
 - That a year is awarded whole or not at all, even with races and crashes.
 

@@ -148,15 +148,16 @@ fn award_and_reopen(name: Str) -> Customer {
   open = add_show("2027-08-14", [onions])
   for _ in 0..3 { _ = member.enter(open, onions) }
   expect member.client.delete("/shows/{open}/classes/{onions}/exhibits/3").status() == 204
-  Customer { people: [secretary(), member.client] }
+
+  judge = add_person("{name} the judge", "judge")
+  gala = scenes.judge_show(judge, "2027-06-12", [(onions, [member])], "Gala")
+  terms = "\"class_ids\":[{onions}]," + `"show":"Gala","awarded_for":"best_exhibit"`
+  expect judge.choose(gala, scenes.add_cup("{name}'s best", terms), [(onions, 1)]).status() == 204
+  Customer { people: [secretary(), member.client, judge.client] }
 }
 
 test "no run of requests breaks a rule as years are awarded and reopened" {
   set_time_limit(20m)
-  searched_above: List<Str> = [
-    "DELETE /shows/:id",
-    "PUT /shows/:id/classes/:class_id/judging",
-    "PUT /shows/:id/cups/:cup_id/choices",
-  ]
+  searched_above: List<Str> = ["DELETE /shows/:id"]
   request_search.run(with_two_years, 0, award_and_reopen, except: searched_above, requests: 250)
 }
