@@ -1,7 +1,7 @@
 # Notes
 
 ## Open questions
-There are none.
+- Should a judge be sent `winning_choice`? The ticket adds it to each cup in `GET /shows/:id/cups`, which a judge can read at `judging`. But it would show them which exhibits' owners are barred, while they can still change their placings and lists, which breaks rule 4. So only a secretary gets it.
 
 ## What must always hold
 1. Only my best exhibit in a class earns me cup points, and a cup counts my best results.
@@ -15,6 +15,8 @@ There are none.
 9. A year's tables name every earlier year that has to be awarded before it.
 10. A best-exhibit cup goes to just the owners of each show's highest choice that isn't barred, and every choice that's passed over says why.
 11. Nothing at a show of another name changes the standings of a cup for one show, apart from wins in earlier years.
+12. At a published show, a cup's `winning_choice` is that show's first choice without bars in the cup's standings, so its owner wins the cup.
+13. Publishing a show never moves a cup's card to another exhibit.
 
 ## Other rules
 - Only members exhibit, and an account's role never changes. A secretary who exhibits has a member's account too.
@@ -61,3 +63,9 @@ There are none.
 - Different winners at several shows share the cup equally, however many of the shows each won. They have 0 points, and it's a win like any other.
 - Lists are kept when a cup's terms or a show's name change, and count whenever they apply again. Deleting a cup or canceling a show removes its lists.
 - A cup that was stored before cups had these terms is a points cup for every show.
+
+### A best-exhibit cup's card
+- The card goes on the cup's `winning_choice` at that show: the class and number of the highest choice on the show's list that has no bars in the show's year. A secretary sees it at any stage, and a judge never does.
+- It's left out if there's no list, the list is empty or every choice is barred. Only the first of those can hold up publishing or the award.
+- Until the year is awarded, it follows the current list, terms, years of birth and earlier wins, so awarding or reopening an earlier year can move it.
+- In an awarded year it goes by the cup's standings as they were awarded, and is left out if those have no such choice at that show, as when the cup was added or came to match the show later.
