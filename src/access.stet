@@ -78,19 +78,20 @@ pub Judge is verbs.Caller<Bearer> {
   }
 }
 
-// A judge or a secretary. It reaches nothing that says whose an exhibit is.
-pub check Official { pub readonly is_judge: Bool }
+// A judge or a secretary. Only through `secretary`, which is none for a judge, does it reach
+// anything that says whose an exhibit is.
+pub check Official { pub readonly secretary: Secretary? }
 
 pub Official is verbs.Caller<Bearer> {
   checks = ["current token", "not a member"]
   fn admit(take by: User, _given: (), edit tx: Tx) -> Official {
     if not (is_judge(by) or by.role == Int(Role.secretary)) { fail error.forbidden() }
     by.id.require_current(edit tx)
-    Official { is_judge: is_judge(by) }
+    Official { secretary: if is_judge(by) { none } else { Secretary { id: by.id.account_id } } }
   }
 }
 
-pub fn as_official(_: Judge) -> Official { Official { is_judge: true } }
+pub fn as_official(_: Judge) -> Official { Official { secretary: none } }
 
 // The first migration adds this account, which is a secretary's.
 pub const admin_id = 1
@@ -306,6 +307,7 @@ pub fn editable_choices(_: Judge) -> Writable<Choices, Everyone> { Choices.rows(
 
 pub data OwnedChoice is Row {
   year: Int,
+  stage: Text,
   show_id: Int,
   cup_id: Int,
   rank: Int,
@@ -314,15 +316,20 @@ pub data OwnedChoice is Row {
   member_id: Int,
 }
 
-// Whose exhibits were chosen at the shows that have been published.
-pub fn published_choices(_: Insider) -> Rows<OwnedChoice> {
+// Whose exhibits were chosen.
+fn owned_choices() -> Rows<OwnedChoice> {
   """
-    select year, show_id, cup_id, rank, class_id, number, member_id
+    select year, stage, show_id, cup_id, rank, class_id, number, member_id
     from {Choices.rows()}
       join {Exhibits.rows()} using (show_id, class_id, number)
       join {Shows.rows()} on show.id = show_id
-    where stage = 'published'
     """
+}
+
+pub fn choices_at_any_stage(_: Secretary) -> Rows<OwnedChoice> { owned_choices() }
+
+pub fn published_choices(_: Insider) -> Rows<OwnedChoice> {
+  owned_choices().where("stage = 'published'")
 }
 
 pub data Unchosen is Row { id: Int, show: Text }

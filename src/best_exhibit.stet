@@ -101,6 +101,11 @@ spec fn is_top(choices: [Choice], at: Int) -> Bool {
   }
 }
 
+// The choice that takes the cup's card at this show.
+pub fn winning_choice(choices: [Choice], show_id: Int) -> Choice? {
+  choices.first_where(choice => choice.show_id == show_id and choice.bars.is_empty())
+}
+
 spec fn are_top_owners(chosen: [Winner], choices: [Choice]) -> Bool {
   (every winner in chosen {
     winner.points == 0 and any at in 0..choices.size {

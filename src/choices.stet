@@ -7,6 +7,7 @@ import server/db { Tx }
 import server/http
 import server/verbs { Verbs }
 import ./access { Bearer, BestExhibitCup, Judge, Official, Unchosen }
+import ./cards
 import ./names
 import ./shows
 
@@ -26,23 +27,35 @@ data ShowCup is Json {
   class_ids: List<Int>,
   choices: List<ExhibitNumber>,
   awaits_choice: Bool,
+  winning_choice: ExhibitNumber?,
 }
 
 fn list_cups(official: Official, edit tx: Tx, id: Int) -> List<ShowCup> {
   show = shows.find(edit tx, id)
-  if official.is_judge { show.require_stage([:judging]) }
+  if official.secretary is none { show.require_stage([:judging]) }
 
   cups = tx.all<BestExhibitCup>("select * from {access.best_exhibit_cups(official)} order by id")
+    .filter(cup => names.are_same(cup.show, show.name))
   stored = tx.all<StoredChoice>(
     "select * from {access.choices(official)} where show_id = {id} order by cup_id, rank"
   )
   waiting = awaiting(edit tx, id, show.name)
-  cups.filter(cup => names.are_same(cup.show, show.name)).map(cup => ShowCup {
+
+  // The cards would tell a judge which exhibits' owners are eligible.
+  winning = match official.secretary {
+    some(secretary) => cards.at_show(secretary, edit tx, id, show.year, cups.map(cup => cup.id))
+    none => Map()
+  }
+
+  cups.map(cup => ShowCup {
     cup_id: cup.id,
     name: cup.name,
     class_ids: cup.class_ids,
     choices: stored.filter(choice => choice.cup_id == cup.id).map(choice => choice.exhibit),
     awaits_choice: waiting.has(cup.id),
+    winning_choice: winning.get(cup.id).map(choice => {
+      ExhibitNumber { class_id: choice.class_id, number: choice.number }
+    }),
   })
 }
 

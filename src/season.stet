@@ -1,7 +1,7 @@
 // Reads all that a year's cups are worked out from.
 import sql { Row }
 import server/db { Tx }
-import ./access { Insider }
+import ./access { Insider, Secretary }
 import ./best_exhibit { Listed }
 import ./cups { Cup }
 import ./eligibility { Win }
@@ -23,12 +23,16 @@ pub fn load(insider: Insider, edit tx: Tx, year: Year) -> Season {
       join {access.members(insider)} member on member.id = member_id
     where year = {year} order by member.id, show_id, class_id, place
     """)
+  Season { ..without_placings(insider, edit tx, year), exhibitors: by_member(rows) }
+}
 
+// This is enough for a best-exhibit cup.
+pub fn without_placings(insider: Insider, edit tx: Tx, year: Year) -> Season {
   // Only a member's first win matters to a novice cup.
   wins = tx.all<Win>(
     "select member_id, min(year) as year from {access.winners(insider)} group by member_id"
   )
-  Season { year, shows: shows_of(edit tx, year), exhibitors: by_member(rows), wins }
+  Season { year, shows: shows_of(edit tx, year), exhibitors: [], wins }
 }
 
 pub data ShowName is Row { id: Int, name: Text }
@@ -47,6 +51,16 @@ pub fn listed_for(insider: Insider, edit tx: Tx, year: Year, cup: Cup) -> List<L
     from {access.published_choices(insider)} choice
       join {access.members(insider)} member on member.id = member_id
     where year = {year} and cup_id = {cup.id} order by show_id, rank
+    """)
+}
+
+// One show's list for a cup, whether or not the show is published.
+pub fn listed_at(secretary: Secretary, edit tx: Tx, show_id: Int, cup_id: Int) -> List<Listed> {
+  tx.all<Listed>("""
+    select show_id, class_id, number, member_id, name, born
+    from {access.choices_at_any_stage(secretary)} choice
+      join {access.members(access.as_insider(secretary))} member on member.id = member_id
+    where show_id = {show_id} and cup_id = {cup_id} order by rank
     """)
 }
 
