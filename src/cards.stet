@@ -7,6 +7,7 @@ import ./cups
 import ./fields { Year }
 import ./season
 import ./standings { Choice }
+import ./trophies
 
 // The winning choice of each of these cups that has one at this show, by the cup's id.
 pub fn at_show(
@@ -17,12 +18,21 @@ pub fn at_show(
   cup_ids: [Int],
 ) -> Map<Int, Choice> {
   insider = access.as_insider(secretary)
-  so_far = season.without_placings(insider, edit tx, year)
   var cards = Map<Int, Choice>()
-  for cup in cups.all(insider, edit tx).filter(each => cup_ids.has(each.id)) {
-    listed = season.listed_at(secretary, edit tx, show_id, cup.id)
-    found = best_exhibit.work_out(cup.terms(so_far.shows), so_far, listed)
-    cards[cup.id] = best_exhibit.winning_choice(found.choices, show_id) else continue
+  if trophies.is_awarded(edit tx, year) {
+    for cup_id in cup_ids {
+      // A cup that was added since has no table.
+      saved = trophies.as_awarded(insider, edit tx, year, cup_id) else continue
+      found = saved.standings.value
+      cards[cup_id] = best_exhibit.winning_choice(found.choices, show_id) else continue
+    }
+  } else {
+    so_far = season.without_placings(insider, edit tx, year)
+    for cup in cups.all(insider, edit tx).filter(each => cup_ids.has(each.id)) {
+      listed = season.listed_at(secretary, edit tx, show_id, cup.id)
+      found = best_exhibit.work_out(cup.terms(so_far.shows), so_far, listed)
+      cards[cup.id] = best_exhibit.winning_choice(found.choices, show_id) else continue
+    }
   }
 
   cards

@@ -167,3 +167,60 @@ test "a card that's read just as its list is replaced is from the list that's sh
     }
   })
 }
+
+// ## Awarded years
+
+test "an awarded year keeps its card until it's reopened" {
+  with_best_novice(club => {
+    send(club, full_list)
+    scenes.publish(1)
+    expect scenes.award(2026).status() == 204
+    set_terms(best_in_show)
+    expect cards() == "Roses 2"
+    expect secretary().delete("/years/2026/awards").status() == 204 and cards() == "Onions 1"
+  })
+}
+
+test "an awarded year has no card where the cup's standings had no winning choice" {
+  as_awarded = each(
+    best_novice + `,"max_age":16`,
+    best_novice.replace("best_exhibit", "points"),
+    best_novice.replace("Summer", "Spring"),
+  )
+  with_best_novice(club => {
+    send(club, full_list)
+    scenes.publish(1)
+    set_terms(as_awarded)
+    expect scenes.award(2026).status() == 204
+    set_terms(best_novice)
+    _ = add_cup("Added Late", best_in_show)
+    expect cards() == "none, none"
+  })
+}
+
+test "a show that comes to match an awarded cup doesn't take another show's card" {
+  with_best_novice(club => {
+    second = scenes.judge_show(club.judge, "2026-09-12", [(onions, [club.ann, club.cy])])
+    send(club, full_list)
+    send(club, [(onions, 2)], second)
+    for show_id in [1, second] { scenes.publish(show_id) }
+    summer_show.rename_show("Gala")
+    expect scenes.award(2026).status() == 204
+    summer_show.rename_show("Summer Show")
+    expect cards() == "none" and cards(second) == "Onions 2"
+  })
+}
+
+test "awarding a year moves the next year's card off its winner's exhibit" {
+  with_best_novice(club => {
+    later = scenes.judge_show(club.judge, "2027-08-14", [(onions, [club.bo, club.cy])])
+    send(club, full_list)
+    send(club, [(onions, 1), (onions, 2)], later)
+    for show_id in [1, later] { scenes.publish(show_id) }
+    expect cards(later) == "Onions 1"
+    for year in [2026, 2027] {
+      expect scenes.award(year).status() == 204
+      expect cards() == "Roses 2" and cards(later) == "Onions 2"
+    }
+  })
+}

@@ -157,15 +157,20 @@ pub fn of_year(insider: Insider, edit tx: Tx, year: Year) -> List<Trophy> {
   })
 }
 
+pub fn as_awarded(insider: Insider, edit tx: Tx, year: Year, cup_id: Int) -> CupTable? {
+  saved = try tx.one<AsText<CupTable>>("""
+    select cup_table from {access.awarded_cups(insider)} where year = {year} and cup_id = {cup_id}
+    """)
+  saved.value
+}
+
 data CupReply is Json { is_final: Bool, waiting_for_years: List<Int>, cup_table: Flat<CupTable> }
 
 fn cup_table(insider: Insider, edit tx: Tx, year: Year, id: Int) -> CupReply {
   waiting_for_years = open_years_before(edit tx, year)
   if is_awarded(edit tx, year) {
-    saved = error.found(tx.one<AsText<CupTable>>("""
-      select cup_table from {access.awarded_cups(insider)} where year = {year} and cup_id = {id}
-      """))
-    return CupReply { is_final: true, waiting_for_years, cup_table: Flat(saved.value) }
+    saved = error.found(as_awarded(insider, edit tx, year, id))
+    return CupReply { is_final: true, waiting_for_years, cup_table: Flat(saved) }
   }
 
   every_cup = cups.all(insider, edit tx)
