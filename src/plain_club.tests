@@ -211,6 +211,24 @@ fn Model.outcomes(self, year: Int) -> List<Outcome> {
   })
 }
 
+// The class's id and the number of the exhibit that gets the cup's card at this show.
+fn Model.card(self, position: Int, at: Int) -> (Int, Int)? {
+  (show, cup) = (@shows[position], @cups[at])
+  if @awarded.get(show.year) is some(saved) {
+    best = try saved[at].choices.first_where(
+      each => each.show_id == position + 1 and each.bars.is_empty()
+    )
+    return (best.class_id, best.number)
+  }
+
+  for (class, exhibit) in show.list(at) {
+    is_eligible = @own_bars(cup, show.year, owner(class, exhibit)).is_empty()
+    if is_eligible and cup.class_ids.has(class + 1) { return (class + 1, exhibit + 1) }
+  }
+
+  none
+}
+
 // Each member who has a prize, with their total.
 fn Model.owed(self, year: Int) -> List<(Int, Int)> {
   var prizes = @outcomes(year).flat_map(outcome => outcome.shares)
@@ -330,6 +348,26 @@ fn Model.compare_shows(self) {
         .map(each => (each.at("class_id").int() - 1, each.at("number").int() - 1))
       (cup.at("cup_id").int() - 1, listed, cup.at("awaits_choice").bool())
     })
+
+    for cup in served.root().items() { @compare_card(position, cup.decode<ServedCard>()) }
+  }
+}
+
+data ServedExhibit is Json { class_id: Int, number: Int }
+data ServedCard is Json { cup_id: Int, winning_choice: ServedExhibit? }
+
+fn Model.compare_card(self, position: Int, served: ServedCard) {
+  card = served.winning_choice.map(exhibit => (exhibit.class_id, exhibit.number))
+  expect card == @card(position, served.cup_id - 1)
+  if not @shows[position].is_published { return }
+
+  // The card agrees with the server's own standings, and its owner wins the cup.
+  table = fetch("/years/{@shows[position].year}/cups/{served.cup_id}")
+  choices = table.at("choices").decode<List<Choice>>()
+  best = choices.first_where(each => each.show_id == position + 1 and each.bars.is_empty())
+  expect card == best.map(choice => (choice.class_id, choice.number))
+  if best is some(choice) {
+    expect table.at("winners").items().any(each => each.at("member_id").int() == choice.member_id)
   }
 }
 
@@ -344,10 +382,13 @@ fn is_accepted(reply: Reply, is_allowed: Bool, refusal: Int = 409) -> Bool {
 fn Model.move_show(edit self, show: Int, stage: Str) -> Bool {
   is_open = @awarded.keys().all(year => year < @shows[show].year)
   is_held_up = stage == "published" and not @awaiting(@shows[show]).is_empty()
+  before = secretary().get("/shows/{show + 1}/cups").body
   if is_accepted(set_stage(show + 1, stage), is_open and not is_held_up) {
     @shows[show].is_published = stage == "published"
   }
 
+  // No change of stage moves a card.
+  expect secretary().get("/shows/{show + 1}/cups").body == before
   is_open
 }
 
