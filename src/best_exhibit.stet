@@ -1,7 +1,7 @@
 // Works out a best-exhibit cup from its terms and the judges' lists. Nothing here reads the
 // database.
 import sql { Row }
-import ./eligibility { Bar, won_before }
+import ./eligibility { Bar, Win, won_before }
 import ./fields { Year }
 import ./money { Prize }
 import ./standings { Choice, Season, Standings, Terms, Winner, shares_out }
@@ -101,11 +101,6 @@ spec fn is_top(choices: [Choice], at: Int) -> Bool {
   }
 }
 
-// The choice that takes the cup's card at this show.
-pub fn winning_choice(choices: [Choice], show_id: Int) -> Choice? {
-  choices.first_where(choice => choice.show_id == show_id and choice.bars.is_empty())
-}
-
 spec fn are_top_owners(chosen: [Winner], choices: [Choice]) -> Bool {
   (every winner in chosen {
     winner.points == 0 and any at in 0..choices.size {
@@ -177,4 +172,73 @@ fn top_choices(choices: [Choice]) -> List<Choice> {
   }
 
   by_owner.values()
+}
+
+// ## The card
+
+// The choice that takes the cup's card at this show.
+pub fn winning_choice(choices: [Choice], show_id: Int) -> Choice? {
+  claim match result {
+    some(card) => card.show_id == show_id
+      and any at in 0..choices.size { is_top(choices, at) and choices[at] == card }
+    none => every choice in choices {
+      if choice.show_id == show_id { not choice.bars.is_empty() }
+    }
+  }
+
+  choices.first_where(choice => choice.show_id == show_id and choice.bars.is_empty())
+}
+
+// Nobody finds the card on their exhibit, and then goes without the cup.
+pub proof fn card_goes_to_a_winner(terms: Terms, season: Season, listed: [Listed], show_id: Int) {
+  spec found = work_out(terms, season, listed)
+  claim if winning_choice(found.choices, show_id) is some(card) {
+    any winner in found.winners { winner.member_id == card.member_id }
+  }
+}
+
+// A show's own list gives the same card as the cup's standings do. So it doesn't matter which other
+// lists and placings have been published.
+pub proof fn card_needs_only_its_list(
+  terms: Terms,
+  season: Season,
+  listed: [Listed],
+  show_id: Int,
+) {
+  spec own_list = listed.filter(each => each.show_id == show_id)
+  spec unplaced = Season { ..season, exhibitors: [] }
+  spec alone = winning_choice(work_out(terms, unplaced, own_list).choices, show_id)
+  spec among_all = winning_choice(work_out(terms, season, listed).choices, show_id)
+  claim alone == among_all
+
+  card_is_first_unbarred(terms, unplaced, own_list, show_id)
+  card_is_first_unbarred(terms, season, listed, show_id)
+}
+
+spec fn can_take_card(listed: Listed, terms: Terms, year: Year, wins: [Win], show_id: Int) -> Bool {
+  has_won_before = won_before(wins, listed.member_id, year)
+  listed.show_id == show_id
+    and terms.show_ids.has(show_id)
+    and every bar: Bar { not is_barred_by(bar, listed, terms, year, has_won_before) }
+}
+
+proof fn card_is_first_unbarred(terms: Terms, season: Season, listed: [Listed], show_id: Int) {
+  spec choices = work_out(terms, season, listed).choices
+  claim match listed.first_where(
+    each => can_take_card(each, terms, season.year, season.wins, show_id)
+  ) {
+    some(first) =>
+      winning_choice(choices, show_id) is some(card) and describes(card, first, terms, season)
+    none => winning_choice(choices, show_id) is none
+  }
+
+  spec at_its_shows = listed.filter(each => terms.show_ids.has(each.show_id))
+  prove listed.first_where(each => can_take_card(each, terms, season.year, season.wins, show_id))
+    == at_its_shows.first_where(
+      each => can_take_card(each, terms, season.year, season.wins, show_id)
+    )
+  prove every i in 0..choices.size {
+    can_take_card(at_its_shows[i], terms, season.year, season.wins, show_id)
+      == (choices[i].show_id == show_id and choices[i].bars.is_empty())
+  }
 }
