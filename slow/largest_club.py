@@ -64,4 +64,12 @@ with club.running() as server:
         timed(server, "GET", f"/shows/1/{part}")
     another = {"year": 2026, "cup": long_name(CUPS - 1), "member_id": members[0]}
     assert server.call("POST", "/winners", another, status=409)["code"] == "year_closed"
+
+    # Once these are best-exhibit cups, their cards are looked for in the largest saved tables.
+    for n, cup_id in enumerate(cups):
+        terms = {"class_ids": classes, "show": "Show", "awarded_for": "best_exhibit"}
+        server.call("PUT", f"/cups/{cup_id}", {"name": long_name(n), **terms})
+    at_show = timed(server, "GET", "/shows/1/cups")
+    assert [cup.get("winning_choice") for cup in at_show] == [None] * CUPS
+
     timed(server, "DELETE", "/years/2026/awards")

@@ -26,6 +26,9 @@ with club.running() as server:
 
     listed = server.call("GET", f"{show}/cups", token=judge)
     assert [cup["choices"] for cup in listed] == [placed[:CHOICES]] * CUPS
+    assert not any("winning_choice" in cup for cup in listed)
+    cards = [cup["winning_choice"] for cup in server.call("GET", f"{show}/cups")]
+    assert cards == [placed[0]] * CUPS
 
     # One class's new placings cancel every list.
     server.call("PUT", f"{show}/classes/{classes[-1]}/judging", {"first": 3}, judge)

@@ -40,6 +40,7 @@ with club.running() as server:
         assert len(timed(server, "GET", "/years/2026/cups/1")["choices"]) == SHOWS * CHOICES
         owed = timed(server, "GET", "/years/2026/prize-money")["members"]
         assert [member["total"] for member in owed] == [CUPS * 1_000_000 / SHOWS] * SHOWS
+        at_last_show = timed(server, "GET", f"{show}/cups")
+        assert [cup["winning_choice"] for cup in at_last_show] == [choices[0]] * CUPS
 
-    timed(server, "GET", "/shows/1/cups")
     timed(server, "DELETE", "/cups/1")
