@@ -46,7 +46,7 @@ Stop a running build before you start a newer one, which brings the way that sto
 | `POST /shows/:id/classes/:class_id/exhibits` | club | A member sends `{}`, and a secretary a `member_id`. The reply has the exhibit's number |
 | `DELETE /shows/:id/classes/:class_id/exhibits/:number`, `GET /shows/:id/exhibits` | club | A member's own exhibits, or for a secretary everyone's |
 | `GET, PUT /shows/:id/classes/:class_id/judging` | judge | The numbers placed `first`, `second` and `third` |
-| `GET /shows/:id/cups` | secretary, or a judge at `judging` | The show's best-exhibit cups, each with `cup_id`, `name`, `class_ids`, `choices` and `awaits_choice` |
+| `GET /shows/:id/cups` | secretary, or a judge at `judging` | The show's best-exhibit cups, each with `cup_id`, `name`, `class_ids`, `choices` and `awaits_choice`. A secretary also gets `winning_choice` at any stage: the `class_id` and `number` of the exhibit that takes the cup's card, if one does |
 | `PUT /shows/:id/cups/:cup_id/choices` | judge | `choices`: up to 20 placed exhibits, best first, each a `class_id` and a `number`. An empty list withholds the cup |
 | `GET /shows/:id/results` | club | A published show's placings, with names |
 | `GET /cups`, `GET /winners` | club | The cups' terms, and everyone who has won a cup |
@@ -80,6 +80,7 @@ A year's trophy table, standings and prize money each have `is_final`, and `wait
 - Exhibits are numbered in order of entry, so a judge who knows who entered first can guess whose an exhibit is.
 - A win that's recorded by hand is taken on trust, so the roll can show an earlier winner with a cup that's now for novices.
 - A secretary is trusted not to judge, though they issue the judges' tokens.
+- A judge isn't sent `winning_choice`, but one who sees the card on the bench can tell that their higher choices were barred.
 - A cup finds its show by name, so renaming a show takes it out of its cups in a year that isn't awarded. That doesn't block the award, so look at `cups_without_show` first.
 - There's no rate limit. A member in a loop can store about 500 idempotency keys a second, each for a day, and the remedy is to replace their token.
 
@@ -91,6 +92,7 @@ A year's trophy table, standings and prize money each have `is_final`, and `wait
 - A points cup's winners are exactly the eligible members whom no other beats on points, then firsts, seconds and thirds.
 - In a cup's standings, each member who is level on points with the next has a tie-break that names what decided it, and no tie-break is made up. The trophy table has the same winners, and just the tie-breaks among those with the most points. Their wording, their order and that none is repeated are only tested.
 - A best-exhibit cup's winners are exactly the owners of each show's highest choice that has no bars, each listed once, by id and with 0 points. Every choice at its shows is shown, with exactly the bars that apply: an earlier win, age, or a class that has left the cup. So its limits on novices and age hold too.
+- A show's `winning_choice` is its highest choice that has no bars, and there's none only if it has no such choice. Given the same terms and wins, the show's list alone gives the same one as standings that include that list, whatever other lists they have, and its owner is one of their winners.
 - Joint winners get one equal share each. The shares never add up to more than the purse, and less than a penny each is left over.
 - Each member's prize money is their own prizes from classes plus their shares of cups, and the year's total is the sum of everyone's.
 
@@ -110,6 +112,7 @@ The proofs stop at the database. They don't cover the SQL that finds the shows, 
 - That no request leaves a cup's variety impossible to meet, which those steps check too, even when two changes race (src/classes.tests).
 - That names and sections match however they're spaced, including those that an older build stored (src/names.tests), and that a win is recorded once (src/winners.tests).
 - Which lists are accepted, kept and canceled, and that a cup that awaits a choice holds up its show and its year (src/choices.tests). So are `cups_without_show` (src/trophies.tests), and opening a year that an older build awarded (src/database.tests).
+- That the route sends each cup's `winning_choice` from the right list, or from the saved standings of an awarded year, and that publishing never moves it (src/cards.tests, and the plain model).
 - That nothing a judge is sent depends on whose an exhibit is or whether they're eligible, or shows an entry as it arrives (src/judging.tests), and that each role can do only its own job (src/main.tests).
 - That no request panics or breaks one of the database's rules. Two searches in src/main.tests try every route that writes between them. Each reports some of the other's routes as not tested: the second is the one that awards and reopens years, withdraws and chooses exhibits, and removes past wins.
 - That a replaced token can't begin a write (src/accounts.tests).
