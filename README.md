@@ -85,27 +85,32 @@ A year's trophy table, standings and prize money each have `is_final`, and `wait
 - There's no rate limit. A member in a loop can store about 500 idempotency keys a second, each for a day, and the remedy is to replace their token.
 
 ## What's proved and what's tested
-**Proved,** from the rows that were read for a year to the values that are sent or saved:
-- A cup is worked out by its own terms, and each member is listed once, with their own placings. A cup for one show counts just the placings and choices at the shows whose key is that of its `show`. That a show gets the right key is only tested.
+**Proved,** about the calculations:
+- A cup is worked out by its own terms, and each member is listed once, with their own placings. A cup for one show counts just the placings and choices at shows of that name.
 - Only a member's best exhibit in a class earns points, and the points come from their best results. The results that are shown are just those, and add up to the points.
-- A member is ineligible for a points cup exactly when an earlier win, their age, or their number of different classes or sections bars them, and is given every such reason. So nobody listed as winning in an earlier year takes a novice cup, and a cup with an age limit goes only to someone born within it.
-- A points cup's winners are exactly the eligible members whom no other beats on points, then firsts, seconds and thirds.
-- In a cup's standings, each member who is level on points with the next has a tie-break that names what decided it, and no tie-break is made up. The trophy table has the same winners, and just the tie-breaks among those with the most points. Their wording, their order and that none is repeated are only tested.
-- A best-exhibit cup's winners are exactly the owners of each show's highest choice that has no bars, each listed once, by id and with 0 points. Every choice at its shows is shown, with exactly the bars that apply: an earlier win, age, or a class that has left the cup. So its limits on novices and age hold too.
-- A show's `winning_choice` is its highest choice that has no bars, and there's none only if it has no such choice. Given the same terms and wins, the show's list alone gives the same one as standings that include that list, whatever other lists they have, and its owner is one of their winners.
+- A member is ineligible for a points cup exactly when an earlier win, their age, or too few different classes or sections bars them, and is given every such reason.
+- A points cup's winners are exactly the eligible members whom no other eligible member beats on points, then firsts, seconds and thirds.
+- In a cup's standings, each eligible member who is level on points with the next has a tie-break that names what decided it, and no tie-break is made up. The trophy table has the same winners, and just the tie-breaks among those level with them on points. The tie-breaks' wording, their order and that none is repeated are only tested.
+- A best-exhibit cup's winners are exactly the owners of each show's highest choice that isn't barred, each listed once. Every choice is shown, with exactly the bars that apply: an earlier win, age, or a class that has left the cup.
+- With either kind of cup, nobody on record as winning in an earlier year takes a novice cup. A cup with an age limit goes only to a member whose year of birth is known and meets it.
+- A cup's card (`winning_choice`) goes on the show's highest choice that isn't barred, and there's no card only if there's no such choice. Other shows' lists can't move it. Once the standings count that show's list, the card's owner is one of the cup's winners.
 - Joint winners get one equal share each. The shares never add up to more than the purse, and less than a penny each is left over.
 - Each member's prize money is their own prizes from classes plus their shares of cups, and the year's total is the sum of everyone's.
 
-The proofs stop at the database. They don't cover the SQL that finds the shows, placings, sections, terms, earlier wins, prizes, and choices in their order, or saving an awarded year and reading it back. Nor do they say that a request succeeds.
+All of these assume that the calculation was given the right facts. What comes before and after it is only tested:
+- Finding those facts: the cups' terms, sections, years of birth, earlier wins, placings, the prize for each place, and the judges' lists in order. That includes leaving out other years and unpublished shows, and deciding which names and sections match.
+- Handing each cup its own facts, and putting its answer in the reply.
+- Saving an awarded year, adding its winners to the record of wins, and reading it back.
+- That a request succeeds.
 
 **Checked by the database at each commit,** whichever route made the change:
 - No novice cup is awarded to an earlier winner. A win that's recorded by hand isn't checked against its cup's terms.
 - No year is awarded while an earlier one with shows is open.
-- An awarded year's shows stay published. Its saved tables and winners are never edited, and are deleted only by reopening it. That its cups gain no other winner, even by `POST /winners`, is only tested.
+- An awarded year's shows stay published. Its saved tables and winners are never edited, and are deleted only by reopening it. That `POST /winners` can't give its cups another winner is only tested, and holds only for the names that they had when awarded.
 - Placings change only while a show is being judged, and a published show's prizes don't change. An exhibit keeps its owner, and a show its year.
 - In a class, no exhibit takes two places and no place goes to two exhibits.
 - Every exhibit on a judge's list is placed at that show, and is on that list once.
-- No account, class or cup is added with, or renamed to, a name whose key another of its kind has. Each role is a kind. That a name gets the right key is only tested.
+- No class or cup is given a name that matches another's, and nor is an account within its role. Which names match is only tested.
 
 **Only tested:**
 - The SQL, and that valid requests are accepted. Beside the scenes, src/plain_club.tests takes 1,800 random steps on both the server and a plain model, such as judging, choosing exhibits, renaming a show, moving a class, recording a win, awarding and reopening. It compares the cups, winners, prize money and years waited for after each.
