@@ -1,9 +1,11 @@
 import keys
 import tasks
-import server/scenarios { becomes_true, wait }
+import server/scenarios { Reply, becomes_true, wait }
 import server/test_db
+import ./onion_cup { onion_terms, publish_and_award, with_onion_cup }
 import ./scenes {
-  Club, add_cup, hold_show, is_conflict, record_win, secretary, set_stage, winners_of, with_club,
+  Club, add_cup, hold_show, is_conflict, record_win, redefine_cup, secretary, set_stage, winners_of,
+  with_club,
 }
 
 with scenarios, Keys, keys.KeyChecks = scenes.server_keys()
@@ -120,6 +122,99 @@ test "only a secretary awards or reopens a year" {
     expect scenes.award(2026).status() == 204
     for client in others { expect client.delete("/years/2026/awards").status() == 403 }
     expect count_winners() == 2
+  })
+}
+
+// ## Reopening
+
+const accepting: Str = "?accept_changes=true"
+
+// Whether the reply refuses to change the wins of just these cups.
+fn names_just(reply: Reply, cups: [Str]) -> Bool {
+  is_conflict(reply, "wins_would_change")
+    and reply.text_at("error").contains(": {cups.join(", ")}.")
+}
+
+// Each member's prize money for 2025, as in "Ann 10.00, Bo 20.00".
+fn owed() -> Text {
+  money = secretary().get("/years/2025/prize-money")
+  List
+    .filled_by(money.int_at("members.size"), at => {
+      "{money.text_at("members.{at}.name")} {money.json_at("members.{at}.total")}"
+    })
+    .join(", ")
+}
+
+test "reopening takes a cup away only if the secretary accepts that" {
+  with_onion_cup(_ => {
+    publish_and_award()
+    expect secretary().delete("/cups/1").status() == 204
+    _ = add_cup("Rose Bowl", `"class_ids":[2],"purse":20`)
+    expect names_just(scenes.reopen(2025), ["Onion Cup", "Rose Bowl"])
+    expect secretary().get("/years/2025/cups").json_at("is_final") == "true"
+    expect secretary().get("/winners").text_at("items.0.name") == "Ann" and owed() == "Ann 10.00"
+
+    _ = add_cup("onion cup", onion_terms)
+    expect names_just(scenes.reopen(2025), ["Rose Bowl"])
+    expect names_just(scenes.reopen(2025, "?accept_changes=false"), ["Rose Bowl"])
+    expect scenes.reopen(2025, "?accept_changes=perhaps").status() == 400
+    expect scenes.reopen(2025, accepting).status() == 204
+    expect owed() == "Bo 20.00, Ann 10.00"
+  })
+}
+
+const summer_terms: Text = onion_terms + `,"show":"Summer Show"`
+
+fn redefine_onion_cup(name: Str, terms: Str) { expect redefine_cup(1, name, terms).status() == 204 }
+
+// 2025 is awarded, and the Onion Cup is for the Summer Show alone.
+fn with_summer_cup(scene: fn(Club)) {
+  with_onion_cup(club => {
+    redefine_onion_cup("Onion Cup", summer_terms)
+    publish_and_award()
+    scene(club)
+  })
+}
+
+type HarmlessChange = nothing | member_name | points | unwon_cup
+
+test "reopening goes ahead after a change that leaves the wins as they were" {
+  change = each(HarmlessChange.all)
+  with_summer_cup(club => {
+    match change {
+      :nothing => {}
+      :member_name =>
+        expect secretary().put("/accounts/{club.ann.id}", `{"name":"Ann Lee"}`).status() == 204
+      :points =>
+        redefine_onion_cup("Onion Cup", summer_terms + `,"points":{"first":5,"second":3,"third":1}`)
+      :unwon_cup => _ = add_cup("Junior Cup", `"class_ids":[1],"max_age":16`)
+    }
+
+    expect scenes.reopen(2025).status() == 204
+  })
+}
+
+test "reopening is refused after a change to a cup's purse, its name or its show's name" {
+  with_summer_cup(_ => {
+    redefine_onion_cup("Onion Cup", summer_terms.replace("10", "12"))
+    expect names_just(scenes.reopen(2025), ["Onion Cup"])
+    redefine_onion_cup("Allium Cup", summer_terms)
+    expect names_just(scenes.reopen(2025), ["Onion Cup", "Allium Cup"])
+    redefine_onion_cup("Onion Cup", summer_terms)
+    onion_cup.rename_show("Gala")
+    expect names_just(scenes.reopen(2025), ["Onion Cup"])
+  })
+}
+
+test "any other refusal to reopen comes first, and can't be accepted" {
+  with_summer_cup(club => {
+    redefine_onion_cup("Onion Cup", summer_terms.replace("10", "12"))
+    _ = hold_show(club.judge, "2026-08-15", [(1, [club.bo])])
+    expect scenes.award(2026).status() == 204
+    for query in ["", accepting] {
+      expect is_conflict(scenes.reopen(2025, query), "later_year_closed")
+      expect scenes.reopen(2024, query).status() == 404
+    }
   })
 }
 

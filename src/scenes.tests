@@ -161,3 +161,7 @@ pub fn winners_of(year: Int) -> Text {
 }
 
 pub fn award(year: Int) -> Reply { secretary().post("/years/{year}/awards", "") }
+
+pub fn reopen(year: Int, query: Str = "") -> Reply {
+  secretary().delete("/years/{year}/awards{query}")
+}
