@@ -74,6 +74,7 @@ data Line { member: Int, score: List<Int>, counted: List<Text>, bars: List<Text>
 data Choice is Json { show_id: Int, class_id: Int, number: Int, member_id: Int, bars: List<Text> }
 
 data Outcome {
+  cup: Text,
   ranked: List<Line>,
   ineligible: List<Line>,
   shares: List<(Int, Int)>,
@@ -162,6 +163,7 @@ fn Model.outcome(self, cup: Cup, year: Int) -> Outcome {
   }
 
   Outcome {
+    cup: cup.name,
     ranked,
     ineligible: lines.filter(line => not line.bars.is_empty()),
     shares: winners.map(line => (line.member, cup.purse * 100 / winners.size)),
@@ -188,7 +190,7 @@ fn Model.chosen_outcome(self, at: Int, year: Int) -> Outcome {
   }
 
   shares = winners.sorted().map(member => (member, cup.purse * 100 / winners.size))
-  Outcome { ranked: [], ineligible: [], shares, leading_ties: [], choices }
+  Outcome { cup: cup.name, ranked: [], ineligible: [], shares, leading_ties: [], choices }
 }
 
 // The cups that await a choice at this show.
@@ -209,6 +211,11 @@ fn Model.outcomes(self, year: Int) -> List<Outcome> {
       @chosen_outcome(at, year)
     }
   })
+}
+
+// Each member who wins a cup of this name, with their prize.
+fn wins_of(cup: Str, outcomes: [Outcome]) -> List<(Int, Int)> {
+  outcomes.filter(each => are_alike(each.cup, cup)).flat_map(each => each.shares).sorted()
 }
 
 // The class's id and the number of the exhibit that gets the cup's card at this show.
@@ -267,6 +274,7 @@ fn served_outcomes(year: Int) -> List<Outcome> {
   trophies.at("cups").items().map(trophy => {
     cup = fetch("/years/{year}/cups/{trophy.at("cup_id").int()}")
     Outcome {
+      cup: trophy.at("name").decode<Text>(),
       ranked: cup.at("ranked").items().map(each => served_line(each.at("tally"), [])),
       ineligible: cup.at("ineligible").items().map(each => {
         served_line(each.at("tally"), each.at("bars").decode<List<Text>>())
@@ -280,6 +288,14 @@ fn served_outcomes(year: Int) -> List<Outcome> {
       choices: cup.at("choices").decode<List<Choice>>(),
     }
   })
+}
+
+fn served_owed(year: Int) -> List<(Int, Int)> {
+  money = fetch("/years/{year}/prize-money")
+  money.at("members")
+    .items()
+    .map(each => (each.at("member_id").int(), pennies(each.at("total"))))
+    .sorted()
 }
 
 data ServedWin is Json { id: Int, year: Int, member_id: Int, cup: Text }
@@ -310,10 +326,7 @@ fn Model.compare(self) {
     if @awarded.has(year) { check_roll(year) }
 
     money = fetch("/years/{year}/prize-money")
-    paid = money.at("members")
-      .items()
-      .map(each => (each.at("member_id").int(), pennies(each.at("total"))))
-    expect paid.sorted() == @owed(year)
+    expect served_owed(year) == @owed(year)
     expect pennies(money.at("total")) == @owed(year).sum(each => each.1)
     expect money.at("is_final").bool() == @awarded.has(year)
 
@@ -434,8 +447,9 @@ fn Model.choose_awaited(edit self, edit rng: Rng, club: Club, show: Int) {
 
 fn random_cup(edit rng: Rng, at: Int) -> Cup {
   (third, gap, lead, left_out) = (1 + rng.below(2), rng.below(2), rng.below(2), rng.below(6))
+  name = if rng.below(4) == 0 { "Bowl {at}" } else { "Cup {at}" }
   Cup {
-    name: "Cup {at}",
+    name: respell(edit rng, name),
     class_ids: [1, 2, 3].filter(id => id != left_out),
     points: Points { first: third + gap + lead, second: third + gap, third },
     best_results: if rng.below(3) == 0 { none } else { 1 + rng.below(3) },
@@ -519,7 +533,7 @@ fn Model.record_win(edit self, member: scenes.Person, year: Int, cup: Str) {
   win = Win { year, member: member.id, cup, is_awarded: false, is_novice_cup: false }
   holds_novice_cup =
     @wins.any(each => each.member == member.id and each.is_novice_cup and each.year > year)
-  is_settled = @awarded.has(year) and @has_cup(cup)
+  is_settled = @awarded.get(year) is some(saved) and saved.any(each => are_alike(each.cup, cup))
   is_repeat =
     @wins.any(each => each.member == member.id and each.year == year and are_alike(each.cup, cup))
   is_allowed = not (holds_novice_cup or is_settled or is_repeat)
@@ -561,16 +575,37 @@ fn Model.award(edit self, year: Int) {
   @awarded[year] = outcomes
 }
 
-fn Model.reopen(edit self, year: Int) {
-  refusal = if @awarded.has(year) { 409 } else { 404 }
-  if is_accepted(
-    secretary().delete("/years/{year}/awards"),
-    @awarded.keys().max() == year,
-    refusal,
-  ) {
-    _ = @awarded.swap_remove(year)
-    @wins.retain(win => not (win.is_awarded and win.year == year))
+fn Model.reopen(edit self, edit rng: Rng, year: Int) {
+  (awarded, owed) = (served_outcomes(year), @owed(year))
+  reply = scenes.reopen(year)
+  if @awarded.keys().max() != year {
+    expect reply.status() == if @awarded.has(year) { 409 } else { 404 }
+    return
   }
+
+  var reopened = copy self
+  _ = reopened.awarded.swap_remove(year)
+  reopened.wins.retain(win => not (win.is_awarded and win.year == year))
+  now = reopened.outcomes(year)
+  cups = (awarded + now).map(outcome => outcome.cup)
+  changed = cups.filter(cup => wins_of(cup, awarded) != wins_of(cup, now))
+  if is_accepted(reply, changed.is_empty()) {
+    // Whatever the model thinks, nobody has gained or lost by it.
+    served = served_outcomes(year)
+    expect cups.all(cup => wins_of(cup, served) == wins_of(cup, awarded))
+    expect served_owed(year) == owed
+  } else {
+    expect reply.text_at("code") == "wins_would_change"
+    named = reply.text_at("error").cut(':').1?.trim_suffix(".") else ""
+    for cup in cups {
+      expect named.split(',').any(name => are_alike(name, cup)) == changed.has(cup)
+    }
+
+    if rng.below(2) == 0 { return }
+    expect scenes.reopen(year, "?accept_changes=true").status() == 204
+  }
+
+  self = reopened
 }
 
 fn Model.step(edit self, edit rng: Rng, club: Club) {
@@ -589,7 +624,7 @@ fn Model.step(edit self, edit rng: Rng, club: Club) {
     }
     9 => @remove_win(edit rng)
     10..=12 => @award(year)
-    else => @reopen(year)
+    else => @reopen(edit rng, year)
   }
 }
 
