@@ -2,6 +2,7 @@
 
 ## Open questions
 - Should a judge be sent `winning_choice`? The ticket adds it to each cup in `GET /shows/:id/cups`, which a judge can read at `judging`. But it would show them which exhibits' owners are barred, while they can still change their placings and lists, which breaks rule 4. So only a secretary gets it.
+- Does rule 14 cover later years? A reopened year's wins leave the roll until it's awarded again, so meanwhile a later year's tables can give one of its winners a novice cup and its purse. Those tables aren't final, and name the year in `waiting_for_years`. Reopening is to go ahead when its own table has the same wins, so this doesn't stop it.
 
 ## What must always hold
 1. Only my best exhibit in a class earns me cup points, and a cup counts my best results.
@@ -17,6 +18,7 @@
 11. Nothing at a show of another name changes the standings of a cup for one show, apart from wins in earlier years.
 12. At a published show, a cup's `winning_choice` is that show's first choice without bars in the cup's standings, so its owner wins the cup.
 13. Publishing a show never moves a cup's card to another exhibit.
+14. Unless the secretary accepts the changes, reopening a year never by itself gives or takes a win in its tables, or changes what anyone is owed for it.
 
 ## Other rules
 - Only members exhibit, and an account's role never changes. A secretary who exhibits has a member's account too.
@@ -46,6 +48,7 @@
 - Leading a year that isn't awarded is no win, so a later year's tables can give that leader a novice cup. The trophy table, a cup's standings and the prize money warn of it in `waiting_for_years`: the earlier years that have a show, at any stage, and aren't awarded, earliest first.
 - A year is awarded once it has a show, all of its shows are published, and every earlier year with shows is awarded. No show can then be added to it or to an earlier year.
 - An awarded year keeps its cups' terms and the names in their tables as they were. Only the latest awarded year can be reopened, and it then takes the current terms.
+- Reopening gets 409 `wins_would_change`, after any other refusal, if the reopened trophy table would have different wins for any reason. A win is a cup's name, a member and a prize, so points, ranks and cups that nobody wins don't matter. The message names each cup whose wins differ, under both its awarded and its current name.
 - A past win can't be recorded for a year that hasn't begun, or while its winner holds a later year's novice cup. A win that was awarded here is removed only by reopening its year.
 - A win that's recorded by hand can't name a cup that was awarded here in that year, and a year can't be awarded while such a win names one of the club's cups. A cup that isn't worked out here can be recorded even in an awarded year.
 - A member's win of one cup in one year is recorded once, and a repeat gets `already_won`. Another member's win of it can be recorded, since a cup can be shared.

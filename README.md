@@ -55,7 +55,7 @@ Stop a running build before you start a newer one, which brings the way that sto
 | `GET /years/:year/cups` | club | The trophy table: each cup's winners, and the tie-breaks among its leaders. `cups_without_show` has the ids of those whose `show` the year doesn't have |
 | `GET /years/:year/cups/:id` | club | One cup's standings, with the results counted, every tie-break, and who is ineligible and why. A best-exhibit cup has `choices` instead, each with its owner and any `bars` |
 | `GET /years/:year/prize-money` | club | What each member is owed |
-| `POST, DELETE /years/:year/awards` | secretary | Makes the year's cups final, or reopens them. Awarding gets 409 `not_chosen` while a cup awaits a choice |
+| `POST, DELETE /years/:year/awards` | secretary | Makes the year's cups final, or reopens them. Awarding gets 409 `not_chosen` while a cup awaits a choice. Reopening gets 409 `wins_would_change` if it would change who won a cup or their prize, unless you send `?accept_changes=true` |
 | `GET /healthz` | anyone | Whether the server is up |
 
 A PUT replaces the whole record. Exhibits and winners come in pages, so pass a page's `next` as `?after=`. To retry an entry safely, send an `Idempotency-Key` header. A refusal is `{"error": "…"}`, often with a `code`.
@@ -96,6 +96,7 @@ A year's trophy table, standings and prize money each have `is_final`, and `wait
 - A cup's card (`winning_choice`) goes on the show's highest choice that isn't barred, and there's no card only if there's no such choice. Other shows' lists can't move it. Once the standings count that show's list, the card's owner is one of the cup's winners.
 - Joint winners get one equal share each. The shares never add up to more than the purse, and less than a penny each is left over.
 - Each member's prize money is their own prizes from classes plus their shares of cups, and the year's total is the sum of everyone's.
+- When a year's awarded and reopened tables are compared, a cup is named exactly when its winners or their prizes differ. Gathering each cup's wins under its name, and refusing to reopen, are only tested.
 
 All of these assume that the calculation was given the right facts. What comes before and after it is only tested:
 - Finding those facts: the cups' terms, sections, years of birth, earlier wins, placings, the prize for each place, and the judges' lists in order. That includes leaving out other years and unpublished shows, and deciding which names and sections match.
@@ -120,6 +121,7 @@ All of these assume that the calculation was given the right facts. What comes b
 - That the route sends each cup's `winning_choice` from the right list, or from the saved standings of an awarded year, and that publishing never moves it (src/cards.tests, and the plain model).
 - That nothing a judge is sent depends on whose an exhibit is or whether they're eligible, or shows an entry as it arrives (src/judging.tests), and that each role can do only its own job (src/main.tests).
 - That no request panics or breaks one of the database's rules. Two searches in src/main.tests try every route that writes between them. Each reports some of the other's routes as not tested: the second is the one that awards and reopens years, withdraws and chooses exhibits, and removes past wins.
+- That reopening is refused just when its year's wins would change, and otherwise leaves that year's wins and prize money as they were (src/awards.tests, and the plain model).
 - That a replaced token can't begin a write (src/accounts.tests).
 - That a year is awarded whole or not at all, even with races and crashes.
 

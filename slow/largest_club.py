@@ -15,9 +15,9 @@ def long_name(number):
     return f"{number:04}" + "🌻" * 96
 
 
-def timed(server, method, path):
+def timed(server, method, path, status=None):
     began = time.monotonic()
-    reply = server.call(method, path)
+    reply = server.call(method, path, status=status)
     print(f"{method} {path}: {time.monotonic() - began:.1f} s", flush=True)
     return reply
 
@@ -65,6 +65,15 @@ with club.running() as server:
     another = {"year": 2026, "cup": long_name(CUPS - 1), "member_id": members[0]}
     assert server.call("POST", "/winners", another, status=409)["code"] == "year_closed"
 
+    timed(server, "DELETE", "/years/2026/awards")
+    timed(server, "POST", "/years/2026/awards")
+
+    # Renaming every cup gives the most changed wins, and the most cups to name.
+    for n, cup_id in enumerate(cups, CUPS):
+        server.call("PUT", f"/cups/{cup_id}", {"name": long_name(n), "class_ids": classes})
+    refusal = timed(server, "DELETE", "/years/2026/awards", status=409)
+    assert all(long_name(n) in refusal["error"] for n in range(2 * CUPS))
+
     # Once these are best-exhibit cups, their cards are looked for in the largest saved tables.
     for n, cup_id in enumerate(cups):
         terms = {"class_ids": classes, "show": "Show", "awarded_for": "best_exhibit"}
@@ -72,4 +81,4 @@ with club.running() as server:
     at_show = timed(server, "GET", "/shows/1/cups")
     assert [cup.get("winning_choice") for cup in at_show] == [None] * CUPS
 
-    timed(server, "DELETE", "/years/2026/awards")
+    timed(server, "DELETE", "/years/2026/awards?accept_changes=true")

@@ -11,6 +11,7 @@ import ./access { Bearer, Insider, Secretary }
 import ./choices
 import ./cups { Cup }
 import ./fields { Year }
+import ./money { Money }
 import ./names
 import ./season { ShowName }
 import ./shows { Stage }
@@ -18,7 +19,9 @@ import ./trophies { CupTable, Trophy }
 
 pub fn add_routes(edit router: http.Router<Bearer>) {
   router.change("POST /years/:year/awards", award)
-  router.change("DELETE /years/:year/awards", reopen)
+  router.with_errors(cups.reply_with_names, group => {
+    group.change("DELETE /years/:year/awards", reopen)
+  })
 }
 
 data AwardedCup is Row {
@@ -109,13 +112,75 @@ fn require_chosen(edit tx: Tx, year: Year) {
   }
 }
 
-// The year's saved tables and winners are deleted with it.
-fn reopen(secretary: Secretary, edit tx: Tx, year: Year) {
+// ## Reopening
+
+data Reopening is http.Query { accept_changes: Bool = false }
+
+// The year's saved tables and winners are deleted with it, and it then follows the current terms.
+fn reopen(secretary: Secretary, edit tx: Tx, year: Year, asked: Reopening) {
   years = access.editable_awarded_years(secretary)
   if not trophies.is_awarded(edit tx, year) { fail error.not_found() }
   if tx.one<Int>("select year from {years} where year > {year} limit 1") is not none {
     fail error.conflict("A later year has to be reopened first.", code: "later_year_closed")
   }
 
+  if not asked.accept_changes {
+    require_same_wins(access.as_insider(secretary), edit tx, year)
+  }
+
   tx.must_change("delete from {years} where year = {year}")
+}
+
+// The year's own wins can stay on the roll for this, since they only bar members in later years.
+fn require_same_wins(insider: Insider, edit tx: Tx, year: Year) {
+  awarded = trophies.saved_for(insider, edit tx, year).map(cup_wins)
+  whole_year = season.load(insider, edit tx, year)
+  reopened = cups.all(insider, edit tx).map(cup => {
+    listed = season.listed_for(insider, edit tx, year, cup)
+    cup_wins(trophies.work_out(cup, whole_year, listed).trophy())
+  })
+
+  changed = changed_cups(awarded, reopened)
+  if changed.is_empty() { return }
+
+  fail cups.with_names(
+    error.conflict("Some cups' wins would change.", code: "wins_would_change"),
+    `Send ?accept_changes=true to reopen the year and change the wins of these cups: {cups}.`,
+    changed,
+  )
+}
+
+// Each of the `wins` is a member's id and their prize.
+data CupWins { name: Text, key: Text, wins: List<(Int, Money)> }
+
+fn cup_wins(trophy: Trophy) -> CupWins {
+  CupWins {
+    name: trophy.name,
+    key: names.key(trophy.name),
+    wins: trophy.winners.map(winner => (winner.member_id, winner.prize)),
+  }
+}
+
+// The names of the cups whose wins differ between the two tables.
+fn changed_cups(before: [CupWins], after: [CupWins]) -> List<Text> {
+  // A cup is named just if it gains or loses a winner, or has another prize for one.
+  claim every name: Text {
+    result.has(name) == any cup in before + after {
+      cup.name == name and not has_same_wins(cup.key, before, after)
+    }
+  }
+
+  changed = (before + after).filter(cup => not has_same_wins(cup.key, before, after))
+  Set.of(changed.map(cup => cup.name)).keys()
+}
+
+fn has_same_wins(key: Str, before: [CupWins], after: [CupWins]) -> Bool {
+  claim result == is_permutation(wins_under(key, before), wins_under(key, after))
+
+  wins_under(key, before).sorted() == wins_under(key, after).sorted()
+}
+
+// Stored cups can have names that match, so a member may have the same win twice.
+fn wins_under(key: Str, table: [CupWins]) -> List<(Int, Money)> {
+  table.filter(cup => cup.key == key).flat_map(cup => cup.wins)
 }

@@ -152,14 +152,15 @@ test "reopening takes a cup away only if the secretary accepts that" {
     _ = add_cup("Rose Bowl", `"class_ids":[2],"purse":20`)
     expect names_just(scenes.reopen(2025), ["Onion Cup", "Rose Bowl"])
     expect secretary().get("/years/2025/cups").json_at("is_final") == "true"
-    expect secretary().get("/winners").text_at("items.0.name") == "Ann" and owed() == "Ann 10.00"
+    expect secretary().get("/winners").text_at("items.0.name") == "Ann"
+    expect owed() == "Ann 10.00, Bo 0.00, Cy 0.00"
 
     _ = add_cup("onion cup", onion_terms)
     expect names_just(scenes.reopen(2025), ["Rose Bowl"])
     expect names_just(scenes.reopen(2025, "?accept_changes=false"), ["Rose Bowl"])
     expect scenes.reopen(2025, "?accept_changes=perhaps").status() == 400
     expect scenes.reopen(2025, accepting).status() == 204
-    expect owed() == "Bo 20.00, Ann 10.00"
+    expect owed() == "Ann 10.00, Bo 20.00, Cy 0.00"
   })
 }
 
@@ -203,6 +204,24 @@ test "reopening is refused after a change to a cup's purse, its name or its show
     redefine_onion_cup("Onion Cup", summer_terms)
     onion_cup.rename_show("Gala")
     expect names_just(scenes.reopen(2025), ["Onion Cup"])
+  })
+}
+
+test "reopening counts each win of two stored cups whose names match" {
+  twins: Sql = """
+    insert into class values (1, 'Onions', 'onions', 'Vegetables', 'vegetables');
+    insert into cup (name, name_key, first_points, second_points, third_points, ties_on,
+        min_classes, min_sections, novices_only, purse)
+      select name, lower(name), 3, 2, 1, 'counted_results', 1, 1, false, 10
+      from unnest(array['Onion Cup', 'Onion  Cup']) name;
+    insert into cup_class select id, 1 from cup
+    """
+  scenes.with_old_rows(twins, () => {
+    (jo, ann) = (scenes.add_person("Jo", "judge"), scenes.add_person("Ann"))
+    _ = hold_show(jo, "2025-08-16", [(1, [ann])])
+    expect scenes.award(2025).status() == 204 and scenes.reopen(2025).status() == 204
+    expect scenes.award(2025).status() == 204 and secretary().delete("/cups/2").status() == 204
+    expect names_just(scenes.reopen(2025), ["Onion Cup", "Onion  Cup"])
   })
 }
 
@@ -261,6 +280,19 @@ test "a show can't be sent back to its judges while its year is being awarded" {
 
     expect statuses.sorted() == [204, 409]
     expect count_winners() == if statuses[0] == 204 { 2 } else { 0 }
+  })
+}
+
+test "of two secretaries who reopen at once, only one who accepts the changes makes them" {
+  with_cups(_ => {
+    _ = (scenes.award(2026), secretary().delete("/cups/1"))
+    queries = each(["", accepting], [accepting, ""])
+    statuses = tasks.map_index(2, i => scenes.reopen(2026, queries[i]).status())
+    for i, query in queries {
+      expect if query == accepting { statuses[i] == 204 } else { statuses[i] is 404 | 409 }
+    }
+
+    expect count_winners() == 0
   })
 }
 

@@ -117,7 +117,8 @@ test "a list counts whenever it applies, and an awarded year keeps its tables" {
     rename_show("Gala")
     expect paths.map(path => secretary().get(path).body) == awarded
 
-    expect secretary().delete("/years/2026/awards").status() == 204
+    expect is_conflict(scenes.reopen(2026), "wins_would_change")
+    expect scenes.reopen(2026, "?accept_changes=true").status() == 204
     expect prizes() == "" and bars() == "[]" and summer_show.cups_without_show() == "[1]"
     rename_show("Summer Show")
     expect prizes() == "Cy 10.01"

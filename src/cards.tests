@@ -177,7 +177,7 @@ test "an awarded year keeps its card until it's reopened" {
     expect scenes.award(2026).status() == 204
     set_terms(best_in_show)
     expect cards() == "Roses 2"
-    expect secretary().delete("/years/2026/awards").status() == 204 and cards() == "Onions 1"
+    expect scenes.reopen(2026, "?accept_changes=true").status() == 204 and cards() == "Onions 1"
   })
 }
 

@@ -17,7 +17,10 @@ import ./quota
 pub fn add_routes(edit router: http.Router<Bearer>) {
   router.read("GET /classes", list_classes)
   router.change("POST /classes", add_class)
-  router.with_errors(name_spoiled_cups, group => group.change("PUT /classes/:id", correct_class))
+  router.with_errors(
+    cups.reply_with_names,
+    group => group.change("PUT /classes/:id", correct_class),
+  )
 }
 
 data Class is Json, Row { id: Id<Classes>, name: Text, section: Text }
@@ -57,21 +60,10 @@ fn correct_class(secretary: Secretary, edit tx: Tx, id: Int, new: NewClass) {
     """)
 }
 
-// An error's own message is logged, so it can't hold names. They go beside it, for the reply.
 fn unwinnable(spoiled: [Text]) -> error.Error {
-  error.with_sentence(
+  cups.with_names(
     error.conflict("A cup would have too few sections.", code: "unwinnable"),
     `Change these cups first, or they'd have too few sections for anyone to win them: {cups}.`,
-    [("cups", spoiled.join(", "))],
+    spoiled,
   )
-}
-
-data Refusal is Json { error: Text, code: Text }
-
-fn name_spoiled_cups(_: http.Request, e: error.Error) -> http.Response {
-  some((sentence, [("cups", listed)])) = e.sentence() else fail e
-  http.json(e.status, json.encode(Refusal {
-    error: sentence.replace(`{cups}`, listed),
-    code: e.client_code(),
-  }))
 }

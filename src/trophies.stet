@@ -141,13 +141,15 @@ pub fn open_years_before(edit tx: Tx, year: Year) -> List<Int> {
     """)
 }
 
+pub fn saved_for(insider: Insider, edit tx: Tx, year: Year) -> List<Trophy> {
+  saved = tx.all<AsText<Trophy>>(
+    "select trophy from {access.awarded_cups(insider)} where year = {year} order by cup_id"
+  )
+  saved.map(trophy => trophy.value)
+}
+
 pub fn of_year(insider: Insider, edit tx: Tx, year: Year) -> List<Trophy> {
-  if is_awarded(edit tx, year) {
-    saved = tx.all<AsText<Trophy>>(
-      "select trophy from {access.awarded_cups(insider)} where year = {year} order by cup_id"
-    )
-    return saved.map(trophy => trophy.value)
-  }
+  if is_awarded(edit tx, year) { return saved_for(insider, edit tx, year) }
 
   so_far = season.load(insider, edit tx, year)
   cups.all(insider, edit tx).map(cup => {

@@ -43,4 +43,5 @@ with club.running() as server:
         at_last_show = timed(server, "GET", f"{show}/cups")
         assert [cup["winning_choice"] for cup in at_last_show] == [choices[0]] * CUPS
 
+    timed(server, "DELETE", "/years/2026/awards")
     timed(server, "DELETE", "/cups/1")
