@@ -5,6 +5,7 @@ import sql
 import tasks
 import server/scenarios { Reply }
 import server/test_db
+import ./onion_cup
 import ./scenes {
   add_class, add_cup, is_conflict, record_win, secretary, with_club, with_old_rows, with_server,
 }
@@ -73,6 +74,38 @@ test "a stray space doesn't give an awarded cup a second winner" {
     _ = scenes.hold_show(club.judge, "2025-08-16", [(1, [club.ann, club.bo])])
     expect scenes.award(2025).status() == 204
     expect is_conflict(record_win(club.bo, 2025, "Novice  Cup"), "year_closed")
+  })
+}
+
+test "a curly apostrophe, a curly quotation mark or a dash doesn't make a new name" {
+  with_server(() => {
+    for name in ["Pat O'Neill", "Mary Smith-Jones"] { expect Kind.member.add(name).status() == 201 }
+    alike: List<Str> = [
+      "Pat O\u{2019}Neill",
+      "pat o\u{2018}neill",
+      "Pat O\u{2bc}Neill",
+      "Mary Smith\u{2013}Jones",
+    ]
+    for name in alike { expect is_conflict(Kind.member.add(name), "name_taken") }
+    expect Kind.member.add("Pat ONeill").status() == 201
+
+    expect Kind.class.add("Rose \u{201c}Peace\u{201d}").status() == 201
+    expect secretary().get("/classes").text_at("0.name") == "Rose \u{201c}Peace\u{201d}"
+    expect is_conflict(Kind.class.add(`Rose "Peace"`), "name_taken")
+  })
+}
+
+test "a cup counts its show, whichever apostrophe that was typed with" {
+  onion_cup.with_onion_cup(club => {
+    onion_cup.rename_show("Members' Evening")
+    scenes.publish(1)
+    terms = onion_cup.onion_terms + `,"show":"Members' Evening"`
+    expect scenes.redefine_cup(1, "Onion Cup", terms).status() == 204
+    scenes.publish(
+      scenes.judge_show(club.judge, "2025-10-07", [(1, [club.bo])], "Members\u{2019} Evening")
+    )
+    expect secretary().get("/years/2025/cups/1").json_at("winners")
+      == `[{"member_id":3,"name":"Bo","points":5,"prize":10.00}]`
   })
 }
 
