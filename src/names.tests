@@ -118,6 +118,9 @@ const different: List<Text> = [
   "An n Lee",
   "Zoë Day",
   "Zoe Day",
+  "Ann-Lee",
+  "Ann'Lee",
+  "Ann\"Lee",
   "\u{410}nn Lee",
 ]
 
@@ -143,6 +146,22 @@ test "a name is refused exactly when another record of its kind has it, however 
     }
   })
 }
+
+test "just the styles of a mark match it, among all characters" {
+  for styles in spellings.marks {
+    plain = key("a{styles[0]}b")
+    var matching = List<Text>()
+    for code in 0..=0x10ffff {
+      char = Char.of(u32(code)) else continue
+      if key("a{char}b") == plain { matching.push("{char}") }
+    }
+
+    expect matching.sorted() == styles.sorted()
+  }
+}
+
+// The capital of this one letter is an apostrophe and an N.
+expect are_same("\u{149}", each("\u{2bc}N", "'n"))
 
 test "of the requests that want one name at once, only one gets it" {
   kind = each(Kind.all)

@@ -17,10 +17,10 @@ with scenarios, Keys, keys.KeyChecks = scenes.server_keys()
 const members: List<Int> = [3, 4, 5]
 const years: List<Int> = [2025, 2026]
 const place_names: List<Text> = ["first", "second", "third"]
-const section_names: List<Text> = ["Vegetables", "Flowers", "Pot plants"]
+const section_names: List<Text> = ["Vegetables", "Flowers", "Pot-grown plants"]
 
 // The first is likelier.
-const show_names: List<Text> = ["Summer Show", "Summer Show", "Late Gala"]
+const show_names: List<Text> = ["Members' Show", "Members' Show", `"Late" Gala`]
 const class_prizes: List<Int> = [300, 200, 50]
 
 // Every class has four exhibits, so one member has two.
@@ -32,7 +32,7 @@ data Show {
   year: Int,
   is_published: Bool,
   placed: [[Int?; 3]; 3],
-  name: Text = "Summer Show",
+  name: Text = show_names[0],
   lists: Map<Int, List<(Int, Int)>> = Map(),
 }
 
@@ -447,7 +447,7 @@ fn Model.choose_awaited(edit self, edit rng: Rng, club: Club, show: Int) {
 
 fn random_cup(edit rng: Rng, at: Int) -> Cup {
   (third, gap, lead, left_out) = (1 + rng.below(2), rng.below(2), rng.below(2), rng.below(6))
-  name = if rng.below(4) == 0 { "Bowl {at}" } else { "Cup {at}" }
+  name = if rng.below(4) == 0 { "Rose-Bowl {at}" } else { "Jo's Cup {at}" }
   Cup {
     name: respell(edit rng, name),
     class_ids: [1, 2, 3].filter(id => id != left_out),
@@ -651,7 +651,7 @@ fn set_up(edit rng: Rng, club: Club, past_cups: [Text]) -> Model {
   }
 
   for show, year in [2025, 2026, 2026] {
-    id = scenes.add_show("{year}-08-15", [1, 2, 3])
+    id = scenes.add_show("{year}-08-15", [1, 2, 3], show_names[0])
     for class in 0..3 {
       for exhibit in 0..4 {
         entry = json.object().put("member_id", owner(class, exhibit)).finish()
@@ -684,7 +684,7 @@ test "the server agrees with a plain model of the club" {
 
 test "the server agrees with the model when past wins name the club's own cups" {
   set_time_limit(5m)
-  take_steps(each(12..20), ["Old Cup", "Cup 0", " CUP 1", "cup 2 "])
+  take_steps(each(12..20), ["Old-Time Cup", "Jo's Cup 0", " JO'S CUP 1", "jo's cup 2 "])
 }
 
 test "the server agrees with the model when cups are for one show, or for the best exhibit" {

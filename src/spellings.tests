@@ -6,6 +6,13 @@ import unicode
 const invisible: List<Text> = ["\u{ad}", "\u{200b}", "\u{200c}", "\u{200d}", "\u{2060}", "\u{feff}"]
 const spaces: List<Text> = [" ", "\u{a0}", "\u{1680}", "\u{2003}", "\u{202f}", "\u{3000}"]
 
+// Each mark's styles, with the plain one first.
+pub const marks: List<List<Text>> = [
+  ["'", "\u{2018}", "\u{2019}", "\u{2bc}"],
+  ["\"", "\u{201c}", "\u{201d}"],
+  ["-", "\u{2010}", "\u{2011}", "\u{2012}", "\u{2013}", "\u{2014}"],
+]
+
 fn one_of(edit rng: Rng, choices: [Text]) -> Text { choices[rng.below(choices.size)] }
 
 // Up to three characters that show nothing.
@@ -20,6 +27,8 @@ pub fn respell(edit rng: Rng, name: Str) -> Text {
   for char in letters.chars {
     if char == ' ' {
       typed.add(one_of(edit rng, spaces) + padding(edit rng))
+    } else if marks.first_where(each => each.has("{char}")) is some(styles) {
+      typed.add(one_of(edit rng, styles))
     } else {
       typed.push_char(if rng.below(2) == 0 { unicode.upper_char(char) } else { char })
     }
@@ -37,5 +46,9 @@ fn plain(name: Str) -> Text {
   var text = name.lower_ascii()
   for char in invisible { text = text.replace(char, "") }
   for char in spaces { text = text.replace(char, " ") }
+  for styles in marks {
+    for style in styles { text = text.replace(style, styles[0]) }
+  }
+
   text.words().list().join(" ")
 }
