@@ -76,7 +76,7 @@ A year's trophy table, standings and prize money each have `is_final`, and `wait
 | `purse` | The prize money that goes with it | 0 |
 
 ## Limits
-- Names are compared without regard to case, spacing or the six invisible characters that NOTES.md lists. Letters that only look alike, such as a Latin and a Cyrillic A, stay different, and any other invisible character counts.
+- Names are compared without regard to case, spacing, or the six invisible characters and the styles of apostrophe, quotation mark and hyphen that NOTES.md lists. Letters that only look alike, such as a Latin and a Cyrillic A, stay different, and any other invisible character counts.
 - Exhibits are numbered in order of entry, so a judge who knows who entered first can guess whose an exhibit is.
 - A win that's recorded by hand is taken on trust, so the roll can show an earlier winner with a cup that's now for novices.
 - A secretary is trusted not to judge, though they issue the judges' tokens.
@@ -116,7 +116,7 @@ All of these assume that the calculation was given the right facts. What comes b
 **Only tested:**
 - The SQL, and that valid requests are accepted. Beside the scenes, src/plain_club.tests takes 1,800 random steps on both the server and a plain model, such as judging, choosing exhibits, renaming a show, moving a class, recording a win, awarding and reopening. It compares the cups, winners, prize money and years waited for after each.
 - That no request leaves a cup's variety impossible to meet, which those steps check too, even when two changes race (src/classes.tests).
-- That names and sections match however they're spaced, including those that an older build stored (src/names.tests), and that a win is recorded once (src/winners.tests).
+- That names and sections match however they're spaced and whichever style their marks have, including those that an older build stored (src/names.tests and src/database.tests), and that a win is recorded once (src/winners.tests).
 - Which lists are accepted, kept and canceled, and that a cup that awaits a choice holds up its show and its year (src/choices.tests). So are `cups_without_show` (src/trophies.tests), and opening a year that an older build awarded (src/database.tests).
 - That the route sends each cup's `winning_choice` from the right list, or from the saved standings of an awarded year, and that publishing never moves it (src/cards.tests, and the plain model).
 - That nothing a judge is sent depends on whose an exhibit is or whether they're eligible, or shows an entry as it arrives (src/judging.tests), and that each role can do only its own job (src/main.tests).

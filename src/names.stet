@@ -10,10 +10,23 @@ fn is_invisible(char: Char) -> Bool {
   char is '\u{ad}' | '\u{200b}'..='\u{200d}' | '\u{2060}' | '\u{feff}'
 }
 
+fn in_plain_style(char: Char) -> Char {
+  match char {
+    '\u{2018}' | '\u{2019}' | '\u{2bc}' => '\''
+    '\u{201c}' | '\u{201d}' => '"'
+    '\u{2010}'..='\u{2014}' => '-'
+    else => char
+  }
+}
+
 // Invisible characters go first, since one can split a run of spaces, or an accent from its letter.
+// Styles go last, since folding the case of U+0149 makes a U+02BC.
 pub fn key(name: Str) -> Text {
   visible = unicode.split_where(name, is_invisible).join("")
-  unicode.name_key(unicode.words(visible).join(" "))
+  folded = unicode.name_key(unicode.words(visible).join(" "))
+  var plain = ""
+  for char in folded.chars { plain.push_char(in_plain_style(char)) }
+  plain
 }
 
 pub fn are_same(a: Str, b: Str) -> Bool { key(a) == key(b) }
