@@ -2,6 +2,7 @@ import keys
 import tasks
 import server/scenarios { Reply }
 import server/test_db
+import ./onion_cup { with_onion_cup }
 import ./scenes { add_cup, choices_json, is_conflict, redefine_cup, secretary, set_stage }
 import ./summer_show { best_in_show, onions, place, rename_show, roses, with_summer_show }
 
@@ -156,6 +157,62 @@ test "a year isn't awarded while a cup awaits a choice, and any other refusal co
 }
 
 // ## Changes
+
+test "new placings cancel the lists of the cups that have the class, and the same ones don't" {
+  with_onion_cup(club => {
+    best = add_cup("Best in Show", best_in_show)
+    best_rose = add_cup("Best Rose", best_in_show.replace("[1,2]", "[2]"))
+    rose_list = choices_json([(roses, 1)])
+    expect club.judge.choose(1, best, [(onions, 1)]).status() == 204
+    expect club.judge.choose(1, best_rose, [(roses, 1)]).status() == 204
+    place(club, onions, `{"third":3,"second":2,"first":1}`)
+    expect has_list([(onions, 1)])
+    expect secretary().get("/shows/1/cups").json_at("1.choices") == rose_list
+
+    place(club, onions, `{"first":2,"second":3,"third":1}`)
+    expect awaits_list() and is_conflict(set_stage(1, "published"), "not_chosen")
+    expect secretary().get("/shows/1/cups").json_at("1.choices") == rose_list
+
+    expect club.judge.choose(1, best, [(onions, 2)]).status() == 204
+    place(club, roses, `{"first":1,"second":2}`)
+    expect awaits_list() and secretary().get("/shows/1/cups").json_at("1.awaits_choice") == "true"
+  })
+}
+
+test "new placings cancel an empty list, and one with an exhibit in a class that left its cup" {
+  with_onion_cup(club => {
+    best = add_cup("Best in Show", best_in_show)
+    expect club.judge.choose(1, best, []).status() == 204
+    _ = set_stage(1, "entries")
+    expect club.cy.enter(1, onions).int_at("number") == 4
+    expect set_stage(1, "judging").status() == 204 and has_list([])
+    place(club, onions, `{"first":4,"second":1,"third":2}`)
+    expect awaits_list()
+
+    expect club.judge.choose(1, best, [(roses, 1), (onions, 4)]).status() == 204
+    expect redefine_cup(best, "Best in Show", best_in_show.replace("[1,2]", "[1]")).status() == 204
+    place(club, roses, `{"first":2,"second":1}`)
+    expect awaits_list()
+
+    expect club.judge.choose(1, best, [(onions, 4)]).status() == 204
+    place(club, roses, `{"first":1,"second":2}`)
+    expect has_list([(onions, 4)])
+  })
+}
+
+test "a class's first placings cancel a list, but withholding every place doesn't" {
+  with_onion_cup(club => {
+    leeks = scenes.add_class("Leeks")
+    _ = (set_stage(1, "entries"), secretary().put("/shows/1/classes/{leeks}", "\{}"))
+    _ = (club.bo.enter(1, leeks), set_stage(1, "judging"))
+    best = add_cup("Best in Show", best_in_show.replace("[1,2]", "[1,{leeks}]"))
+    expect club.judge.choose(1, best, [(onions, 1)]).status() == 204
+    place(club, leeks, "\{}")
+    expect has_list([(onions, 1)])
+    place(club, leeks, `{"first":1}`)
+    expect awaits_list()
+  })
+}
 
 test "a list is canceled whole once one of its exhibits is left unplaced" {
   with_summer_show(club => {
