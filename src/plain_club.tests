@@ -5,6 +5,7 @@ import json { Json }
 import keys
 import random { Rng }
 import server/scenarios { Reply }
+import server/test_db
 import ./scenes { Club, secretary, set_stage, with_club }
 import ./spellings { are_alike, respell }
 
@@ -405,25 +406,59 @@ fn Model.move_show(edit self, show: Int, stage: Str) -> Bool {
   is_open
 }
 
+fn random_placings(edit rng: Rng) -> [Int?; 3] {
+  var order: List<Int?> = [0, 1, 2, 3, none, none]
+  rng.shuffle(edit order)
+  [order[0], order[1], order[2]]
+}
+
+fn send_placings(club: Club, show: Int, class: Int, placed: [Int?; 3]) -> Reply {
+  var body = json.object()
+  for place, name in place_names { body = body.put(name, 1 + (placed[place] else continue)) }
+  club.judge.client.put("/shows/{show + 1}/classes/{class + 1}/judging", body.finish())
+}
+
+fn Model.set_placings(edit self, show: Int, class: Int, placed: [Int?; 3]) {
+  if placed == @shows[show].placed[class] { return }
+
+  @shows[show].placed[class] = placed
+  cups = copy @cups
+  @shows[show].lists.retain((cup, list) => {
+    not (cups[cup].class_ids.has(class + 1) or list.any(choice => choice.0 == class))
+  })
+}
+
 fn Model.judge(edit self, edit rng: Rng, club: Club, show: Int) {
   is_open = @move_show(show, "judging")
   for class in 0..3 {
-    var order: List<Int?> = [0, 1, 2, 3, none, none]
-    rng.shuffle(edit order)
-    var body = json.object()
-    for place, name in place_names { body = body.put(name, 1 + (order[place] else continue)) }
-
-    path = "/shows/{show + 1}/classes/{class + 1}/judging"
-    if is_accepted(club.judge.client.put(path, body.finish()), is_open) {
-      @shows[show].placed[class] = [order[0], order[1], order[2]]
-      @shows[show].lists.retain((_, list) => {
-        list.all(choice => choice.0 != class or order[..3].has(choice.1))
-      })
+    placed = random_placings(edit rng)
+    if is_accepted(send_placings(club, show, class, placed), is_open) {
+      @set_placings(show, class, placed)
     }
   }
 
   if is_open { @choose_awaited(edit rng, club, show) }
   _ = @move_show(show, "published")
+}
+
+// The show has to be at `judging`. The class gets the same placings, the same exhibits in another
+// order, or any placings at all.
+fn Model.judge_again(edit self, edit rng: Rng, club: Club, show: Int) {
+  class = rng.below(3)
+  var placed = copy @shows[show].placed[class]
+  match rng.below(3) {
+    0 => {}
+    1 => rng.shuffle(edit placed)
+    else => placed = random_placings(edit rng)
+  }
+
+  expect send_placings(club, show, class, placed).status() == 204
+  @set_placings(show, class, placed)
+  @compare_shows()
+
+  // A list that doesn't apply just now isn't served, but would count again if it were still stored.
+  stored = test_db.rows("select cup_id from choice_list where show_id = {show + 1}")
+  expect stored.size == @shows[show].lists.size
 }
 
 // The show has to be at `judging`. Now and then, a list ends with any exhibit at all.
@@ -636,6 +671,7 @@ fn Model.show_step(edit self, edit rng: Rng, club: Club) {
     2 => @rename_show(edit rng, show)
     else => if @move_show(show, "judging") {
       @choose(edit rng, club, show, cup)
+      if rng.below(2) == 0 { @judge_again(edit rng, club, show) }
       @choose_awaited(edit rng, club, show)
       _ = @move_show(show, "published")
     }
