@@ -20,6 +20,7 @@
 13. Publishing a show never moves a cup's card to another exhibit.
 14. Unless the secretary accepts the changes, reopening a year never by itself gives or takes a win in its tables, or changes what anyone is owed for it.
 15. Names and sections that differ only in the style of their apostrophes, quotation marks or hyphens, as listed below, always match.
+16. No list survives a change to the placings in its cup's classes at its show.
 
 ## Other rules
 - Only members exhibit, and an account's role never changes. A secretary who exhibits has a member's account too.
@@ -59,10 +60,10 @@
 - A cup with a `show` counts only the year's shows of that name, for points, ties and variety. If the year has none at any stage, the cup has no winner, doesn't block the award, and is in `cups_without_show` until the year is awarded.
 - Whether a cup can meet its variety goes by its own classes, whatever its show has scheduled.
 - A `best_exhibit` cup needs a `show`, and the default `points`, `best_results`, `ties_on`, `min_classes` and `min_sections`, sent or not. Otherwise it gets 400 `bad_terms`, ahead of `bad_classes` and `unwinnable`.
-- At `judging`, a judge lists up to 20 different exhibits for such a cup, best first, each placed at that show in one of the cup's classes. Any other list gets 400 `bad_choice`. The last list sent stands, and an empty one withholds the cup at that show, whatever is placed later.
+- At `judging`, a judge lists up to 20 different exhibits for such a cup, best first, each placed at that show in one of the cup's classes. Any other list gets 400 `bad_choice`. The last list sent stands, and an empty one withholds the cup at that show.
 - A list at the wrong stage gets `wrong_stage` whatever cup it names. At `judging`, any cup but a best-exhibit cup of that show gets 404.
 - A cup awaits a choice at a matching show that has a placed exhibit in its classes and no list for it. Publishing that show or awarding its year then gets 409 `not_chosen`, after any other refusal. So a cup that's added late sends a published show back to `judging`.
-- If a class is judged again and a chosen exhibit is left unplaced, every list that has it is canceled whole, even one that doesn't apply just then.
+- When a class's placings at a show change, even from none, every list at that show is canceled whole if its cup has that class or it has an exhibit in it. That includes an empty list, and one that doesn't apply just then. Sending the same placings again cancels nothing.
 - A choice is barred by the cup's limits on novices and age, and by `not_in_cup`, which comes last, if its class has left the cup. A list whose choices are all barred still counts as made.
 - Different winners at several shows share the cup equally, however many of the shows each won. They have 0 points, and it's a win like any other.
 - Lists are kept when a cup's terms or a show's name change, and count whenever they apply again. Deleting a cup or canceling a show removes its lists.

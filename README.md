@@ -45,7 +45,7 @@ Stop a running build before you start a newer one, which brings the way that sto
 | `PUT /shows/:id/stage` | secretary | `stage`: `entries`, `judging` or `published`. Publishing gets 409 `not_chosen` while a cup awaits a choice there |
 | `POST /shows/:id/classes/:class_id/exhibits` | club | A member sends `{}`, and a secretary a `member_id`. The reply has the exhibit's number |
 | `DELETE /shows/:id/classes/:class_id/exhibits/:number`, `GET /shows/:id/exhibits` | club | A member's own exhibits, or for a secretary everyone's |
-| `GET, PUT /shows/:id/classes/:class_id/judging` | judge | The numbers placed `first`, `second` and `third` |
+| `GET, PUT /shows/:id/classes/:class_id/judging` | judge | The numbers placed `first`, `second` and `third`. Changing them cancels the show's lists for the cups that have the class, so send those last |
 | `GET /shows/:id/cups` | secretary, or a judge at `judging` | The show's best-exhibit cups, each with `cup_id`, `name`, `class_ids`, `choices` and `awaits_choice`. A secretary also gets `winning_choice` at any stage: the `class_id` and `number` of the exhibit that takes the cup's card, if one does |
 | `PUT /shows/:id/cups/:cup_id/choices` | judge | `choices`: up to 20 placed exhibits, best first, each a `class_id` and a `number`. An empty list withholds the cup |
 | `GET /shows/:id/results` | club | A published show's placings, with names |

@@ -305,6 +305,18 @@ Choices is tables.Shared { name = "choice" }
 pub fn choices(_: Official) -> Rows<Choices> { Choices.rows().read_only() }
 pub fn editable_choices(_: Judge) -> Writable<Choices, Everyone> { Choices.rows() }
 
+// Cancels the show's lists whose cup has this class, or that have an exhibit in it. That includes
+// those that don't count just now, since they may count again.
+pub fn cancel_lists(_: Judge, show_id: Int, class_id: Int) -> sql.Statement {
+  """
+    delete from {ChoiceLists.rows()}
+    where show_id = {show_id} and cup_id in (
+      select cup_class.cup_id from {CupClasses.rows()} where cup_class.class_id = {class_id}
+      union select choice.cup_id from {Choices.rows()}
+      where choice.show_id = {show_id} and choice.class_id = {class_id})
+    """
+}
+
 pub data OwnedChoice is Row {
   year: Int,
   stage: Text,

@@ -110,21 +110,3 @@ fn NewList.check_against(self, placed: [ExhibitNumber]) {
     code: "bad_choice",
   )
 }
-
-// `placed` has the numbers that are still placed in the class. This also cancels lists that don't
-// count just now, since they may count again.
-pub fn cancel_lists_with_unplaced(
-  judge: Judge,
-  edit tx: Tx,
-  show_id: Int,
-  class_id: Int,
-  placed: [Int],
-) {
-  tx.execute("""
-    delete from {access.editable_choice_lists(judge)}
-    where show_id = {show_id} and cup_id in (
-      select choice.cup_id from {access.editable_choices(judge)}
-      where choice.show_id = {show_id} and choice.class_id = {class_id}
-        and choice.number <> all({placed}))
-    """)
-}

@@ -214,23 +214,23 @@ test "a class's first placings cancel a list, but withholding every place doesn'
   })
 }
 
-test "a list is canceled whole once one of its exhibits is left unplaced" {
+test "a list is canceled whole, and doesn't come back with the old placings" {
+  changed = each(`{"first":2,"second":1}`, `{"first":1,"second":3}`)
   with_summer_show(club => {
     _ = add_cup("Best in Show", best_in_show)
     _ = club.judge.choose(1, 1, [(roses, 1), (onions, 2)])
-    place(club, onions, `{"first":2,"second":1}`)
-    expect has_list([(roses, 1), (onions, 2)])
-    place(club, onions, `{"first":1,"second":3}`)
+    place(club, onions, changed)
     expect awaits_list() and is_conflict(set_stage(1, "published"), "not_chosen")
     place(club, onions, `{"first":1,"second":2}`)
     expect awaits_list()
   })
 }
 
-test "judging a class again leaves the lists without its exhibits, and those of other shows" {
+test "judging a class again leaves the lists of cups without it, and those of other shows" {
   with_summer_show(club => {
     other = scenes.judge_show(club.judge, "2026-09-12", [(onions, [club.ann])])
-    _ = (add_cup("Best in Show", best_in_show), add_cup("Reserve", best_in_show))
+    _ = add_cup("Best Rose", best_in_show.replace("[1,2]", "[2]"))
+    _ = add_cup("Reserve", best_in_show)
     for (show_id, cup_id, class_id) in [(1, 1, roses), (1, 2, onions), (other, 2, onions)] {
       expect club.judge.choose(show_id, cup_id, [(class_id, 1)]).status() == 204
     }
@@ -259,6 +259,30 @@ test "a list that doesn't apply for a while counts again, unless it was canceled
       expect redefine_cup(1, "Best in Show", best_in_show).status() == 204
       expect if is_unplaced { awaits_list() } else { has_list([(onions, 2)]) }
     }
+  })
+}
+
+test "an empty list is canceled even while it doesn't apply" {
+  changed =
+    each(best_in_show.replace("best_exhibit", "points"), best_in_show.replace("Summer", "Spring"))
+  with_summer_show(club => {
+    _ = add_cup("Best in Show", best_in_show)
+    expect club.judge.choose(1, 1, []).status() == 204
+    expect redefine_cup(1, "Best in Show", changed).status() == 204
+    place(club, onions, `{"first":2,"second":1}`)
+    expect redefine_cup(1, "Best in Show", best_in_show).status() == 204 and awaits_list()
+  })
+}
+
+test "the same placings after a late entry keep the list, and let the show be published" {
+  with_summer_show(club => {
+    _ = add_cup("Best in Show", best_in_show)
+    _ = club.judge.choose(1, 1, [(onions, 2)])
+    _ = (set_stage(1, "entries"), club.cy.enter(1, onions), set_stage(1, "judging"))
+    expect is_conflict(set_stage(1, "published"), "not_judged")
+    place(club, onions, `{"first":1,"second":2}`)
+    scenes.publish(1)
+    expect has_list([(onions, 2)])
   })
 }
 

@@ -6,7 +6,6 @@ import server/db { Tx }
 import server/http
 import server/verbs { Verbs }
 import ./access { Bearer, Judge }
-import ./choices
 import ./scoring { Place }
 import ./shows
 
@@ -24,23 +23,25 @@ data PlacedExhibit is Row { show_id: Int, class_id: Int, place: Place, number: I
 
 fn show_sheet(judge: Judge, edit tx: Tx, id: Int, class_id: Int) -> Sheet {
   numbers = numbers_on_bench(judge, edit tx, id, class_id)
+  Sheet { numbers, placings: stored_placings(judge, edit tx, id, class_id) }
+}
+
+fn stored_placings(judge: Judge, edit tx: Tx, show_id: Int, class_id: Int) -> Placings {
   placed = tx.all<PlacedExhibit>(
-    "select * from {access.placed(judge)} where show_id = {id} and class_id = {class_id}"
+    "select * from {access.placed(judge)} where show_id = {show_id} and class_id = {class_id}"
   )
-  placings = Placings {
+  Placings {
     first: number_in(placed, :first),
     second: number_in(placed, :second),
     third: number_in(placed, :third),
   }
-
-  Sheet { numbers, placings }
 }
 
 fn number_in(placed: [PlacedExhibit], place: Place) -> Int? {
   placed.first_where(each => each.place == place)?.number
 }
 
-// Replaces all of the class's placings.
+// Replaces all of the class's placings. If they change, the lists that were made from them go too.
 fn place_exhibits(judge: Judge, edit tx: Tx, id: Int, class_id: Int, placings: Placings) {
   numbers = numbers_on_bench(judge, edit tx, id, class_id)
   var placed = List<PlacedExhibit>()
@@ -56,9 +57,11 @@ fn place_exhibits(judge: Judge, edit tx: Tx, id: Int, class_id: Int, placings: P
   }
 
   tx.must_change(access.mark_judged(judge, id, class_id))
+  if placings == stored_placings(judge, edit tx, id, class_id) { return }
+
   tx.execute("delete from {access.placed(judge)} where show_id = {id} and class_id = {class_id}")
   _ = tx.insert_all(access.placed(judge), placed)
-  choices.cancel_lists_with_unplaced(judge, edit tx, id, class_id, placed.map(each => each.number))
+  tx.execute(access.cancel_lists(judge, id, class_id))
 }
 
 fn Placings.at(self, place: Place) -> Int? {
