@@ -2,6 +2,7 @@ import json
 import keys
 import tasks
 import server/scenarios
+import ./onion_cup
 import ./scenes { Club, Person, add_cup, record_win, secretary, set_stage, winners_of }
 import ./summer_show { best_in_show, onions, roses, with_summer_show }
 
@@ -49,7 +50,8 @@ fn cards(show_id: Int = 1) -> Text {
 test "the card goes on the highest choice without bars, at every stage" {
   with_best_novice(club => {
     expect secretary().get("/shows/1/cups").body
-      == `[{"cup_id":1,"name":"Best Novice","class_ids":[1,2],"choices":[],"awaits_choice":true}]`
+      == `[{"cup_id":1,"name":"Best Novice","class_ids":[1,2],"choices":[],"awaits_choice":true,`
+        + `"waiting_for_years":[]}]`
 
     send(club, full_list)
     cups = secretary().get("/shows/1/cups")
@@ -222,5 +224,27 @@ test "awarding a year moves the next year's card off its winner's exhibit" {
       expect scenes.award(year).status() == 204
       expect cards() == "Roses 2" and cards(later) == "Onions 2"
     }
+  })
+}
+
+test "a secretary is warned that a card waits for an earlier year, and a judge isn't" {
+  onion_cup.with_onion_cup(club => {
+    scenes.publish(1)
+    spring =
+      scenes.judge_show(club.judge, "2026-04-11", [(onions, [club.ann, club.bo])], "Spring Show")
+    cup_id = add_cup("Best Novice", best_novice.replace("[1,2]", "[1]").replace("Summer", "Spring"))
+    path = "/shows/{spring}/cups"
+    expect secretary().get(path).json_at("0.waiting_for_years") == "[2025]"
+
+    expect club.judge.choose(spring, cup_id, [(onions, 1), (onions, 2)]).status() == 204
+    expect cards(spring) == "Onions 1"
+    expect secretary().get(path).json_at("0.waiting_for_years") == "[2025]"
+    for_judge = club.judge.client.get(path)
+    expect for_judge.int_at("0.cup_id") == cup_id
+    expect not (for_judge.contains("winning_choice") or for_judge.contains("waiting_for_years"))
+
+    expect scenes.award(2025).status() == 204
+    expect cards(spring) == "Onions 2"
+    expect secretary().get(path).json_at("0.waiting_for_years") == "[]"
   })
 }
