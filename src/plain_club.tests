@@ -97,6 +97,10 @@ fn Model.published(self, year: Int) -> List<Show> {
   @shows.filter(show => show.year == year and show.is_published)
 }
 
+fn Model.waiting_for(self, year: Int) -> List<Int> {
+  years.filter(earlier => earlier < year and not @awarded.has(earlier))
+}
+
 fn count_sections(sections: [Text], class_ids: [Int]) -> Int {
   section_names.count(section => class_ids.any(id => are_alike(sections[id - 1], section)))
 }
@@ -331,9 +335,8 @@ fn Model.compare(self) {
     expect pennies(money.at("total")) == @owed(year).sum(each => each.1)
     expect money.at("is_final").bool() == @awarded.has(year)
 
-    waiting = years.filter(earlier => earlier < year and not @awarded.has(earlier))
     for served in [money, fetch("/years/{year}/cups"), fetch("/years/{year}/cups/1")] {
-      expect served.at("waiting_for_years").decode<List<Int>>() == waiting
+      expect served.at("waiting_for_years").decode<List<Int>>() == @waiting_for(year)
     }
   }
 }
@@ -368,11 +371,25 @@ fn Model.compare_shows(self) {
 }
 
 data ServedExhibit is Json { class_id: Int, number: Int }
-data ServedCard is Json { cup_id: Int, winning_choice: ServedExhibit? }
+
+data ServedCard is Json {
+  cup_id: Int,
+  winning_choice: ServedExhibit?,
+  waiting_for_years: List<Int>,
+}
+
+// The show's id and the card of each cup that gives no warning.
+fn Model.unwarned_cards(self) -> List<(Int, ServedCard)> {
+  List.filled_by(@shows.size, at => at + 1).flat_map(id => {
+    cards = fetch("/shows/{id}/cups").root().decode<List<ServedCard>>()
+    cards.filter(card => card.waiting_for_years.is_empty()).map(card => (id, card))
+  })
+}
 
 fn Model.compare_card(self, position: Int, served: ServedCard) {
   card = served.winning_choice.map(exhibit => (exhibit.class_id, exhibit.number))
   expect card == @card(position, served.cup_id - 1)
+  expect served.waiting_for_years == @waiting_for(@shows[position].year)
   if not @shows[position].is_published { return }
 
   // The card agrees with the server's own standings, and its owner wins the cup.
@@ -592,7 +609,12 @@ fn Model.award(edit self, year: Int) {
     and @shows.all(show => show.year >= year or @awarded.has(show.year))
     and not @wins.any(win => win.year == year and @has_cup(win.cup))
     and @shows.all(show => show.year != year or @awaiting(show).is_empty())
+  unwarned = @unwarned_cards()
   if not is_accepted(scenes.award(year), is_ready) { return }
+
+  // No award moves a card that came without a warning.
+  since = @unwarned_cards()
+  expect unwarned.all(card => since.has(card))
 
   outcomes = @outcomes(year)
   for at, cup in @cups {
