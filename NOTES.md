@@ -13,7 +13,7 @@
 6. Once a year's cups are awarded, they don't change unless the secretary reopens the year.
 7. No request makes two accounts in one role, two classes or two cups match in name when they didn't before.
 8. No request turns a cup whose classes can meet its variety into one whose classes can't.
-9. A year's tables name every earlier year that has to be awarded before it.
+9. A year's tables, and for a secretary its shows' cups, name every earlier year that has to be awarded before it.
 10. A best-exhibit cup goes to just the owners of each show's highest choice that isn't barred, and every choice that's passed over says why.
 11. Nothing at a show of another name changes the standings of a cup for one show, apart from wins in earlier years.
 12. At a published show, a cup's `winning_choice` is that show's first choice without bars in the cup's standings, so its owner wins the cup.
@@ -72,5 +72,5 @@
 ### A best-exhibit cup's card
 - The card goes on the cup's `winning_choice` at that show: the class and number of the highest choice on the show's list that has no bars in the show's year. A secretary sees it at any stage, and a judge never does.
 - It's left out if there's no list, the list is empty or every choice is barred. Only the first of those can hold up publishing or the award.
-- Until the year is awarded, it follows the current list, terms, years of birth and earlier wins, so awarding or reopening an earlier year can move it.
+- Until the year is awarded, it follows the current list, terms, years of birth and earlier wins, so awarding or reopening an earlier year can move it. For a secretary, each of the show's cups has the same `waiting_for_years` as the tables of the show's year, even if it has no card.
 - In an awarded year it goes by the cup's standings as they were awarded, and is left out if those have no such choice at that show, as when the cup was added or came to match the show later.

@@ -46,7 +46,7 @@ Stop a running build before you start a newer one, which brings the way that sto
 | `POST /shows/:id/classes/:class_id/exhibits` | club | A member sends `{}`, and a secretary a `member_id`. The reply has the exhibit's number |
 | `DELETE /shows/:id/classes/:class_id/exhibits/:number`, `GET /shows/:id/exhibits` | club | A member's own exhibits, or for a secretary everyone's |
 | `GET, PUT /shows/:id/classes/:class_id/judging` | judge | The numbers placed `first`, `second` and `third`. Changing them cancels the show's lists for the cups that have the class, so send those last |
-| `GET /shows/:id/cups` | secretary, or a judge at `judging` | The show's best-exhibit cups, each with `cup_id`, `name`, `class_ids`, `choices` and `awaits_choice`. A secretary also gets `winning_choice` at any stage: the `class_id` and `number` of the exhibit that takes the cup's card, if one does |
+| `GET /shows/:id/cups` | secretary, or a judge at `judging` | The show's best-exhibit cups, each with `cup_id`, `name`, `class_ids`, `choices` and `awaits_choice`. A secretary also gets `winning_choice` at any stage: the `class_id` and `number` of the exhibit that takes the cup's card, if one does. They get `waiting_for_years` too, since awarding those may move the card |
 | `PUT /shows/:id/cups/:cup_id/choices` | judge | `choices`: up to 20 placed exhibits, best first, each a `class_id` and a `number`. An empty list withholds the cup |
 | `GET /shows/:id/results` | club | A published show's placings, with names |
 | `GET /cups`, `GET /winners` | club | The cups' terms, and everyone who has won a cup |
@@ -118,7 +118,7 @@ All of these assume that the calculation was given the right facts. What comes b
 - That no request leaves a cup's variety impossible to meet, which those steps check too, even when two changes race (src/classes.tests).
 - That names and sections match however they're spaced and whichever style their marks have, including those that an older build stored (src/names.tests and src/database.tests), and that a win is recorded once (src/winners.tests).
 - Which lists are accepted, kept and canceled, and that a cup that awaits a choice holds up its show and its year (src/choices.tests). So are `cups_without_show` (src/trophies.tests), and opening a year that an older build awarded (src/database.tests).
-- That the route sends each cup's `winning_choice` from the right list, or from the saved standings of an awarded year, and that publishing never moves it (src/cards.tests, and the plain model).
+- That the route sends each cup's `winning_choice` from the right list, or from the saved standings of an awarded year, that publishing never moves it, and that no award moves one whose `waiting_for_years` was empty (src/cards.tests, and the plain model).
 - That nothing a judge is sent depends on whose an exhibit is or whether they're eligible, or shows an entry as it arrives (src/judging.tests), and that each role can do only its own job (src/main.tests).
 - That no request panics or breaks one of the database's rules. Two searches in src/main.tests try every route that writes between them. Each reports some of the other's routes as not tested: the second is the one that awards and reopens years, withdraws and chooses exhibits, and removes past wins.
 - That reopening is refused just when its year's wins would change, and otherwise leaves that year's wins and prize money as they were (src/awards.tests, and the plain model).

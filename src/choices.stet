@@ -10,6 +10,7 @@ import ./access { Bearer, BestExhibitCup, Judge, Official, Unchosen }
 import ./cards
 import ./names
 import ./shows
+import ./trophies
 
 pub fn add_routes(edit router: http.Router<Bearer>) {
   router.query("GET /shows/:id/cups", list_cups)
@@ -28,6 +29,7 @@ data ShowCup is Json {
   choices: List<ExhibitNumber>,
   awaits_choice: Bool,
   winning_choice: ExhibitNumber?,
+  waiting_for_years: List<Int>?,
 }
 
 fn list_cups(official: Official, edit tx: Tx, id: Int) -> List<ShowCup> {
@@ -47,6 +49,7 @@ fn list_cups(official: Official, edit tx: Tx, id: Int) -> List<ShowCup> {
     none => Map()
   }
 
+  earlier_years = official.secretary.map(_ => trophies.open_years_before(edit tx, show.year))
   cups.map(cup => ShowCup {
     cup_id: cup.id,
     name: cup.name,
@@ -56,6 +59,7 @@ fn list_cups(official: Official, edit tx: Tx, id: Int) -> List<ShowCup> {
     winning_choice: winning.get(cup.id).map(choice => {
       ExhibitNumber { class_id: choice.class_id, number: choice.number }
     }),
+    waiting_for_years: earlier_years,
   })
 }
 
