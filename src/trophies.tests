@@ -1,5 +1,6 @@
 import keys
 import server/scenarios
+import ./onion_cup
 import ./scenes {
   Club, add_cup, hold_show, is_conflict, secretary, set_stage, winners_of, with_club,
 }
@@ -105,6 +106,38 @@ test "a class that's moved counts toward variety in its new section, and not its
     table = secretary().get("/years/2027/cups/1")
     expect table.int_at("ineligible.0.tally.member_id") == bo.id
     expect table.json_at("ineligible.0.bars") == `["too_few_sections"]`
+  })
+}
+
+test "each result shows its own class's section as it was typed, or as it was when awarded" {
+  onion_cup.with_onion_cup(club => {
+    sections: List<Text> = ["WI Preserves", "wi  preserves", "Sträuße"]
+    _ = set_stage(1, "entries")
+    for at, name in ["Jam", "Chutney", "Posy"] {
+      class_id = scenes.add_class(name, sections[at])
+      _ = secretary().put("/shows/1/classes/{class_id}", "\{}")
+      _ = (club.ann.enter(1, class_id), club.bo.enter(1, class_id))
+    }
+
+    _ = set_stage(1, "judging")
+    for class_id in [3, 4] { summer_show.place(club, class_id, `{"first":1,"second":2}`) }
+    summer_show.place(club, 5, `{"first":1}`)
+    path = "/years/2025/cups/{add_cup("Home Cup", `"class_ids":[3,4,5],"min_sections":2`)}"
+    scenes.publish(1)
+
+    table = secretary().get(path)
+    expect table.text_at("winners.0.name") == "Ann" and table.int_at("winners.0.points") == 9
+    expect table.text_at("ineligible.0.tally.name") == "Bo"
+    expect table.json_at("ineligible.0.bars") == `["too_few_sections"]`
+    for (line, results) in [("ranked.0", 3), ("ineligible.0", 2)] {
+      expect List.filled_by(results, at => table.text_at("{line}.tally.counted.{at}.section"))
+        == sections[..results]
+    }
+
+    expect scenes.award(2025).status() == 204
+    expect secretary().put("/classes/5", `{"name":"Posy","section":"Posies"}`).status() == 204
+    expect secretary().get(path).json_at("ranked.0.tally.counted.2")
+      == `{"show_id":1,"class_id":5,"section":"Sträuße","place":"first"}`
   })
 }
 
