@@ -86,11 +86,12 @@ data Outcome {
 data Model {
   shows: List<Show> = [],
   cups: List<Cup> = [],
-  sections: List<Text> = ["Vegetables", "Vegetables", "Flowers"],
+  sections: List<Text> = ["Vegetables", "vegetables", "Flowers"],  // As they were typed.
   born: Map<Int, Int> = Map(),
   wins: List<Win> = [],
   past_cups: List<Text>,  // The names that wins are recorded under.
   awarded: Map<Int, List<Outcome>> = Map(),
+  awarded_sections: Map<Int, List<Text>> = Map(),
 }
 
 fn Model.published(self, year: Int) -> List<Show> {
@@ -318,6 +319,21 @@ fn check_roll(year: Int) {
   }
 }
 
+// Every result in the standings has its own class's section, letter for letter.
+fn Model.check_sections(self, year: Int) {
+  typed = @awarded_sections.get(year) else @sections
+  for id in 1..=@cups.size {
+    table = fetch("/years/{year}/cups/{id}")
+    for part in ["ranked", "ineligible"] {
+      for line in table.at(part).items() {
+        for counted in line.at("tally").at("counted").items() {
+          expect counted.at("section").decode<Text>() == typed[counted.at("class_id").int() - 1]
+        }
+      }
+    }
+  }
+}
+
 fn Model.compare(self) {
   // Whatever the step was, every cup can still be won.
   sections = fetch("/classes").root().items().map(class => class.at("section").decode<Text>())
@@ -329,6 +345,7 @@ fn Model.compare(self) {
   for year in years {
     expect served_outcomes(year) == @outcomes(year)
     if @awarded.has(year) { check_roll(year) }
+    @check_sections(year)
 
     money = fetch("/years/{year}/prize-money")
     expect served_owed(year) == @owed(year)
@@ -562,7 +579,7 @@ fn Model.move_class(edit self, edit rng: Rng) {
   reply = secretary().put("/classes/{class + 1}", body)
 
   var moved = copy @sections
-  moved[class] = section
+  moved[class] = typed
   if is_accepted(reply, @cups.all(cup => cup.can_be_won(moved))) {
     @sections = moved
     return
@@ -630,6 +647,7 @@ fn Model.award(edit self, year: Int) {
   }
 
   @awarded[year] = outcomes
+  @awarded_sections[year] = @sections
 }
 
 fn Model.reopen(edit self, edit rng: Rng, year: Int) {
@@ -641,7 +659,7 @@ fn Model.reopen(edit self, edit rng: Rng, year: Int) {
   }
 
   var reopened = copy self
-  _ = reopened.awarded.swap_remove(year)
+  _ = (reopened.awarded.swap_remove(year), reopened.awarded_sections.swap_remove(year))
   reopened.wins.retain(win => not (win.is_awarded and win.year == year))
   now = reopened.outcomes(year)
   cups = (awarded + now).map(outcome => outcome.cup)
