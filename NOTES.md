@@ -25,7 +25,7 @@
 ## Other rules
 - Only members exhibit, and an account's role never changes. A secretary who exhibits has a member's account too.
 - Once a token is replaced, no write begins with it, even from a request that had already signed in. One whose transaction is under way may finish.
-- Two accounts in one role, two classes or two cups can't be given the same name. Wherever names or sections are compared, U+00AD, U+200B to U+200D, U+2060 and U+FEFF are ignored, then each run of white space is one space, and case and outer spaces are ignored. U+2018, U+2019 and U+02BC count as `'`, U+201C and U+201D as `"`, and U+2010 to U+2014 as `-`. Names are shown as typed.
+- Two accounts in one role, two classes or two cups can't be given the same name. Wherever names or sections are compared, U+00AD, U+200B to U+200D, U+2060 and U+FEFF are ignored, then each run of white space is one space, and case and outer spaces are ignored. U+2018, U+2019 and U+02BC count as `'`, U+201C and U+201D as `"`, and U+2010 to U+2014 as `-`. Names and sections are shown as typed, and each result in a cup's standings has its own class's section.
 - A new name or section with nothing left is blank, and gets 400. That includes a show's name, a cup's `show`, and the cup of a win by hand.
 - What's already stored is compared in the same way, and records that have come to match are both kept. A stored name that matches another's, or is blank, can be kept by sending it exactly as it is. Any other spelling is a new name, so it gets `name_taken` while the other record has that name.
 - A show belongs to the calendar year of its date, and can't move to another.

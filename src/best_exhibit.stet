@@ -81,7 +81,7 @@ spec fn is_barred_by(
 ) -> Bool {
   match bar {
     :not_a_novice | :too_old | :age_unknown =>
-      eligibility.is_barred_by(bar, terms.limits, has_won_before, listed.born, year, [])
+      eligibility.is_barred_by(bar, terms.limits, has_won_before, listed.born, year, [], Map())
     :too_few_classes | :too_few_sections => false
     :not_in_cup => not terms.class_ids.has(listed.class_id)
   }
@@ -206,7 +206,7 @@ pub proof fn card_needs_only_its_list(
   show_id: Int,
 ) {
   spec own_list = listed.filter(each => each.show_id == show_id)
-  spec unplaced = Season { ..season, exhibitors: [] }
+  spec unplaced = Season { ..season, exhibitors: [], section_keys: Map() }
   spec alone = winning_choice(work_out(terms, unplaced, own_list).choices, show_id)
   spec among_all = winning_choice(work_out(terms, season, listed).choices, show_id)
   claim alone == among_all

@@ -185,10 +185,15 @@ fn set_classes(secretary: Secretary, edit tx: Tx, cup_id: Int, cup: Definition) 
 
 data ClassSection is Row { id: Int, section_key: Text }
 
+// The key of each class's section, by the class's id.
+pub fn section_keys(edit tx: Tx) -> Map<Int, Text> {
+  classes = tx.all<ClassSection>("select id, section_key from {access.classes()}")
+  Map.of(classes, class => (class.id, class.section_key))
+}
+
 // The names of the cups whose classes can meet their variety, but couldn't if this one moved.
 pub fn spoiled_by_move(insider: Insider, edit tx: Tx, class_id: Int, section: Str) -> List<Text> {
-  classes = tx.all<ClassSection>("select id, section_key from {access.classes()}")
-  before = Map.of(classes, class => (class.id, class.section_key))
+  before = section_keys(edit tx)
   var after = copy before
   after[class_id] = names.key(section)
 

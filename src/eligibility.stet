@@ -26,7 +26,13 @@ pub fn earlier_winners(wins: [Win], year: Year) -> Set<Int> {
 // It's unknown if their year of birth is missing, or is later than that and so can't be right.
 pub data Facts { has_won_before: Bool, age: Size?, classes: Size, sections: Size }
 
-pub fn facts(has_won_before: Bool, born: Year?, year: Year, placings: [Placing]) -> Facts {
+pub fn facts(
+  has_won_before: Bool,
+  born: Year?,
+  year: Year,
+  placings: [Placing],
+  section_keys: Map<Int, Text>,
+) -> Facts {
   claim result.has_won_before == has_won_before
   claim match born {
     some(born_in) if born_in <= year => result.age is some(age) and born_in + age == year
@@ -34,13 +40,13 @@ pub fn facts(has_won_before: Bool, born: Year?, year: Year, placings: [Placing])
   }
 
   claim result.classes == different(placings.map(each => each.class_id)).size
-  claim result.sections == different(placings.map(each => each.section)).size
+  claim result.sections == different(placings.map(each => section_keys[each.class_id])).size
 
   Facts {
     has_won_before,
     age: age_in(year, born),
     classes: count_different(placings.map(each => each.class_id)),
-    sections: count_different(placings.map(each => each.section)),
+    sections: count_different(placings.map(each => section_keys[each.class_id])),
   }
 }
 
@@ -86,13 +92,15 @@ pub spec fn is_barred_by(
   born: Year?,
   year: Year,
   placings: [Placing],
+  section_keys: Map<Int, Text>,
 ) -> Bool {
   match bar {
     :not_a_novice => limits.novices_only and has_won_before
     :too_old => limits.max_age is some(most) and born is some(born_in) and born_in + most < year
     :age_unknown => limits.max_age is not none and not (born is some(born_in) and born_in <= year)
     :too_few_classes => different(placings.map(each => each.class_id)).size < limits.min_classes
-    :too_few_sections => different(placings.map(each => each.section)).size < limits.min_sections
+    :too_few_sections =>
+      different(placings.map(each => section_keys[each.class_id])).size < limits.min_sections
     :not_in_cup => false
   }
 }

@@ -14,9 +14,10 @@ test "variety counts a class once, however many shows it was at" {
   results: List<Placing> = [
     Placing { show_id: 1, class_id: 1, section: "vegetables", place: :first },
     Placing { show_id: 2, class_id: 1, section: "vegetables", place: :first },
-    Placing { show_id: 2, class_id: 2, section: "vegetables", place: :third },
+    Placing { show_id: 2, class_id: 2, section: "VEGETABLES", place: :third },
   ]
-  expect facts(true, 1957, 2027, results) == veteran
+  section_keys = Map<Int, Text>.of_pairs([(1, "vegetables"), (2, "vegetables")])
+  expect facts(true, 1957, 2027, results, section_keys) == veteran
 }
 
 expect bars(open, veteran) == []

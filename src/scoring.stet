@@ -7,7 +7,8 @@ pub type Place = first | second | third
 pub Place is Json
 pub Place is Row
 
-// One placed exhibit. A class's `section` is spelled the same way for every class in it.
+// One placed exhibit. Its class's `section` is as it was typed, so it's for showing and not for
+// comparing.
 pub data Placing is Json, Row { show_id: Int, class_id: Int, section: Text, place: Place }
 
 pub type Points = Int where 1 <= it <= 1000

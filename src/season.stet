@@ -17,13 +17,17 @@ pub fn load(insider: Insider, edit tx: Tx, year: Year) -> Season {
   claim if succeeds { result.year == year and result.lists_each_once() }
 
   rows = tx.all<PlacedMember>("""
-    select member.*, show_id, class_id, section_key as section, place
+    select member.*, show_id, class_id, section, place
     from {access.results(insider)} result
       join {access.classes()} on class.id = class_id
       join {access.members(insider)} member on member.id = member_id
     where year = {year} order by member.id, show_id, class_id, place
     """)
-  Season { ..without_placings(insider, edit tx, year), exhibitors: by_member(rows) }
+  Season {
+    ..without_placings(insider, edit tx, year),
+    exhibitors: by_member(rows),
+    section_keys: cups.section_keys(edit tx),
+  }
 }
 
 // This is enough for a best-exhibit cup.
@@ -32,7 +36,7 @@ pub fn without_placings(insider: Insider, edit tx: Tx, year: Year) -> Season {
   wins = tx.all<Win>(
     "select member_id, min(year) as year from {access.winners(insider)} group by member_id"
   )
-  Season { year, shows: shows_of(edit tx, year), exhibitors: [], wins }
+  Season { year, shows: shows_of(edit tx, year), exhibitors: [], section_keys: Map(), wins }
 }
 
 pub data ShowName is Row { id: Int, name: Text }

@@ -25,7 +25,14 @@ pub data Exhibitor { id: Int, name: Text, born: Year?, placings: List<Placing> }
 pub data KeyedShow { id: Int, key: Text }
 
 // `shows` has the year's shows at any stage, and `wins` the cups that have been won in any year.
-pub data Season { year: Year, shows: List<KeyedShow>, exhibitors: List<Exhibitor>, wins: List<Win> }
+// `section_keys` has the key of the section of every class with a placing, by the class's id.
+pub data Season {
+  year: Year,
+  shows: List<KeyedShow>,
+  exhibitors: List<Exhibitor>,
+  section_keys: Map<Int, Text>,
+  wins: List<Win>,
+}
 
 pub spec fn Season.lists_each_once(self) -> Bool { @exhibitors.all_distinct(member => member.id) }
 
@@ -136,7 +143,7 @@ pub spec fn shares_out(purse: Prize, chosen: [Winner]) -> Bool {
 
 fn candidates(terms: Terms, season: Season) -> List<Candidate> {
   claim result == season.exhibitors.filter_map(member => {
-    candidate(terms, season.year, member, won_before(season.wins, member.id, season.year))
+    candidate(terms, season, member, won_before(season.wins, member.id, season.year))
   })
 
   claim if terms.limits.novices_only {
@@ -151,7 +158,7 @@ fn candidates(terms: Terms, season: Season) -> List<Candidate> {
 
   earlier_winners = eligibility.earlier_winners(season.wins, season.year)
   season.exhibitors.filter_map(member => {
-    candidate(terms, season.year, member, earlier_winners.has(member.id))
+    candidate(terms, season, member, earlier_winners.has(member.id))
   })
 }
 
@@ -171,7 +178,7 @@ fn eligible_tallies(everyone: [Candidate]) -> List<Tally> {
   everyone.filter(each => each.bars.is_empty()).map(each => each.tally)
 }
 
-fn candidate(terms: Terms, year: Year, member: Exhibitor, has_won_before: Bool) -> Candidate? {
+fn candidate(terms: Terms, season: Season, member: Exhibitor, has_won_before: Bool) -> Candidate? {
   claim (result is not none) == member.placings.any(each => terms.covers(each))
   claim if result is some(found) {
     results = scoring.best_in_each_class(member.placings.filter(each => terms.covers(each)))
@@ -184,8 +191,9 @@ fn candidate(terms: Terms, year: Year, member: Exhibitor, has_won_before: Bool) 
   claim if result is some(found) {
     in_cup = member.placings.filter(each => terms.covers(each))
     every bar: Bar {
-      found.bars.has(bar)
-        == is_barred_by(bar, terms.limits, has_won_before, member.born, year, in_cup)
+      found.bars.has(bar) == is_barred_by(
+        bar, terms.limits, has_won_before, member.born, season.year, in_cup, season.section_keys,
+      )
     }
   }
 
@@ -207,7 +215,7 @@ fn candidate(terms: Terms, year: Year, member: Exhibitor, has_won_before: Bool) 
   Candidate {
     bars: eligibility.bars(
       terms.limits,
-      eligibility.facts(has_won_before, member.born, year, placings),
+      eligibility.facts(has_won_before, member.born, season.year, placings, season.section_keys),
     ),
     tally: Tally {
       member_id: member.id,

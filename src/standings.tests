@@ -13,6 +13,9 @@ const open_cup: Terms = Terms {
   purse: 10.01,
 }
 
+// Classes 0 and 1 are in one section, 2 and 3 in another, and 4 in a third.
+const section_keys: Map<Int, Text> = Map.of([0, 1, 2, 3, 4], id => (id, "{id / 2}"))
+
 fn exhibitor(id: Int, name: Str, places: [(Int, Place)]) -> Exhibitor {
   placings = places.map(((class_id, place)) => Placing { show_id: 1, class_id, section: "", place })
   Exhibitor { id, name, born: none, placings }
@@ -26,7 +29,7 @@ fn season_with(wins: List<Win>) -> Season {
     exhibitor(3, "Cy", [(2, :second), (3, :first)]),
     exhibitor(4, "Di", [(4, :first)]),
   ]
-  Season { year: 2027, shows: [], exhibitors, wins }
+  Season { year: 2027, shows: [], exhibitors, section_keys, wins }
 }
 
 fn prizes(found: Standings) -> Text {
@@ -60,7 +63,7 @@ test "a cup that nobody is eligible for has no winner" {
 test "the results that are shown are only those that earned the points" {
   best_two = Terms { ..open_cup, counting: Counting { ..open_cup.counting, best_results: 2 } }
   ann = exhibitor(1, "Ann", [(1, :second), (1, :first), (2, :third), (3, :second), (4, :first)])
-  season = Season { year: 2027, shows: [], exhibitors: [ann], wins: [] }
+  season = Season { year: 2027, shows: [], exhibitors: [ann], section_keys, wins: [] }
   shown = [best_two, open_cup].map(terms => {
     tally = standings(terms, season).ranked[0].tally
     "{tally.score.points}: "
@@ -117,13 +120,13 @@ fn season_of(card: Card, wins: List<Win>) -> Season {
     for class_id, class in show {
       for at, taker in reverse class {
         if taker == 3 { continue }
-        placing = Placing { show_id, class_id, section: "{class_id / 2}", place: Place.all[at] }
+        placing = Placing { show_id, class_id, section: "{class_id}", place: Place.all[at] }
         exhibitors[taker].placings.push(placing)
       }
     }
   }
 
-  Season { year: 2027, shows: [], exhibitors, wins }
+  Season { year: 2027, shows: [], exhibitors, section_keys, wins }
 }
 
 // Returns the member's points, firsts, seconds and thirds, or none if they can't take the cup.
