@@ -1,7 +1,6 @@
 # Notes
 
 ## Open questions
-- Should a judge be sent `winning_choice`? The ticket adds it to each cup in `GET /shows/:id/cups`, which a judge can read at `judging`. But it would show them which exhibits' owners are barred, while they can still change their placings and lists, which breaks rule 4. So only a secretary gets it.
 - Does rule 14 cover later years? A reopened year's wins leave the roll until it's awarded again, so meanwhile a later year's tables can give one of its winners a novice cup and its purse. Those tables aren't final, and name the year in `waiting_for_years`. Reopening is to go ahead when its own table has the same wins, so this doesn't stop it.
 
 ## What must always hold
@@ -41,7 +40,7 @@
 - Each cup says whether ties look at only the counted results (the default) or at all of the member's results in its classes. A member's second exhibit in a class is never looked at.
 - Each class at a show pays for its three places, even two to one member, and each cup may have a purse. Joint winners get equal shares, and the odd pennies stay with the club.
 - Nobody moves up a place because the exhibit above theirs earned no points, or its owner was ineligible.
-- Every place earns from 1 to 1,000 points, and never more than the place above it. A prize or a purse is at most 1,000,000.00.
+- A place never earns more points than the place above it.
 - A class that's moved to another section counts there in every year that isn't awarded. The change gets 409 `unwinnable`, naming each cup, if a cup's classes could meet its variety before it and couldn't after. A cup that was already impossible doesn't block it.
 - A cup is refused if its own classes can't meet its variety. A cup that nobody is eligible for has no winner, and pays nothing.
 - A year of birth that hasn't begun is refused. A member with none, or with one that's after the cup's year, can't take a cup that has an age limit.
@@ -49,12 +48,11 @@
 - Until a year is awarded, its tables say `"is_final": false`, follow the cups' current terms, and know only the wins that have been recorded or awarded.
 - Leading a year that isn't awarded is no win, so a later year's tables can give that leader a novice cup. The trophy table, a cup's standings and the prize money warn of it in `waiting_for_years`: the earlier years that have a show, at any stage, and aren't awarded, earliest first.
 - A year is awarded once it has a show, all of its shows are published, and every earlier year with shows is awarded. No show can then be added to it or to an earlier year.
-- An awarded year keeps its cups' terms and the names in their tables as they were. Only the latest awarded year can be reopened, and it then takes the current terms.
+- An awarded year keeps its cups' terms and the names and sections in their tables as they were. Only the latest awarded year can be reopened, and it then takes the current terms.
 - Reopening gets 409 `wins_would_change`, after any other refusal, if the reopened trophy table would have different wins for any reason. A win is a cup's name, a member and a prize, so points, ranks and cups that nobody wins don't matter. The message names each cup whose wins differ, under both its awarded and its current name.
 - A past win can't be recorded for a year that hasn't begun, or while its winner holds a later year's novice cup. A win that was awarded here is removed only by reopening its year.
 - A win that's recorded by hand can't name a cup that was awarded here in that year, and a year can't be awarded while such a win names one of the club's cups. A cup that isn't worked out here can be recorded even in an awarded year.
 - A member's win of one cup in one year is recorded once, and a repeat gets `already_won`. Another member's win of it can be recorded, since a cup can be shared.
-- A club may have 2,000 accounts, 1,000 classes and 50 cups. A year may have 100 shows, with 2,000 classes among them, and a member 20 exhibits in a class.
 
 ### Cups for one show, and for the best exhibit
 - A cup with a `show` counts only the year's shows of that name, for points, ties and variety. If the year has none at any stage, the cup has no winner, doesn't block the award, and is in `cups_without_show` until the year is awarded.

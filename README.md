@@ -76,13 +76,37 @@ A year's trophy table, standings and prize money each have `is_final`, and `wait
 | `purse` | The prize money that goes with it | 0 |
 
 ## Limits
-- Names are compared without regard to case, spacing, or the six invisible characters and the styles of apostrophe, quotation mark and hyphen that NOTES.md lists. Letters that only look alike, such as a Latin and a Cyrillic A, stay different, and any other invisible character counts.
+**Sizes**
+- A club may have 2,000 accounts, 1,000 classes and 50 cups. A year may have 100 shows, with 2,000 classes among them, and a member 20 exhibits in a class. One more gets 409 `over_quota`.
+- A name or a section is one line of up to 100 characters, a judge's list has up to 20 exhibits, and a request's body up to 64 KiB.
+- A place earns from 1 to 1,000 points, a prize or a purse is at most 1,000,000.00, `max_age` is at most 150, and years run from 1 to 9999.
+
+**Names**
+- Names and sections are compared without regard to case, spacing, or the six invisible characters and the styles of apostrophe, quotation mark and hyphen that NOTES.md lists. Letters that only look alike, such as a Latin and a Cyrillic A, stay different, and any other invisible character or mark counts.
+- Turkish capitals are the exception to ignoring case: a cup for "IŞIK SERGİSİ" misses the show "Işık Sergisi".
+- A member who is renamed after an award keeps the old name in that year's trophy table and standings, but has the new one on the roll and in the prize money.
+- A year that an older build awarded may show its sections in lower case, until it's reopened.
+
+**Cups**
+- A cup finds its show by name, so renaming a show takes it out of its cups in a year that isn't awarded. That doesn't block the award, and nothing says afterwards why nobody won, so look at `cups_without_show` first.
+- A cup whose show has scheduled too few of its classes or sections has no winner, and isn't in `cups_without_show`.
+- A cup's variety can be met by a result that isn't among the member's best. The standings don't show that result, and the ones that earn the points needn't have the variety.
+- A show that's taken back from `published` drops out of the year's tables and prize money, and they don't say so. Pay out only once `is_final` is true.
+- A reopened year's wins leave the roll until it's awarded again. Meanwhile a later year's tables treat its winners as novices, and name it in `waiting_for_years`.
+- A win that's recorded by hand is taken on trust. So the roll can show an earlier winner with a cup that's now for novices, or a second winner of an awarded cup under a name that the cup was given later.
+
+**Judging**
 - Exhibits are numbered in order of entry, so a judge who knows who entered first can guess whose an exhibit is.
-- A win that's recorded by hand is taken on trust, so the roll can show an earlier winner with a cup that's now for novices.
 - A secretary is trusted not to judge, though they issue the judges' tokens.
-- A judge isn't sent `winning_choice`, but one who sees the card on the bench can tell that their higher choices were barred.
-- A cup finds its show by name, so renaming a show takes it out of its cups in a year that isn't awarded. That doesn't block the award, so look at `cups_without_show` first.
+- A judge is never sent `winning_choice`, but one who sees the card on the bench can tell that their higher choices were barred.
+- Only a change of placings cancels a list, so adding a class that's already judged to its cup doesn't. A list that an older build let outlive its placings stands too.
+- An awarded year's card leaves `GET /shows/:id/cups` if the show is renamed or the cup is deleted, though the year's table keeps the winner.
+
+**The server**
+- Withdrawing a placed exhibit, canceling a show with placings and dropping a class with exhibits all get 409 "a link to another record doesn't allow this change", with no `code`. At a show that went back to `entries` unpublished, the first tells a member that their exhibit was placed.
+- `GET /healthz` doesn't check the database, so it says "ok" while that's down and other requests get 503.
 - There's no rate limit. A member in a loop can store about 500 idempotency keys a second, each for a day, and the remedy is to replace their token.
+- In the largest club that the quotas allow, dozens of requests at once for an open year's tables can take 2 GB, and some get 503.
 
 ## What's proved and what's tested
 **Proved,** about the calculations:
@@ -114,10 +138,10 @@ All of these assume that the calculation was given the right facts. What comes b
 - No class or cup is given a name that matches another's, and nor is an account within its role. Which names match is only tested.
 
 **Only tested:**
-- The SQL, and that valid requests are accepted. Beside the scenes, src/plain_club.tests takes 1,800 random steps on both the server and a plain model, such as judging, choosing exhibits, renaming a show, moving a class, recording a win, awarding and reopening. It compares the cups, winners, prize money and years waited for after each.
+- The SQL, and that valid requests are accepted. Beside the scenes, src/plain_club.tests takes 1,800 random steps on both the server and a plain model, such as judging, choosing exhibits, renaming a show, moving a class, recording a win, awarding and reopening. It compares the cups, winners, results' sections, prize money and years waited for after each.
 - That no request leaves a cup's variety impossible to meet, which those steps check too, even when two changes race (src/classes.tests).
 - That names and sections match however they're spaced and whichever style their marks have, including those that an older build stored (src/names.tests and src/database.tests), and that a win is recorded once (src/winners.tests).
-- Which lists are accepted, kept and canceled, and that a cup that awaits a choice holds up its show and its year (src/choices.tests). So are `cups_without_show` (src/trophies.tests), and opening a year that an older build awarded (src/database.tests).
+- Which lists are accepted, kept and canceled, and that a cup that awaits a choice holds up its show and its year (src/choices.tests, and the plain model). So are `cups_without_show` (src/trophies.tests), and opening a year that an older build awarded (src/database.tests).
 - That the route sends each cup's `winning_choice` from the right list, or from the saved standings of an awarded year, that publishing never moves it, and that no award moves one whose `waiting_for_years` was empty (src/cards.tests, and the plain model).
 - That nothing a judge is sent depends on whose an exhibit is or whether they're eligible, or shows an entry as it arrives (src/judging.tests), and that each role can do only its own job (src/main.tests).
 - That no request panics or breaks one of the database's rules. Two searches in src/main.tests try every route that writes between them. Each reports some of the other's routes as not tested: the second is the one that awards and reopens years, withdraws and chooses exhibits, and removes past wins.
@@ -125,4 +149,4 @@ All of these assume that the calculation was given the right facts. What comes b
 - That a replaced token can't begin a write (src/accounts.tests).
 - That a year is awarded whole or not at all, even with races and crashes.
 
-The scripts in test/ run the built server, with many callers at once and with the most classes, cups and choices. slow/largest_club.py runs the largest club that the quotas allow. It takes over a minute, so the gate leaves it out: after `stet build`, run `DATA=$(mktemp -d) PORT=8081 PROGRAM=tmp/main kit/bin/with-database slow/largest_club.py`. That club's cups take about 8 s and 600 MB to award. Until then, dozens of requests at once for its year's tables can take 2 GB, and some get 503.
+The scripts in test/ run the built server, with many callers at once and with the most classes, cups and choices. slow/largest_club.py runs the largest club that the quotas allow. It takes over a minute, so the gate leaves it out: after `stet build`, run `DATA=$(mktemp -d) PORT=8081 PROGRAM=tmp/main kit/bin/with-database slow/largest_club.py`. That club's cups take about 10 s and 600 MB to award, and 5 s to reopen.

@@ -1,4 +1,5 @@
 # Reviews
+The owner has settled the 16 questions below. The bug and questions 1, 2, 4, 7 and 10 were fixed, apart from Turkish capitals. For those and the rest, the behavior stays, and README.md lists it under Limits. A judge is never sent `winning_choice`.
 
 ## 2027-01-08, at 9241841
 **No bug found.**
