@@ -237,6 +237,36 @@ test "any other refusal to reopen comes first, and can't be accepted" {
   })
 }
 
+test "a member who is renamed after an award has the old name in its tables until it's reopened" {
+  with_onion_cup(club => {
+    publish_and_award()
+    expect secretary().put("/accounts/{club.ann.id}", `{"name":"Ann Lee"}`).status() == 204
+    expect winners_of(2025) == "Ann"
+    expect secretary().get("/years/2025/cups/1").text_at("winners.0.name") == "Ann"
+    expect owed() == "Ann Lee 10.00, Bo 0.00, Cy 0.00"
+    expect secretary().get("/winners").text_at("items.0.name") == "Ann Lee"
+
+    expect scenes.reopen(2025).status() == 204
+    expect winners_of(2025) == "Ann Lee"
+    expect secretary().get("/years/2025/cups/1").text_at("winners.0.name") == "Ann Lee"
+    expect owed() == "Ann Lee 10.00, Bo 0.00, Cy 0.00"
+  })
+}
+
+test "a year without shows is closed by a later award, but isn't itself awarded" {
+  with_summer_cup(_ => {
+    expect secretary().get("/years/2024/cups").body
+      == `{"is_final":false,"waiting_for_years":[],"cups_without_show":[1],`
+        + `"cups":[{"cup_id":1,"name":"Onion Cup","winners":[],"tie_breaks":[]}]}`
+    expect secretary().get("/years/2024/prize-money").body
+      == `{"is_final":false,"waiting_for_years":[],"total":0.00,"members":[]}`
+    expect is_conflict(scenes.award(2024), "no_shows")
+    expect scenes.reopen(2024).status() == 404
+    late = secretary().post("/shows", `{"name":"Summer Show","held_on":"2024-08-17"}`)
+    expect is_conflict(late, "year_closed")
+  })
+}
+
 // ## Races and failures
 
 test "two secretaries who award at once record the winners once" {

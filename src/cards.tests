@@ -213,6 +213,24 @@ test "a show that comes to match an awarded cup doesn't take another show's card
   })
 }
 
+test "a list stands when its cup gains a class, and an awarded card goes by the show's name" {
+  onion_cup.with_onion_cup(club => {
+    best = add_cup("Best in Show", best_in_show.replace("[1,2]", "[1]"))
+    expect club.judge.choose(1, best, [(onions, 2)]).status() == 204
+    expect scenes.redefine_cup(best, "Best in Show", best_in_show).status() == 204
+    cups = secretary().get("/shows/1/cups")
+    expect cups.json_at("0.choices") == scenes.choices_json([(onions, 2)])
+    expect cups.json_at("0.awaits_choice") == "false"
+
+    onion_cup.publish_and_award()
+    onion_cup.rename_show("Gala")
+    expect secretary().get("/shows/1/cups").body == "[]"
+    expect secretary().get("/years/2025/cups/{best}").text_at("winners.0.name") == "Bo"
+    onion_cup.rename_show("summer show")
+    expect cards() == "Onions 2"
+  })
+}
+
 test "awarding a year moves the next year's card off its winner's exhibit" {
   with_best_novice(club => {
     later = scenes.judge_show(club.judge, "2027-08-14", [(onions, [club.bo, club.cy])])

@@ -1,5 +1,6 @@
 import keys
 import server/scenarios
+import ./onion_cup
 import ./scenes { add_class, add_person, is_conflict, secretary, with_server }
 
 with scenarios, Keys, keys.KeyChecks = scenes.server_keys()
@@ -96,6 +97,29 @@ test "a best-exhibit cup needs a show, and takes no terms about points, ties or 
       body = "\{\"name\":\"Cup\",{terms}}"
       for reply in [secretary().post("/cups", body), secretary().put("/cups/1", body)] {
         expect reply.status() == 400 and reply.text_at("code") == "bad_terms"
+      }
+    }
+
+    expect secretary().get("/cups").body == before
+  })
+}
+
+test "a cup with several faults is refused for the first, and nothing is saved" {
+  onion_cup.with_onion_cup(_ => {
+    rose_bowl = scenes.add_cup("Rose Bowl", `"class_ids":[2]`)
+    before = secretary().get("/cups").body
+    refused: List<(Str, Str, Str, Int, Str)> = [
+      ("onion cup", "best_exhibit", "[1,1]", 409, "name_taken"),
+      ("Leek Cup", "best_exhibit", "[1,1]", 400, "bad_terms"),
+      ("Leek Cup", "points", "[1,1]", 400, "bad_classes"),
+      ("Leek Cup", "points", "[1]", 400, "unwinnable"),
+    ]
+    for (name, kind, classes, status, code) in refused {
+      body = "\{\"name\":\"{name}\",\"awarded_for\":\"{kind}\",\"class_ids\":{classes},"
+        + `"min_sections":2}`
+      expect secretary().put("/cups/99", body).status() == 404
+      for reply in [secretary().post("/cups", body), secretary().put("/cups/{rose_bowl}", body)] {
+        expect reply.status() == status and reply.text_at("code") == code
       }
     }
 

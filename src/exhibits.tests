@@ -1,6 +1,7 @@
 import keys
 import tasks
 import server/scenarios
+import ./onion_cup
 import ./scenes { Person, add_class, add_person, add_show, is_conflict, secretary, with_server }
 
 with scenarios, Keys, keys.KeyChecks = scenes.server_keys()
@@ -47,6 +48,37 @@ test "a class with exhibits can't be dropped, but its show can be canceled" {
     expect secretary().delete("/shows/1/classes/1").status() == 409
     expect secretary().delete("/shows/1").status() == 204
     expect ann.client.get("/shows/1/exhibits").status() == 404
+  })
+}
+
+test "a class's numbers carry on when its prizes change, and begin again once it's dropped" {
+  onion_cup.with_onion_cup(club => {
+    leeks = add_class("Leeks")
+    path = "/shows/1/classes/{leeks}"
+    expect scenes.set_stage(1, "entries").status() == 204
+    for (prizes, member, number) in [("\{}", club.ann, 1), (`{"first_prize":2}`, club.bo, 2)] {
+      expect secretary().put(path, prizes).status() == 204
+      expect member.enter(1, leeks).int_at("number") == number
+      expect member.client.delete("{path}/exhibits/{number}").status() == 204
+    }
+
+    expect secretary().delete(path).status() == 204
+    expect secretary().put(path, "\{}").status() == 204
+    expect club.cy.enter(1, leeks).int_at("number") == 1
+  })
+}
+
+test "a show's exhibits come in pages, by class and then by number" {
+  onion_cup.with_onion_cup(_ => {
+    var query = "?limit=2", pages = List<Text>()
+    loop {
+      page = json.parse(secretary().get("/shows/1/exhibits{query}").body)
+      items = page.at("items").decode<List<Exhibit>>()
+      pages.push(items.map(each => "{each.class_id}/{each.number}").join(" "))
+      query = "?limit=2&after={(page.at("next").opt_text() else break).percent_encode()}"
+    }
+
+    expect pages == ["1/1 1/2", "1/3 2/1", "2/2"]
   })
 }
 

@@ -109,6 +109,33 @@ test "a class that's moved counts toward variety in its new section, and not its
   })
 }
 
+test "the counted results are a member's best, whatever their variety, and best first" {
+  onion_cup.with_onion_cup(club => {
+    Club { judge, ann, bo, cy } = club
+    scenes.publish(1)
+    scenes.publish(
+      scenes.judge_show(judge, "2025-09-13", [(1, [ann]), (2, [cy, bo, ann])], "Autumn Show")
+    )
+    id = add_cup("All-round Cup", `"class_ids":[1,2],"best_results":2,"min_sections":2`)
+    table = secretary().get("/years/2025/cups/{id}")
+    expect table.json_at("winners") == `[{"member_id":2,"name":"Ann","points":6,"prize":0.00}]`
+
+    lines = json.decode<List<Ranked>>(table.json_at("ranked")).map(line => {
+      counted = line.tally.counted.map(each => {
+        "{each.place.name} in {["Onions", "Roses"][each.class_id - 1]} at show {each.show_id}"
+      })
+
+      "{line.tally.name} {line.tally.score.points}: {counted.join(", ")}"
+    })
+
+    expect lines == [
+      "Ann 6: first in Onions at show 1, first in Onions at show 2",
+      "Bo 5: first in Roses at show 1, second in Onions at show 1",
+      "Cy 4: first in Roses at show 2, third in Onions at show 1",
+    ]
+  })
+}
+
 test "each result shows its own class's section as it was typed, or as it was when awarded" {
   onion_cup.with_onion_cup(club => {
     sections: List<Text> = ["WI Preserves", "wi  preserves", "Sträuße"]

@@ -1,6 +1,7 @@
 import keys
 import tasks
 import server/scenarios
+import ./onion_cup
 import ./scenes { add_person, is_conflict, record_win, secretary, with_server }
 
 with scenarios, Keys, keys.KeyChecks = scenes.server_keys()
@@ -19,6 +20,18 @@ test "the secretary records and removes past winners" {
     expect ann.client.delete("/winners/{id}").status() == 403
     expect secretary().delete("/winners/{id}").status() == 204
     expect ann.client.get("/winners").int_at("items.size") == 0
+  })
+}
+
+test "the roll has the latest year first, and within a year the latest to be recorded" {
+  onion_cup.with_onion_cup(club => {
+    for (member, year) in [(club.ann, 1901), (club.bo, 1903), (club.cy, 1901)] {
+      expect record_win(member, year).status() == 201
+    }
+
+    roll = secretary().get("/winners")
+    expect List.filled_by(roll.int_at("items.size"), at => roll.text_at("items.{at}.name"))
+      == ["Bo", "Cy", "Ann"]
   })
 }
 
