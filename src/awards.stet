@@ -16,6 +16,7 @@ import ./names
 import ./season { ShowName }
 import ./shows { Stage }
 import ./trophies { CupTable, Trophy }
+import ./years
 
 pub fn add_routes(edit router: http.Router<Bearer>) {
   router.change("POST /years/:year/awards", award)
@@ -72,7 +73,7 @@ fn award(secretary: Secretary, edit tx: Tx, year: Year) {
 }
 
 fn require_ready(edit tx: Tx, year: Year) {
-  if trophies.is_awarded(edit tx, year) {
+  if years.is_awarded(edit tx, year) {
     fail error.conflict("That year's cups are already awarded.", code: "year_closed")
   }
 
@@ -85,7 +86,7 @@ fn require_ready(edit tx: Tx, year: Year) {
     fail error.conflict("Some of the year's shows aren't published.", code: "not_published")
   }
 
-  if not trophies.open_years_before(edit tx, year).is_empty() {
+  if not years.waiting_for(edit tx, year).is_empty() {
     fail error.conflict(
       "An earlier year's cups have to be awarded first.",
       code: "earlier_year_open",
@@ -118,9 +119,8 @@ data Reopening is http.Query { accept_changes: Bool = false }
 
 // The year's saved tables and winners are deleted with it, and it then follows the current terms.
 fn reopen(secretary: Secretary, edit tx: Tx, year: Year, asked: Reopening) {
-  years = access.editable_awarded_years(secretary)
-  if not trophies.is_awarded(edit tx, year) { fail error.not_found() }
-  if tx.one<Int>("select year from {years} where year > {year} limit 1") is not none {
+  if not years.is_awarded(edit tx, year) { fail error.not_found() }
+  if years.has_later_award(edit tx, year) {
     fail error.conflict("A later year has to be reopened first.", code: "later_year_closed")
   }
 
@@ -128,7 +128,7 @@ fn reopen(secretary: Secretary, edit tx: Tx, year: Year, asked: Reopening) {
     require_same_wins(access.as_insider(secretary), edit tx, year)
   }
 
-  tx.must_change("delete from {years} where year = {year}")
+  tx.must_change("delete from {access.editable_awarded_years(secretary)} where year = {year}")
 }
 
 // The year's own wins can stay on the roll for this, since they only bar members in later years.

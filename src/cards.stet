@@ -8,6 +8,7 @@ import ./fields { Year }
 import ./season
 import ./standings { Choice }
 import ./trophies
+import ./years
 
 // The winning choice of each of these cups that has one at this show, by the cup's id.
 pub fn at_show(
@@ -19,7 +20,7 @@ pub fn at_show(
 ) -> Map<Int, Choice> {
   insider = access.as_insider(secretary)
   var cards = Map<Int, Choice>()
-  if trophies.is_awarded(edit tx, year) {
+  if years.is_awarded(edit tx, year) {
     for cup_id in cup_ids {
       // A cup that was added since has no table.
       saved = trophies.as_awarded(insider, edit tx, year, cup_id) else continue

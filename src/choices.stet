@@ -10,7 +10,7 @@ import ./access { Bearer, BestExhibitCup, Judge, Official, Unchosen }
 import ./cards
 import ./names
 import ./shows
-import ./trophies
+import ./years
 
 pub fn add_routes(edit router: http.Router<Bearer>) {
   router.query("GET /shows/:id/cups", list_cups)
@@ -49,7 +49,7 @@ fn list_cups(official: Official, edit tx: Tx, id: Int) -> List<ShowCup> {
     none => Map()
   }
 
-  earlier_years = official.secretary.map(_ => trophies.open_years_before(edit tx, show.year))
+  earlier_years = official.secretary.map(_ => years.waiting_for(edit tx, show.year))
   cups.map(cup => ShowCup {
     cup_id: cup.id,
     name: cup.name,

@@ -1,4 +1,5 @@
 // What the treasurer puts in each member's envelope.
+import format { Flat }
 import json { Json }
 import sql { Row }
 import server/db { Tx }
@@ -8,6 +9,7 @@ import ./access { Bearer, Insider }
 import ./fields { Year }
 import ./money { Money }
 import ./trophies { Trophy }
+import ./years { Status }
 
 pub fn add_routes(edit router: http.Router<Bearer>) {
   router.query("GET /years/:year/prize-money", prize_money)
@@ -24,12 +26,7 @@ data Payout is Json {
   total: Money,
 }
 
-data PrizeMoney is Json {
-  is_final: Bool,
-  waiting_for_years: List<Int>,
-  total: Money,
-  members: List<Payout>,
-}
+data PrizeMoney is Json { status: Flat<Status>, total: Money, members: List<Payout> }
 
 fn prize_money(insider: Insider, edit tx: Tx, year: Year) -> PrizeMoney {
   class_prizes = tx.all<Won>("""
@@ -38,21 +35,10 @@ fn prize_money(insider: Insider, edit tx: Tx, year: Year) -> PrizeMoney {
       join {access.members(insider)} member on member.id = member_id
     where year = {year} order by member_id
     """)
-  cups = trophies.of_year(insider, edit tx, year)
-  add_up(
-    class_prizes,
-    cups,
-    is_final: trophies.is_awarded(edit tx, year),
-    waiting_for_years: trophies.open_years_before(edit tx, year),
-  )
+  add_up(class_prizes, trophies.of_year(insider, edit tx, year), years.status(edit tx, year))
 }
 
-fn add_up(
-  class_prizes: [Won],
-  cups: [Trophy],
-  is_final: Bool,
-  waiting_for_years: List<Int>,
-) -> PrizeMoney {
+fn add_up(class_prizes: [Won], cups: [Trophy], status: Status) -> PrizeMoney {
   claim result.members == payouts(all_prizes(class_prizes, cups))
 
   // The club pays out just what was won.
@@ -61,7 +47,7 @@ fn add_up(
     == all_prizes(class_prizes, cups).sum(won => won.from_class.units + won.from_cup.units)
 
   members = payouts(all_prizes(class_prizes, cups))
-  PrizeMoney { is_final, waiting_for_years, total: members.sum(each => each.total), members }
+  PrizeMoney { status: Flat(status), total: members.sum(each => each.total), members }
 }
 
 fn all_prizes(class_prizes: [Won], cups: [Trophy]) -> List<Won> {

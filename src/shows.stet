@@ -14,6 +14,7 @@ import ./fields { Name, Year }
 import ./money { Money, Prize }
 import ./names
 import ./quota
+import ./years
 
 pub fn add_routes(edit router: http.Router<Bearer>) {
   router.read("GET /years/:year/shows", list_shows)
@@ -40,14 +41,6 @@ pub fn Show.require_stage(self, allowed: [Stage]) {
   }
 }
 
-// An awarded year closes the years before it too, since their winners decide who was a novice.
-fn require_open_year(edit tx: Tx, year: Int) {
-  if tx.one<Int>("select year from {access.awarded_years()} where year >= {year} limit 1")
-      is not none {
-    fail error.conflict("The cups of that year or a later one are awarded.", code: "year_closed")
-  }
-}
-
 fn list_shows(_: User, year: Year) -> List<Show> {
   db.all<Show>("select * from {access.shows()} where year = {year} order by held_on, id")
 }
@@ -57,7 +50,7 @@ data NewShow is Json { name: Name, held_on: ShowDate }
 
 fn add_show(secretary: Secretary, edit tx: Tx, new: NewShow) -> Created<Show> {
   names.require_not_blank("name", new.name)
-  require_open_year(edit tx, new.held_on.year)
+  years.require_not_closed(edit tx, new.held_on.year)
   shows = access.editable_shows(secretary)
   stored = tx.one<Int>("select count(*) from {shows} where year = {new.held_on.year}")
   quota.check_room(row.required(stored), quota.shows_in_a_year)
@@ -91,7 +84,7 @@ data NewStage is Json { stage: Stage }
 // A show may go back, for a late entry or to correct a placing.
 fn set_stage(secretary: Secretary, edit tx: Tx, id: Int, new: NewStage) {
   show = find(edit tx, id)
-  require_open_year(edit tx, show.year)
+  years.require_not_closed(edit tx, show.year)
   unjudged = tx.one<Int>("select class_id from {access.unjudged()} where show_id = {id} limit 1")
   if new.stage is :published and unjudged is not none {
     fail error.conflict("Some classes haven't been judged.", code: "not_judged")

@@ -16,6 +16,7 @@ import ./names
 import ./ranking { Ranked, TieBreak, explains }
 import ./season
 import ./standings { Season, Standings, Winner }
+import ./years { Status }
 
 pub fn add_routes(edit router: http.Router<Bearer>) {
   router.query("GET /years/:year/cups", trophy_table)
@@ -101,19 +102,13 @@ spec fn are_leaders(a: Ranked, b: Ranked, lines: [Ranked]) -> Bool {
     and every other in lines { other.tally.score.points <= a.tally.score.points }
 }
 
-data TrophyTable is Json {
-  is_final: Bool,
-  waiting_for_years: List<Int>,
-  cups_without_show: List<Int>,
-  cups: List<Trophy>,
-}
+data TrophyTable is Json { status: Flat<Status>, cups_without_show: List<Int>, cups: List<Trophy> }
 
 fn trophy_table(insider: Insider, edit tx: Tx, year: Year) -> TrophyTable {
-  is_final = is_awarded(edit tx, year)
+  status = years.status(edit tx, year)
   TrophyTable {
-    is_final,
-    waiting_for_years: open_years_before(edit tx, year),
-    cups_without_show: if is_final { [] } else { cups_without_show(insider, edit tx, year) },
+    status: Flat(status),
+    cups_without_show: if status.is_final { [] } else { cups_without_show(insider, edit tx, year) },
     cups: of_year(insider, edit tx, year),
   }
 }
@@ -128,19 +123,6 @@ fn cups_without_show(insider: Insider, edit tx: Tx, year: Year) -> List<Int> {
   for_one_show.filter(cup => not held.has(names.key(cup.show))).map(cup => cup.id)
 }
 
-pub fn is_awarded(edit tx: Tx, year: Year) -> Bool {
-  tx.one<Int>("select year from {access.awarded_years()} where year = {year}") is not none
-}
-
-// These have to be awarded first, and their winners will change who is a novice in `year`.
-pub fn open_years_before(edit tx: Tx, year: Year) -> List<Int> {
-  tx.all<Int>("""
-    select distinct year from {access.shows()}
-    where year < {year} and year not in (select awarded_year.year from {access.awarded_years()})
-    order by year
-    """)
-}
-
 pub fn saved_for(insider: Insider, edit tx: Tx, year: Year) -> List<Trophy> {
   saved = tx.all<AsText<Trophy>>(
     "select trophy from {access.awarded_cups(insider)} where year = {year} order by cup_id"
@@ -149,7 +131,7 @@ pub fn saved_for(insider: Insider, edit tx: Tx, year: Year) -> List<Trophy> {
 }
 
 pub fn of_year(insider: Insider, edit tx: Tx, year: Year) -> List<Trophy> {
-  if is_awarded(edit tx, year) { return saved_for(insider, edit tx, year) }
+  if years.is_awarded(edit tx, year) { return saved_for(insider, edit tx, year) }
 
   so_far = season.load(insider, edit tx, year)
   cups.all(insider, edit tx).map(cup => {
@@ -166,21 +148,20 @@ pub fn as_awarded(insider: Insider, edit tx: Tx, year: Year, cup_id: Int) -> Cup
   saved.value
 }
 
-data CupReply is Json { is_final: Bool, waiting_for_years: List<Int>, cup_table: Flat<CupTable> }
+data CupReply is Json { status: Flat<Status>, cup_table: Flat<CupTable> }
 
 fn cup_table(insider: Insider, edit tx: Tx, year: Year, id: Int) -> CupReply {
-  waiting_for_years = open_years_before(edit tx, year)
-  if is_awarded(edit tx, year) {
+  status = years.status(edit tx, year)
+  if status.is_final {
     saved = error.found(as_awarded(insider, edit tx, year, id))
-    return CupReply { is_final: true, waiting_for_years, cup_table: Flat(saved) }
+    return CupReply { status: Flat(status), cup_table: Flat(saved) }
   }
 
   every_cup = cups.all(insider, edit tx)
   cup = error.found(every_cup.first_where(each => each.id == id))
   listed = season.listed_for(insider, edit tx, year, cup)
   CupReply {
-    is_final: false,
-    waiting_for_years,
+    status: Flat(status),
     cup_table: Flat(work_out(cup, season.load(insider, edit tx, year), listed)),
   }
 }
