@@ -141,7 +141,7 @@ All of these assume that the calculation was given the right facts. What comes b
 - The SQL, and that valid requests are accepted. Beside the scenes, src/plain_club.tests takes 1,800 random steps on both the server and a plain model, such as judging, choosing exhibits, renaming a show, moving a class, recording a win, awarding and reopening. It compares the cups, winners, results' sections, prize money and years waited for after each.
 - That no request leaves a cup's variety impossible to meet, which those steps check too, even when two changes race (src/classes.tests).
 - That names and sections match however they're spaced and whichever style their marks have, including those that an older build stored (src/names.tests and src/database.tests), and that a win is recorded once (src/winners.tests).
-- Which lists are accepted, kept and canceled, and that a cup that awaits a choice holds up its show and its year (src/choices.tests, and the plain model). So are `cups_without_show` (src/trophies.tests), and opening a year that an older build awarded (src/database.tests).
+- Which lists are accepted, kept and canceled, and that a cup that awaits a choice holds up its show and its year (src/choices.tests, and the plain model). So are `cups_without_show` (src/year_tables.tests), and opening a year that an older build awarded (src/database.tests).
 - That the route sends each cup's `winning_choice` from the right list, or from the saved standings of an awarded year, that publishing never moves it, and that no award moves one whose `waiting_for_years` was empty (src/cards.tests, and the plain model).
 - That nothing a judge is sent depends on whose an exhibit is or whether they're eligible, or shows an entry as it arrives (src/judging.tests), and that each role can do only its own job (src/main.tests).
 - That no request panics or breaks one of the database's rules. Two searches in src/main.tests try every route that writes between them. Each reports some of the other's routes as not tested: the second is the one that awards and reopens years, withdraws and chooses exhibits, and removes past wins.

@@ -13,9 +13,11 @@ import ./cups { Cup }
 import ./fields { Year }
 import ./money { Money }
 import ./names
+import ./open_year
 import ./season { ShowName }
 import ./shows { Stage }
 import ./trophies { CupTable, Trophy }
+import ./year_tables
 import ./years
 
 pub fn add_routes(edit router: http.Router<Bearer>) {
@@ -47,11 +49,11 @@ fn award(secretary: Secretary, edit tx: Tx, year: Year) {
   require_unwon(insider, edit tx, year, every_cup)
   require_chosen(edit tx, year)
 
-  whole_year = season.load(insider, edit tx, year)
+  whole_year = open_year.load(insider, edit tx, year)
   tx.execute("insert into {access.editable_awarded_years(secretary)} (year) values ({year})")
 
   for cup in every_cup {
-    cup_table = trophies.work_out(cup, whole_year, season.listed_for(insider, edit tx, year, cup))
+    cup_table = whole_year.work_out(edit tx, cup)
     trophy = cup_table.trophy()
     wins = trophy.winners.map(winner => AwardedWin {
       year,
@@ -133,12 +135,10 @@ fn reopen(secretary: Secretary, edit tx: Tx, year: Year, asked: Reopening) {
 
 // The year's own wins can stay on the roll for this, since they only bar members in later years.
 fn require_same_wins(insider: Insider, edit tx: Tx, year: Year) {
-  awarded = trophies.saved_for(insider, edit tx, year).map(cup_wins)
-  whole_year = season.load(insider, edit tx, year)
-  reopened = cups.all(insider, edit tx).map(cup => {
-    listed = season.listed_for(insider, edit tx, year, cup)
-    cup_wins(trophies.work_out(cup, whole_year, listed).trophy())
-  })
+  awarded = year_tables.saved_trophies(insider, edit tx, year).map(cup_wins)
+  whole_year = open_year.load(insider, edit tx, year)
+  reopened =
+    cups.all(insider, edit tx).map(cup => { cup_wins(whole_year.work_out(edit tx, cup).trophy()) })
 
   changed = changed_cups(awarded, reopened)
   if changed.is_empty() { return }

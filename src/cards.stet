@@ -7,7 +7,7 @@ import ./cups
 import ./fields { Year }
 import ./season
 import ./standings { Choice }
-import ./trophies
+import ./year_tables
 import ./years
 
 // The winning choice of each of these cups that has one at this show, by the cup's id.
@@ -23,7 +23,7 @@ pub fn at_show(
   if years.is_awarded(edit tx, year) {
     for cup_id in cup_ids {
       // A cup that was added since has no table.
-      saved = trophies.as_awarded(insider, edit tx, year, cup_id) else continue
+      saved = year_tables.saved_table(insider, edit tx, year, cup_id) else continue
       found = saved.standings.value
       cards[cup_id] = best_exhibit.winning_choice(found.choices, show_id) else continue
     }

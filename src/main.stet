@@ -21,8 +21,8 @@ import ./names
 import ./prize_money
 import ./results
 import ./shows
-import ./trophies
 import ./winners
+import ./year_tables
 
 fn add_routes(edit router: http.Router<Bearer>) {
   accounts.add_routes(edit router)
@@ -38,7 +38,7 @@ fn add_routes(edit router: http.Router<Bearer>) {
   // These work out every cup. That's quick for a real club, but not for the largest that the quotas
   // allow (slow/largest_club.py).
   router.with(http.Options { cpu: 10s, time_limit: 2m, memory: 1 << 30 }, group => {
-    trophies.add_routes(edit group)
+    year_tables.add_routes(edit group)
     awards.add_routes(edit group)
     prize_money.add_routes(edit group)
   })

@@ -9,6 +9,7 @@ import ./access { Bearer, Insider }
 import ./fields { Year }
 import ./money { Money }
 import ./trophies { Trophy }
+import ./year_tables
 import ./years { Status }
 
 pub fn add_routes(edit router: http.Router<Bearer>) {
@@ -35,7 +36,7 @@ fn prize_money(insider: Insider, edit tx: Tx, year: Year) -> PrizeMoney {
       join {access.members(insider)} member on member.id = member_id
     where year = {year} order by member_id
     """)
-  add_up(class_prizes, trophies.of_year(insider, edit tx, year), years.status(edit tx, year))
+  add_up(class_prizes, year_tables.trophies_of(insider, edit tx, year), years.status(edit tx, year))
 }
 
 fn add_up(class_prizes: [Won], cups: [Trophy], status: Status) -> PrizeMoney {

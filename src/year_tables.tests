@@ -1,6 +1,7 @@
 import keys
 import server/scenarios
 import ./onion_cup
+import ./ranking { Ranked }
 import ./scenes {
   Club, add_cup, hold_show, is_conflict, secretary, set_stage, winners_of, with_club,
 }
