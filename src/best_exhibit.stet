@@ -79,12 +79,8 @@ spec fn is_barred_by(
   year: Year,
   has_won_before: Bool,
 ) -> Bool {
-  match bar {
-    :not_a_novice | :too_old | :age_unknown =>
-      eligibility.is_barred_by(bar, terms.limits, has_won_before, listed.born, year, [], Map())
-    :too_few_classes | :too_few_sections => false
-    :not_in_cup => not terms.class_ids.has(listed.class_id)
-  }
+  eligibility.is_barred_personally(bar, terms.limits, has_won_before, listed.born, year)
+    or (bar is :not_in_cup and not terms.class_ids.has(listed.class_id))
 }
 
 fn with_bars(listed: Listed, terms: Terms, year: Year, has_won_before: Bool) -> Choice {
@@ -198,7 +194,7 @@ pub proof fn card_goes_to_a_winner(terms: Terms, season: Season, listed: [Listed
 }
 
 // A show's own list gives the same card as the cup's standings do. So it doesn't matter which other
-// lists and placings have been published.
+// lists have been published.
 pub proof fn card_needs_only_its_list(
   terms: Terms,
   season: Season,
@@ -206,12 +202,11 @@ pub proof fn card_needs_only_its_list(
   show_id: Int,
 ) {
   spec own_list = listed.filter(each => each.show_id == show_id)
-  spec unplaced = Season { ..season, exhibitors: [], section_keys: Map() }
-  spec alone = winning_choice(work_out(terms, unplaced, own_list).choices, show_id)
+  spec alone = winning_choice(work_out(terms, season, own_list).choices, show_id)
   spec among_all = winning_choice(work_out(terms, season, listed).choices, show_id)
   claim alone == among_all
 
-  card_is_first_unbarred(terms, unplaced, own_list, show_id)
+  card_is_first_unbarred(terms, season, own_list, show_id)
   card_is_first_unbarred(terms, season, listed, show_id)
 }
 

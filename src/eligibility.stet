@@ -84,24 +84,34 @@ pub type Bar =
 
 pub Bar is Json
 
-// Whether `bar` keeps a points cup from a member who has these `placings` in its classes.
-pub spec fn is_barred_by(
+// Whether `bar` keeps a member from either kind of cup, whatever they have shown.
+pub spec fn is_barred_personally(
   bar: Bar,
   limits: Limits,
   has_won_before: Bool,
   born: Year?,
   year: Year,
-  placings: [Placing],
-  section_keys: Map<Int, Text>,
 ) -> Bool {
   match bar {
     :not_a_novice => limits.novices_only and has_won_before
     :too_old => limits.max_age is some(most) and born is some(born_in) and born_in + most < year
     :age_unknown => limits.max_age is not none and not (born is some(born_in) and born_in <= year)
+    :too_few_classes | :too_few_sections | :not_in_cup => false
+  }
+}
+
+// Whether `bar` keeps a points cup from a member because of their `placings` in its classes.
+pub spec fn lacks_variety(
+  bar: Bar,
+  limits: Limits,
+  placings: [Placing],
+  section_keys: Map<Int, Text>,
+) -> Bool {
+  match bar {
     :too_few_classes => different(placings.map(each => each.class_id)).size < limits.min_classes
     :too_few_sections =>
       different(placings.map(each => section_keys[each.class_id])).size < limits.min_sections
-    :not_in_cup => false
+    :not_a_novice | :too_old | :age_unknown | :not_in_cup => false
   }
 }
 

@@ -7,36 +7,18 @@ import ./cups { Cup }
 import ./eligibility { Win }
 import ./fields { Year }
 import ./names
+import ./points_cup { Contenders, Exhibitor }
 import ./scoring { Placing }
-import ./standings { Exhibitor, KeyedShow, Season }
+import ./standings { KeyedShow, Season }
 
-data PlacedMember is Row { id: Int, name: Text, born: Year?, placing: Placing }
-
-// Exhibitors are in order of id, so that joint winners are always listed the same way.
 pub fn load(insider: Insider, edit tx: Tx, year: Year) -> Season {
-  claim if succeeds { result.year == year and result.lists_each_once() }
+  claim if succeeds { result.year == year }
 
-  rows = tx.all<PlacedMember>("""
-    select member.*, show_id, class_id, section, place
-    from {access.results(insider)} result
-      join {access.classes()} on class.id = class_id
-      join {access.members(insider)} member on member.id = member_id
-    where year = {year} order by member.id, show_id, class_id, place
-    """)
-  Season {
-    ..without_placings(insider, edit tx, year),
-    exhibitors: by_member(rows),
-    section_keys: cups.section_keys(edit tx),
-  }
-}
-
-// This is enough for a best-exhibit cup.
-pub fn without_placings(insider: Insider, edit tx: Tx, year: Year) -> Season {
   // Only a member's first win matters to a novice cup.
   wins = tx.all<Win>(
     "select member_id, min(year) as year from {access.winners(insider)} group by member_id"
   )
-  Season { year, shows: shows_of(edit tx, year), exhibitors: [], section_keys: Map(), wins }
+  Season { year, shows: shows_of(edit tx, year), wins }
 }
 
 pub data ShowName is Row { id: Int, name: Text }
@@ -45,6 +27,8 @@ pub fn shows_of(edit tx: Tx, year: Year) -> List<KeyedShow> {
   shows = tx.all<ShowName>("select id, name from {access.shows()} where year = {year} order by id")
   shows.map(show => KeyedShow { id: show.id, key: names.key(show.name) })
 }
+
+// ## For a best-exhibit cup
 
 // The judges' lists for one cup at the year's published shows, whatever those are now called.
 pub fn listed_for(insider: Insider, edit tx: Tx, year: Year, cup: Cup) -> List<Listed> {
@@ -66,6 +50,24 @@ pub fn listed_at(secretary: Secretary, edit tx: Tx, show_id: Int, cup_id: Int) -
       join {access.members(access.as_insider(secretary))} member on member.id = member_id
     where show_id = {show_id} and cup_id = {cup_id} order by rank
     """)
+}
+
+// ## For a points cup
+
+data PlacedMember is Row { id: Int, name: Text, born: Year?, placing: Placing }
+
+// Exhibitors are in order of id, so that joint winners are always listed the same way.
+pub fn contenders(insider: Insider, edit tx: Tx, year: Year) -> Contenders {
+  claim if succeeds { result.lists_each_once() }
+
+  rows = tx.all<PlacedMember>("""
+    select member.*, show_id, class_id, section, place
+    from {access.results(insider)} result
+      join {access.classes()} on class.id = class_id
+      join {access.members(insider)} member on member.id = member_id
+    where year = {year} order by member.id, show_id, class_id, place
+    """)
+  Contenders { exhibitors: by_member(rows), section_keys: cups.section_keys(edit tx) }
 }
 
 fn by_member(rows: [PlacedMember]) -> List<Exhibitor> {

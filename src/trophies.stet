@@ -4,16 +4,18 @@ import format { Flat }
 import json { Json }
 import ./best_exhibit { Listed }
 import ./cups { Cup }
+import ./points_cup { Contenders }
 import ./ranking { Ranked, TieBreak, explains }
 import ./standings { Season, Standings, Winner }
 
 pub data CupTable is Json { cup: Cup, standings: Flat<Standings> }
 
-pub fn work_out(cup: Cup, season: Season, listed: [Listed]) -> CupTable {
-  proved require season.lists_each_once()
+pub fn work_out(cup: Cup, season: Season, placed: Contenders, listed: [Listed]) -> CupTable {
+  proved require placed.lists_each_once()
   claim result.cup == cup
   claim match cup.definition.value.awarded_for {
-    :points => result.standings.value == standings.standings(cup.terms(season.shows), season)
+    :points => result.standings.value
+        == points_cup.work_out(cup.terms(season.shows), season, placed)
       and result.standings.value.is_consistent()
     :best_exhibit => result.standings.value
         == best_exhibit.work_out(cup.terms(season.shows), season, listed)
@@ -22,7 +24,7 @@ pub fn work_out(cup: Cup, season: Season, listed: [Listed]) -> CupTable {
 
   terms = cup.terms(season.shows)
   found = match cup.definition.value.awarded_for {
-    :points => standings.standings(terms, season)
+    :points => points_cup.work_out(terms, season, placed)
     :best_exhibit => best_exhibit.work_out(terms, season, listed)
   }
 

@@ -1,5 +1,6 @@
 import sim
-import ./scoring { Place, Positive, Scale }
+import ./eligibility { Limits, Win }
+import ./scoring { Counting, Place, Positive, Scale }
 
 const open_cup: Terms = Terms {
   show_ids: Set.of([1]),
@@ -22,14 +23,18 @@ fn exhibitor(id: Int, name: Str, places: [(Int, Place)]) -> Exhibitor {
 }
 
 // Ann has the most exhibits placed, but all in one class. Di's first isn't in the cup's classes.
-fn season_with(wins: List<Win>) -> Season {
+fn four_members() -> Contenders {
   exhibitors: List<Exhibitor> = [
     exhibitor(1, "Ann", [(1, :first), (1, :second), (1, :third)]),
     exhibitor(2, "Bo", [(2, :first), (3, :second)]),
     exhibitor(3, "Cy", [(2, :second), (3, :first)]),
     exhibitor(4, "Di", [(4, :first)]),
   ]
-  Season { year: 2027, shows: [], exhibitors, section_keys, wins }
+  Contenders { exhibitors, section_keys }
+}
+
+fn in_2027(terms: Terms, placed: Contenders, wins: [Win] = []) -> Standings {
+  work_out(terms, Season { year: 2027, shows: [], wins }, placed)
 }
 
 fn prizes(found: Standings) -> Text {
@@ -37,7 +42,7 @@ fn prizes(found: Standings) -> Text {
 }
 
 test "a cup that can't be parted is shared, and so is its purse" {
-  found = standings(open_cup, season_with([]))
+  found = in_2027(open_cup, four_members())
   expect prizes(found) == "Bo 5.00, Cy 5.00"
   expect found.ranked.map(line => (line.rank, line.tally.score.points)) == [(1, 5), (1, 5), (3, 3)]
   expect found.tie_breaks.map(tie => tie.decided_by) == [:shared]
@@ -45,17 +50,17 @@ test "a cup that can't be parted is shared, and so is its purse" {
 
 test "a novice cup passes over a past winner, but not over one of this year's" {
   novice_cup = Terms { ..open_cup, limits: Limits { ..open_cup.limits, novices_only: true } }
-  season = season_with([Win { member_id: 2, year: 1990 }, Win { member_id: 3, year: 2027 }])
-  found = standings(novice_cup, season)
+  wins = [Win { member_id: 2, year: 1990 }, Win { member_id: 3, year: 2027 }]
+  found = in_2027(novice_cup, four_members(), wins)
   expect prizes(found) == "Cy 10.01" and found.tie_breaks.is_empty()
   expect found.ineligible.map(each => (each.tally.member_id, each.bars[0])) == [(2, :not_a_novice)]
-  expect prizes(standings(open_cup, season)) == "Bo 5.00, Cy 5.00"
+  expect prizes(in_2027(open_cup, four_members(), wins)) == "Bo 5.00, Cy 5.00"
 }
 
 test "a cup that nobody is eligible for has no winner" {
-  found = standings(
+  found = in_2027(
     Terms { ..open_cup, limits: Limits { ..open_cup.limits, min_classes: 3 } },
-    season_with([]),
+    four_members(),
   )
   expect found.winners.is_empty() and found.ineligible.size == 3
 }
@@ -63,9 +68,9 @@ test "a cup that nobody is eligible for has no winner" {
 test "the results that are shown are only those that earned the points" {
   best_two = Terms { ..open_cup, counting: Counting { ..open_cup.counting, best_results: 2 } }
   ann = exhibitor(1, "Ann", [(1, :second), (1, :first), (2, :third), (3, :second), (4, :first)])
-  season = Season { year: 2027, shows: [], exhibitors: [ann], section_keys, wins: [] }
+  placed = Contenders { exhibitors: [ann], section_keys }
   shown = [best_two, open_cup].map(terms => {
-    tally = standings(terms, season).ranked[0].tally
+    tally = in_2027(terms, placed).ranked[0].tally
     "{tally.score.points}: "
       + tally.counted.map(each => "{each.place.name} in {each.class_id}").join(", ")
   })
@@ -113,7 +118,7 @@ fn random_terms() -> Terms {
 
 const births: [Year?; 3] = [2011, 2010, none]
 
-fn season_of(card: Card, wins: List<Win>) -> Season {
+fn contenders_of(card: Card) -> Contenders {
   var exhibitors =
     List.filled_by(3, id => Exhibitor { id, name: "{id}", born: births[id], placings: [] })
   for show_id, show in card {
@@ -126,7 +131,7 @@ fn season_of(card: Card, wins: List<Win>) -> Season {
     }
   }
 
-  Season { year: 2027, shows: [], exhibitors, section_keys, wins }
+  Contenders { exhibitors, section_keys }
 }
 
 // Returns the member's points, firsts, seconds and thirds, or none if they can't take the cup.
@@ -164,7 +169,7 @@ test "the standings agree with a plain model" (_seed: u64) {
       (1 + scores.count(other => other.1 > score), member, score)
     })
 
-    found = standings(terms, season_of(card, wins))
+    found = in_2027(terms, contenders_of(card), wins)
     expect expected.sorted() == found.ranked.map(line => {
       score = line.tally.score
       numbers: List<Int> = [score.points, score.firsts, score.seconds, score.thirds]
@@ -180,7 +185,7 @@ test "the standings agree with a plain model" (_seed: u64) {
 test "no placing at another show changes the standings of a cup for one show" (_seed: u64) {
   for _ in 0..20 {
     (terms, card) = (Terms { ..random_terms(), show_ids: Set.of([0]) }, random_card())
-    expect standings(terms, season_of(card, []))
-      == standings(terms, season_of([card[0], random_card()[1]], []))
+    expect in_2027(terms, contenders_of(card))
+      == in_2027(terms, contenders_of([card[0], random_card()[1]]))
   }
 }
