@@ -14,7 +14,7 @@ import ./fields { Year }
 import ./money { Money }
 import ./names
 import ./open_year
-import ./season { ShowName }
+import ./season
 import ./shows { Stage }
 import ./trophies { CupTable, Trophy }
 import ./year_tables
@@ -110,9 +110,7 @@ fn require_unwon(insider: Insider, edit tx: Tx, year: Year, every_cup: [Cup]) {
 
 // A cup can come to await a choice after its show is published, as when it's added late.
 fn require_chosen(edit tx: Tx, year: Year) {
-  for show in tx.all<ShowName>("select id, name from {access.shows()} where year = {year}") {
-    choices.require_made(edit tx, show.id, show.name)
-  }
+  for show in season.shows_of(edit tx, year) { choices.require_made(edit tx, show) }
 }
 
 // ## Reopening

@@ -8,7 +8,7 @@ import server/http
 import server/verbs { Verbs }
 import ./access { Bearer, BestExhibitCup, Judge, Official, Unchosen }
 import ./cards
-import ./names
+import ./cup_shows { KeyedShow }
 import ./shows
 import ./years
 
@@ -36,12 +36,13 @@ fn list_cups(official: Official, edit tx: Tx, id: Int) -> List<ShowCup> {
   show = shows.find(edit tx, id)
   if official.secretary is none { show.require_stage([:judging]) }
 
+  keyed = cup_shows.keyed(id, show.name)
   cups = tx.all<BestExhibitCup>("select * from {access.best_exhibit_cups(official)} order by id")
-    .filter(cup => names.are_same(cup.show, show.name))
+    .filter(cup => keyed.matches(cup.show))
   stored = tx.all<StoredChoice>(
     "select * from {access.choices(official)} where show_id = {id} order by cup_id, rank"
   )
-  waiting = awaiting(edit tx, id, show.name)
+  waiting = awaiting(edit tx, keyed)
 
   // The cards would tell a judge which exhibits' owners are eligible.
   winning = match official.secretary {
@@ -64,13 +65,13 @@ fn list_cups(official: Official, edit tx: Tx, id: Int) -> List<ShowCup> {
 }
 
 // The ids of the cups that await a choice at this show.
-fn awaiting(edit tx: Tx, show_id: Int, show_name: Str) -> List<Int> {
-  unchosen = tx.all<Unchosen>("select * from {access.unchosen(show_id)}")
-  unchosen.filter(cup => names.are_same(cup.show, show_name)).map(cup => cup.id)
+fn awaiting(edit tx: Tx, show: KeyedShow) -> List<Int> {
+  unchosen = tx.all<Unchosen>("select * from {access.unchosen(show.id)}")
+  unchosen.filter(cup => show.matches(cup.show)).map(cup => cup.id)
 }
 
-pub fn require_made(edit tx: Tx, show_id: Int, show_name: Str) {
-  if not awaiting(edit tx, show_id, show_name).is_empty() {
+pub fn require_made(edit tx: Tx, show: KeyedShow) {
+  if not awaiting(edit tx, show).is_empty() {
     fail error.conflict("A best-exhibit cup awaits a judge's choice.", code: "not_chosen")
   }
 }
@@ -83,7 +84,7 @@ fn choose(judge: Judge, edit tx: Tx, id: Int, cup_id: Int, new: NewList) {
   show.require_stage([:judging])
   cups = access.best_exhibit_cups(access.as_official(judge))
   cup = error.found(tx.find<BestExhibitCup>(cups, cup_id))
-  if not names.are_same(cup.show, show.name) { fail error.not_found() }
+  if not cup_shows.keyed(id, show.name).matches(cup.show) { fail error.not_found() }
 
   new.check_against(tx.all<ExhibitNumber>("""
     select class_id, number from {access.placed(judge)}

@@ -8,13 +8,14 @@ import server/http { Created }
 import server/row
 import server/verbs { Verbs }
 import ./access { Bearer, Insider, Secretary }
+import ./cup_shows { KeyedShow }
 import ./eligibility { Age, Limits }
 import ./fields { Name }
 import ./money { Prize }
 import ./names { Named }
 import ./quota
 import ./scoring { Counting, Positive, Scale, TieBasis }
-import ./standings { KeyedShow, Terms }
+import ./standings { Terms }
 
 pub fn add_routes(edit router: http.Router<Bearer>) {
   router.query("GET /cups", all)
@@ -93,11 +94,8 @@ pub fn Cup.terms(self, shows: [KeyedShow]) -> Terms {
     and result.purse == given.purse
 
   cup = @definition.value
-  wanted = cup.show.map(name => names.key(name))
   Terms {
-    show_ids: Set.of(
-      shows.filter(show => wanted is none or show.key == wanted).map(show => show.id)
-    ),
+    show_ids: cup_shows.matching_ids(cup.show, shows),
     class_ids: Set.of(cup.class_ids),
     counting: Counting { scale: cup.points, best_results: cup.best_results, ties_on: cup.ties_on },
     limits: Limits {

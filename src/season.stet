@@ -3,13 +3,13 @@ import sql { Row }
 import server/db { Tx }
 import ./access { Insider, Secretary }
 import ./best_exhibit { Listed }
+import ./cup_shows { KeyedShow }
 import ./cups { Cup }
 import ./eligibility { Win }
 import ./fields { Year }
-import ./names
 import ./points_cup { Contenders, Exhibitor }
 import ./scoring { Placing }
-import ./standings { KeyedShow, Season }
+import ./standings { Season }
 
 pub fn load(insider: Insider, edit tx: Tx, year: Year) -> Season {
   claim if succeeds { result.year == year }
@@ -21,11 +21,11 @@ pub fn load(insider: Insider, edit tx: Tx, year: Year) -> Season {
   Season { year, shows: shows_of(edit tx, year), wins }
 }
 
-pub data ShowName is Row { id: Int, name: Text }
+data ShowName is Row { id: Int, name: Text }
 
 pub fn shows_of(edit tx: Tx, year: Year) -> List<KeyedShow> {
   shows = tx.all<ShowName>("select id, name from {access.shows()} where year = {year} order by id")
-  shows.map(show => KeyedShow { id: show.id, key: names.key(show.name) })
+  shows.map(show => cup_shows.keyed(show.id, show.name))
 }
 
 // ## For a best-exhibit cup

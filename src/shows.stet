@@ -10,6 +10,7 @@ import server/row_ids { Id }
 import server/verbs { Verbs }
 import ./access { Bearer, Secretary, Shows, User }
 import ./choices
+import ./cup_shows
 import ./fields { Name, Year }
 import ./money { Money, Prize }
 import ./names
@@ -90,7 +91,10 @@ fn set_stage(secretary: Secretary, edit tx: Tx, id: Int, new: NewStage) {
     fail error.conflict("Some classes haven't been judged.", code: "not_judged")
   }
 
-  if new.stage is :published { choices.require_made(edit tx, id, show.name) }
+  if new.stage is :published {
+    choices.require_made(edit tx, cup_shows.keyed(id, show.name))
+  }
+
   tx.must_change(
     "update {access.editable_shows(secretary)} set stage = {new.stage} where id = {id}"
   )

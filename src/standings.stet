@@ -1,6 +1,7 @@
 // What both kinds of cup are worked out from, and what they come to. points_cup.stet and
 // best_exhibit.stet do the working out.
 import json { Json }
+import ./cup_shows { KeyedShow }
 import ./eligibility { Bar, Limits, Win }
 import ./fields { Year }
 import ./money { Money, Prize }
@@ -15,9 +16,6 @@ pub data Terms {
   limits: Limits,
   purse: Prize,
 }
-
-// A show, with the key of its name.
-pub data KeyedShow { id: Int, key: Text }
 
 // `shows` has the year's shows at any stage, and `wins` the cups that have been won in any year.
 pub data Season { year: Year, shows: List<KeyedShow>, wins: List<Win> }

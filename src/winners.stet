@@ -56,7 +56,7 @@ fn require_not_awarded(insider: Insider, edit tx: Tx, win: PastWin) {
   awarded = tx.all<Text>(
     "select trophy::json ->> 'name' from {access.awarded_cups(insider)} where year = {win.year}"
   )
-  if awarded.any(name => names.key(name) == names.key(win.cup)) { fail awarded_here() }
+  if awarded.any(name => names.are_same(name, win.cup)) { fail awarded_here() }
 }
 
 fn require_not_recorded(insider: Insider, edit tx: Tx, win: PastWin) {

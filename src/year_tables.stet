@@ -9,9 +9,9 @@ import server/db { Tx }
 import server/http
 import server/verbs { Verbs }
 import ./access { Bearer, Insider }
+import ./cup_shows
 import ./cups
 import ./fields { Year }
-import ./names
 import ./open_year
 import ./season
 import ./trophies { CupTable, Trophy }
@@ -48,11 +48,11 @@ pub fn trophies_of(insider: Insider, edit tx: Tx, year: Year) -> List<Trophy> {
 data CupForShow is Row { id: Int, show: Text }
 
 fn cups_without_show(insider: Insider, edit tx: Tx, year: Year) -> List<Int> {
-  held = Set.of(season.shows_of(edit tx, year).map(show => show.key))
+  held = season.shows_of(edit tx, year)
   for_one_show = tx.all<CupForShow>(
     "select id, show from {access.cups(insider)} where show is not null order by id"
   )
-  for_one_show.filter(cup => not held.has(names.key(cup.show))).map(cup => cup.id)
+  for_one_show.filter(cup => cup_shows.matching_ids(cup.show, held).is_empty()).map(cup => cup.id)
 }
 
 data CupReply is Json { status: Flat<Status>, cup_table: Flat<CupTable> }
