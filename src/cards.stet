@@ -30,7 +30,7 @@ pub fn at_show(
   } else {
     so_far = season.load(insider, edit tx, year)
     for cup in cups.all(insider, edit tx).filter(each => cup_ids.has(each.id)) {
-      listed = season.listed_at(secretary, edit tx, show_id, cup.id)
+      listed = season.listed_at_show(secretary, edit tx, show_id, cup.id)
       found = best_exhibit.work_out(cup.terms(so_far.shows), so_far, listed)
       cards[cup.id] = best_exhibit.winning_choice(found.choices, show_id) else continue
     }

@@ -22,45 +22,51 @@ const longest_list = 20
 data ExhibitNumber is Json, Row { class_id: Int, number: Int }
 data StoredChoice is Row { show_id: Int, cup_id: Int, rank: Int, exhibit: ExhibitNumber }
 
+// Only a secretary is sent the last two, since a card would tell a judge whose exhibit is eligible.
 data ShowCup is Json {
   cup_id: Int,
   name: Text,
   class_ids: List<Int>,
   choices: List<ExhibitNumber>,
   awaits_choice: Bool,
-  winning_choice: ExhibitNumber?,
-  waiting_for_years: List<Int>?,
+  winning_choice: ExhibitNumber? = none,
+  waiting_for_years: List<Int>? = none,
 }
 
 fn list_cups(official: Official, edit tx: Tx, id: Int) -> List<ShowCup> {
   show = shows.find(edit tx, id)
-  if official.secretary is none { show.require_stage([:judging]) }
-
   keyed = cup_shows.keyed(id, show.name)
-  cups = tx.all<BestExhibitCup>("select * from {access.best_exhibit_cups(official)} order by id")
-    .filter(cup => keyed.matches(cup.show))
-  stored = tx.all<StoredChoice>(
-    "select * from {access.choices(official)} where show_id = {id} order by cup_id, rank"
-  )
-  waiting = awaiting(edit tx, keyed)
-
-  // The cards would tell a judge which exhibits' owners are eligible.
-  winning = match official.secretary {
-    some(secretary) => cards.at_show(secretary, edit tx, id, show.year, cups.map(cup => cup.id))
-    none => Map()
+  secretary = official.secretary else {
+    show.require_stage([:judging])
+    return cups_at(official, edit tx, keyed)
   }
 
-  earlier_years = official.secretary.map(_ => years.waiting_for(edit tx, show.year))
-  cups.map(cup => ShowCup {
+  var cups = cups_at(official, edit tx, keyed)
+  winning = cards.at_show(secretary, edit tx, id, show.year, cups.map(cup => cup.cup_id))
+  earlier_years = years.waiting_for(edit tx, show.year)
+  for edit cup in cups {
+    cup.waiting_for_years = earlier_years
+    cup.winning_choice = winning.get(cup.cup_id).map(choice => {
+      ExhibitNumber { class_id: choice.class_id, number: choice.number }
+    })
+  }
+
+  cups
+}
+
+// The show's best-exhibit cups, as a judge may see them.
+fn cups_at(official: Official, edit tx: Tx, show: KeyedShow) -> List<ShowCup> {
+  cups = tx.all<BestExhibitCup>("select * from {access.best_exhibit_cups(official)} order by id")
+  stored = tx.all<StoredChoice>(
+    "select * from {access.choices(official)} where show_id = {show.id} order by cup_id, rank"
+  )
+  waiting = awaiting(edit tx, show)
+  cups.filter(cup => show.matches(cup.show)).map(cup => ShowCup {
     cup_id: cup.id,
     name: cup.name,
     class_ids: cup.class_ids,
     choices: stored.filter(choice => choice.cup_id == cup.id).map(choice => choice.exhibit),
     awaits_choice: waiting.has(cup.id),
-    winning_choice: winning.get(cup.id).map(choice => {
-      ExhibitNumber { class_id: choice.class_id, number: choice.number }
-    }),
-    waiting_for_years: earlier_years,
   })
 }
 

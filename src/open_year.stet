@@ -23,5 +23,6 @@ pub fn load(insider: Insider, edit tx: Tx, year: Year) -> OpenYear {
 }
 
 pub fn OpenYear.work_out(self, edit tx: Tx, cup: Cup) -> CupTable {
-  trophies.work_out(cup, @season, @placed, season.listed_for(@insider, edit tx, @season.year, cup))
+  listed = season.listed_in_year(@insider, edit tx, @season.year, cup)
+  trophies.work_out(cup, @season, @placed, listed)
 }

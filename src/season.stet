@@ -1,7 +1,7 @@
 // Reads all that a year's cups are worked out from.
-import sql { Row }
+import sql { Row, Rows }
 import server/db { Tx }
-import ./access { Insider, Secretary }
+import ./access { Insider, OwnedChoice, Secretary }
 import ./best_exhibit { Listed }
 import ./cup_shows { KeyedShow }
 import ./cups { Cup }
@@ -31,24 +31,28 @@ pub fn shows_of(edit tx: Tx, year: Year) -> List<KeyedShow> {
 // ## For a best-exhibit cup
 
 // The judges' lists for one cup at the year's published shows, whatever those are now called.
-pub fn listed_for(insider: Insider, edit tx: Tx, year: Year, cup: Cup) -> List<Listed> {
+pub fn listed_in_year(insider: Insider, edit tx: Tx, year: Year, cup: Cup) -> List<Listed> {
   if cup.definition.value.awarded_for is :points { return [] }
 
-  tx.all<Listed>("""
-    select show_id, class_id, number, member_id, name, born
-    from {access.published_choices(insider)} choice
-      join {access.members(insider)} member on member.id = member_id
-    where year = {year} and cup_id = {cup.id} order by show_id, rank
-    """)
+  listed(insider, edit tx, access.published_choices(insider).where("year = {year}"), cup.id)
 }
 
 // One show's list for a cup, whether or not the show is published.
-pub fn listed_at(secretary: Secretary, edit tx: Tx, show_id: Int, cup_id: Int) -> List<Listed> {
+pub fn listed_at_show(
+  secretary: Secretary,
+  edit tx: Tx,
+  show_id: Int,
+  cup_id: Int,
+) -> List<Listed> {
+  at_show = access.choices_at_any_stage(secretary).where("show_id = {show_id}")
+  listed(access.as_insider(secretary), edit tx, at_show, cup_id)
+}
+
+fn listed(insider: Insider, edit tx: Tx, choices: Rows<OwnedChoice>, cup_id: Int) -> List<Listed> {
   tx.all<Listed>("""
     select show_id, class_id, number, member_id, name, born
-    from {access.choices_at_any_stage(secretary)} choice
-      join {access.members(access.as_insider(secretary))} member on member.id = member_id
-    where show_id = {show_id} and cup_id = {cup_id} order by rank
+    from {choices} choice join {access.members(insider)} member on member.id = member_id
+    where cup_id = {cup_id} order by show_id, rank
     """)
 }
 

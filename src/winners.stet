@@ -19,14 +19,14 @@ pub fn add_routes(edit router: http.Router<Bearer>) {
   router.change("DELETE /winners/:id", remove_win)
 }
 
-data Listed is Json, Row { id: Int, year: Int, cup: Text, member_id: Int, name: Text }
+data RollEntry is Json, Row { id: Int, year: Int, cup: Text, member_id: Int, name: Text }
 
-fn list_winners(insider: Insider, paging: owned.Wanted<1000>) -> Page<Listed> {
-  rows: sql.Rows<Listed> = """
+fn list_winners(insider: Insider, paging: owned.Wanted<1000>) -> Page<RollEntry> {
+  rows: sql.Rows<RollEntry> = """
     select winner.id, year, cup, member_id, member.name
     from {access.winners(insider)} join {access.members(insider)} member on member.id = member_id
     """
-  db.page<Listed>(rows, "year desc, id desc", paging.page())
+  db.page<RollEntry>(rows, "year desc, id desc", paging.page())
 }
 
 data PastWin is Json { year: Year, cup: Name, member_id: Int }
