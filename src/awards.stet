@@ -9,6 +9,7 @@ import server/http
 import server/verbs { Verbs }
 import ./access { Bearer, Insider, Secretary }
 import ./choices
+import ./cup_refusals
 import ./cups { Cup }
 import ./fields { Year }
 import ./money { Money }
@@ -22,7 +23,7 @@ import ./years
 
 pub fn add_routes(edit router: http.Router<Bearer>) {
   router.change("POST /years/:year/awards", award)
-  router.with_errors(cups.reply_with_names, group => {
+  router.with_errors(cup_refusals.reply_with_names, group => {
     group.change("DELETE /years/:year/awards", reopen)
   })
 }
@@ -141,7 +142,7 @@ fn require_same_wins(insider: Insider, edit tx: Tx, year: Year) {
   changed = changed_cups(awarded, reopened)
   if changed.is_empty() { return }
 
-  fail cups.with_names(
+  fail cup_refusals.with_names(
     error.conflict("Some cups' wins would change.", code: "wins_would_change"),
     `Send ?accept_changes=true to reopen the year and change the wins of these cups: {cups}.`,
     changed,

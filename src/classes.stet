@@ -8,7 +8,8 @@ import server/http { Created }
 import server/row
 import server/row_ids { Id }
 import server/verbs { Verbs }
-import ./access { Bearer, Classes, Secretary, User }
+import ./access { Bearer, Classes, Insider, Secretary, User }
+import ./cup_refusals
 import ./cups
 import ./fields { Name }
 import ./names { Named }
@@ -18,7 +19,7 @@ pub fn add_routes(edit router: http.Router<Bearer>) {
   router.read("GET /classes", list_classes)
   router.change("POST /classes", add_class)
   router.with_errors(
-    cups.reply_with_names,
+    cup_refusals.reply_with_names,
     group => group.change("PUT /classes/:id", correct_class),
   )
 }
@@ -48,7 +49,7 @@ fn correct_class(secretary: Secretary, edit tx: Tx, id: Int, new: NewClass) {
   names.check_correction(edit tx, class_names(), id, new.name)
   if new.section != current.section {
     names.require_not_blank("section", new.section)
-    spoiled = cups.spoiled_by_move(access.as_insider(secretary), edit tx, id, new.section)
+    spoiled = spoiled_by_move(access.as_insider(secretary), edit tx, id, new.section)
     if not spoiled.is_empty() { fail unwinnable(spoiled) }
   }
 
@@ -60,8 +61,36 @@ fn correct_class(secretary: Secretary, edit tx: Tx, id: Int, new: NewClass) {
     """)
 }
 
+// ## Sections
+
+data ClassSection is Row { id: Int, section_key: Text }
+
+// The key of each class's section, by the class's id.
+pub fn section_keys(edit tx: Tx) -> Map<Int, Text> {
+  classes = tx.all<ClassSection>("select id, section_key from {access.classes()}")
+  Map.of(classes, class => (class.id, class.section_key))
+}
+
+// The names of the cups whose classes can meet their variety, but couldn't if this one moved.
+fn spoiled_by_move(insider: Insider, edit tx: Tx, class_id: Int, section: Str) -> List<Text> {
+  before = section_keys(edit tx)
+  var after = copy before
+  after[class_id] = names.key(section)
+
+  var spoiled = List<Text>()
+  for stored in cups.all(insider, edit tx) {
+    cup = stored.definition.value
+    if cup.can_meet_variety(cup.class_ids.map(id => before[id]))
+        and not cup.can_meet_variety(cup.class_ids.map(id => after[id])) {
+      spoiled.push(cup.name)
+    }
+  }
+
+  spoiled
+}
+
 fn unwinnable(spoiled: [Text]) -> error.Error {
-  cups.with_names(
+  cup_refusals.with_names(
     error.conflict("A cup would have too few sections.", code: "unwinnable"),
     `Change these cups first, or they'd have too few sections for anyone to win them: {cups}.`,
     spoiled,

@@ -65,7 +65,7 @@ fn Definition.has_default_scoring(self) -> Bool {
 }
 
 // `sections` has the key of the section that each of the cup's classes is in.
-fn Definition.can_meet_variety(self, sections: [Text]) -> Bool {
+pub fn Definition.can_meet_variety(self, sections: [Text]) -> Bool {
   @min_classes <= sections.size and @min_sections <= Set.of(sections).size
 }
 
@@ -179,48 +179,4 @@ fn set_classes(secretary: Secretary, edit tx: Tx, cup_id: Int, cup: Definition) 
   classes = access.editable_cup_classes(secretary)
   tx.execute("delete from {classes} where cup_id = {cup_id}")
   _ = tx.insert_all(classes, cup.class_ids.map(class_id => CupClass { cup_id, class_id }))
-}
-
-data ClassSection is Row { id: Int, section_key: Text }
-
-// The key of each class's section, by the class's id.
-pub fn section_keys(edit tx: Tx) -> Map<Int, Text> {
-  classes = tx.all<ClassSection>("select id, section_key from {access.classes()}")
-  Map.of(classes, class => (class.id, class.section_key))
-}
-
-// The names of the cups whose classes can meet their variety, but couldn't if this one moved.
-pub fn spoiled_by_move(insider: Insider, edit tx: Tx, class_id: Int, section: Str) -> List<Text> {
-  before = section_keys(edit tx)
-  var after = copy before
-  after[class_id] = names.key(section)
-
-  var spoiled = List<Text>()
-  for stored in all(insider, edit tx) {
-    cup = stored.definition.value
-    if cup.can_meet_variety(cup.class_ids.map(id => before[id]))
-        and not cup.can_meet_variety(cup.class_ids.map(id => after[id])) {
-      spoiled.push(cup.name)
-    }
-  }
-
-  spoiled
-}
-
-// ## Refusals that name cups
-
-// An error's own message is logged, so it can't hold names. They go beside it, and take the place
-// of {cups} in `sentence` if the route's errors are `reply_with_names`.
-pub fn with_names(take e: error.Error, sentence: Literal, named: [Text]) -> error.Error {
-  error.with_sentence(e, sentence, [("cups", named.join(", "))])
-}
-
-data Refusal is Json { error: Text, code: Text }
-
-pub fn reply_with_names(_: http.Request, e: error.Error) -> http.Response {
-  some((sentence, [("cups", listed)])) = e.sentence() else fail e
-  http.json(e.status, json.encode(Refusal {
-    error: sentence.replace(`{cups}`, listed),
-    code: e.client_code(),
-  }))
 }

@@ -3,6 +3,7 @@ import sql { Row, Rows }
 import server/db { Tx }
 import ./access { Insider, OwnedChoice, Secretary }
 import ./best_exhibit { Listed }
+import ./classes
 import ./cup_shows { KeyedShow }
 import ./cups { Cup }
 import ./eligibility { Win }
@@ -71,7 +72,7 @@ pub fn contenders(insider: Insider, edit tx: Tx, year: Year) -> Contenders {
       join {access.members(insider)} member on member.id = member_id
     where year = {year} order by member.id, show_id, class_id, place
     """)
-  Contenders { exhibitors: by_member(rows), section_keys: cups.section_keys(edit tx) }
+  Contenders { exhibitors: by_member(rows), section_keys: classes.section_keys(edit tx) }
 }
 
 fn by_member(rows: [PlacedMember]) -> List<Exhibitor> {
