@@ -43,32 +43,6 @@ pub data Definition is Json, Row {
   purse: Prize = 0,
 }
 
-fn Definition.check_terms(self) {
-  if @show is some(name) { names.require_not_blank("show", name) }
-  if @awarded_for is :best_exhibit {
-    error.check(@show is not none, "A best-exhibit cup needs a show.", code: "bad_terms")
-    error.check(
-      @has_default_scoring(),
-      "A best-exhibit cup can't have terms about points, ties or variety.",
-      code: "bad_terms",
-    )
-  }
-}
-
-fn Definition.has_default_scoring(self) -> Bool {
-  plain = Definition { name: @name, class_ids: [] }
-  @points == plain.points
-    and @best_results == plain.best_results
-    and @ties_on == plain.ties_on
-    and @min_classes == plain.min_classes
-    and @min_sections == plain.min_sections
-}
-
-// `sections` has the key of the section that each of the cup's classes is in.
-pub fn Definition.can_meet_variety(self, sections: [Text]) -> Bool {
-  @min_classes <= sections.size and @min_sections <= Set.of(sections).size
-}
-
 pub data Cup is Json, Row { id: Int, definition: format.Flat<Definition> }
 
 pub fn Cup.terms(self, shows: [KeyedShow]) -> Terms {
@@ -128,55 +102,112 @@ fn add_cup(secretary: Secretary, edit tx: Tx, cup: Definition) -> Created<Added>
   quota.check_room(row.required(tx.one<Int>("select count(*) from {cups}")), quota.cups)
   names.check_new(edit tx, cup_names(secretary), cup.name)
   cup.check_terms()
-  id = row.required(tx.execute_one<Int>("""
-    insert into {cups} (name, name_key, first_points, second_points, third_points, best_results,
-      ties_on, min_classes, min_sections, novices_only, max_age, purse, show, awarded_for)
-    values ({cup.name}, {names.key(cup.name)}, {cup.points.first}, {cup.points.second},
-      {cup.points.third}, {cup.best_results}, {cup.ties_on}, {cup.min_classes}, {cup.min_sections},
-      {cup.novices_only}, {cup.max_age}, {cup.purse}, {cup.show}, {cup.awarded_for})
-    returning id
-    """))
-  set_classes(secretary, edit tx, id, cup)
+
+  // A cup that's refused for its classes uses up an id. Checking them sooner would change the ids
+  // that later cups get.
+  id = row.required(tx.execute_one<Int>("select nextval('cup_id_seq')"))
+  cup.check_classes(edit tx)
+  tx.insert(cups, cup.as_row(id))
+  set_classes(secretary, edit tx, id, cup.class_ids)
   Created(Added { id })
 }
 
 fn redefine_cup(secretary: Secretary, edit tx: Tx, id: Int, cup: Definition) {
   names.check_correction(edit tx, cup_names(secretary), id, cup.name)
   cup.check_terms()
-  tx.must_change("""
-    update {access.editable_cups(secretary)}
-    set name = {cup.name}, name_key = {names.key(cup.name)}, first_points = {cup.points.first},
-      second_points = {cup.points.second}, third_points = {cup.points.third},
-      best_results = {cup.best_results}, ties_on = {cup.ties_on}, min_classes = {cup.min_classes},
-      min_sections = {cup.min_sections}, novices_only = {cup.novices_only},
-      max_age = {cup.max_age}, purse = {cup.purse}, show = {cup.show},
-      awarded_for = {cup.awarded_for}
-    where id = {id}
-    """)
-  set_classes(secretary, edit tx, id, cup)
+  cup.check_classes(edit tx)
+  cups = access.editable_cups(secretary)
+  tx.save(cups, error.found(tx.find<CupRow>(cups, id)), cup.as_row(id))
+  set_classes(secretary, edit tx, id, cup.class_ids)
 }
 
 fn remove_cup(secretary: Secretary, edit tx: Tx, id: Int) {
   tx.must_change("delete from {access.editable_cups(secretary)} where id = {id}")
 }
 
-data CupClass is Row { cup_id: Int, class_id: Int }
+// ## Checking a definition
 
-fn set_classes(secretary: Secretary, edit tx: Tx, cup_id: Int, cup: Definition) {
-  sections =
-    tx.all<Text>("select section_key from {access.classes()} where id = any({cup.class_ids})")
+fn Definition.check_terms(self) {
+  if @show is some(name) { names.require_not_blank("show", name) }
+  if @awarded_for is :best_exhibit {
+    error.check(@show is not none, "A best-exhibit cup needs a show.", code: "bad_terms")
+    error.check(
+      @has_default_scoring(),
+      "A best-exhibit cup can't have terms about points, ties or variety.",
+      code: "bad_terms",
+    )
+  }
+}
+
+fn Definition.has_default_scoring(self) -> Bool {
+  plain = Definition { name: @name, class_ids: [] }
+  @points == plain.points
+    and @best_results == plain.best_results
+    and @ties_on == plain.ties_on
+    and @min_classes == plain.min_classes
+    and @min_sections == plain.min_sections
+}
+
+fn Definition.check_classes(self, edit tx: Tx) {
+  sections = tx.all<Text>("select section_key from {access.classes()} where id = any({@class_ids})")
   error.check(
-    sections.size == cup.class_ids.size,
+    sections.size == @class_ids.size,
     "A class doesn't exist, or is listed twice.",
     code: "bad_classes",
   )
   error.check(
-    cup.can_meet_variety(sections),
+    @can_meet_variety(sections),
     "The cup has too few classes or sections for anyone to win it.",
     code: "unwinnable",
   )
+}
 
+// `sections` has the key of the section that each of the cup's classes is in.
+pub fn Definition.can_meet_variety(self, sections: [Text]) -> Bool {
+  @min_classes <= sections.size and @min_sections <= Set.of(sections).size
+}
+
+// ## Storing it
+
+// A cup's classes are in a table of their own.
+data CupRow is Row {
+  id: Int,
+  name: Text,
+  name_key: Text,
+  show: Text?,
+  awarded_for: AwardedFor,
+  points: Scale,
+  best_results: Int?,
+  ties_on: TieBasis,
+  min_classes: Int,
+  min_sections: Int,
+  novices_only: Bool,
+  max_age: Int?,
+  purse: Prize,
+}
+
+fn Definition.as_row(self, id: Int) -> CupRow {
+  CupRow {
+    id,
+    name: @name,
+    name_key: names.key(@name),
+    show: @show,
+    awarded_for: @awarded_for,
+    points: @points,
+    best_results: @best_results,
+    ties_on: @ties_on,
+    min_classes: @min_classes,
+    min_sections: @min_sections,
+    novices_only: @novices_only,
+    max_age: @max_age,
+    purse: @purse,
+  }
+}
+
+data CupClass is Row { cup_id: Int, class_id: Int }
+
+fn set_classes(secretary: Secretary, edit tx: Tx, cup_id: Int, class_ids: [Int]) {
   classes = access.editable_cup_classes(secretary)
   tx.execute("delete from {classes} where cup_id = {cup_id}")
-  _ = tx.insert_all(classes, cup.class_ids.map(class_id => CupClass { cup_id, class_id }))
+  _ = tx.insert_all(classes, class_ids.map(class_id => CupClass { cup_id, class_id }))
 }
