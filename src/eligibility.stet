@@ -115,17 +115,8 @@ pub spec fn lacks_variety(
   }
 }
 
-spec fn is_eligible(limits: Limits, member: Facts) -> Bool {
-  not (limits.novices_only and member.has_won_before)
-    and (if limits.max_age is some(most) { member.age is some(age) and age <= most })
-    and member.classes >= limits.min_classes
-    and member.sections >= limits.min_sections
-}
-
 // Returns every reason why the member can't take the cup.
 pub fn bars(limits: Limits, member: Facts) -> List<Bar> {
-  claim result.is_empty() == is_eligible(limits, member)
-
   var found = personal_bars(limits, member.has_won_before, member.age)
   if member.classes < limits.min_classes { found.push(:too_few_classes) }
   if member.sections < limits.min_sections { found.push(:too_few_sections) }

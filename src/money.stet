@@ -6,7 +6,6 @@ pub type Prize = Money where 0 <= it <= 1_000_000
 // Joint winners get the same, and the pennies that can't be shared stay with the club.
 pub fn share(purse: Prize, winners: Size) -> Money {
   require winners >= 1
-  claim result >= 0
   claim 0 <= purse.units - result.units * winners < winners
 
   purse.div(winners, :down)

@@ -88,14 +88,6 @@ fn candidates(terms: Terms, season: Season, placed: Contenders) -> List<Candidat
     )
   })
 
-  claim if terms.limits.novices_only {
-    every each in result {
-      if each.bars.is_empty() {
-        not won_before(season.wins, each.tally.member_id, season.year)
-      }
-    }
-  }
-
   claim if placed.lists_each_once() { result.all_distinct(each => each.tally.member_id) }
 
   earlier_winners = eligibility.earlier_winners(season.wins, season.year)

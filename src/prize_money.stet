@@ -91,6 +91,7 @@ fn payouts(prizes: [Won]) -> List<Payout> {
       and payout.total == payout.from_classes + payout.from_cups
   }
 
+  // This follows from the others. `add_up` needs it, to prove the year's total.
   claim result.sum(payout => payout.total.units)
     == prizes.sum(won => won.from_class.units + won.from_cup.units)
 

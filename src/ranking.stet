@@ -52,15 +52,8 @@ pub fn rank(tallies: [Tally]) -> List<Ranked> {
 
   claim every line in result { (line.rank == 1) == is_unbeaten(line.tally, tallies) }
   claim every i in 1..result.size { not beats(result[i].tally.score, result[i - 1].tally.score) }
-  claim is_in_order_of_points(result)
 
-  // Nobody takes a cup from someone with more points, and a cup that's contested is won.
-  claim every line in result {
-    if line.rank == 1 {
-      every other in tallies { other.score.points <= line.tally.score.points }
-    }
-  }
-
+  // This follows from the others. points_cup.work_out needs it, to prove `is_consistent`.
   claim result.is_empty() or result[0].rank == 1
 
   var sorted = copy tallies

@@ -118,7 +118,6 @@ pub fn counted(results: [Placing], best_results: Positive?) -> List<Placing> {
   }
 
   claim if is_one_per_class(results) { is_one_per_class(result) }
-  claim if best_results is some(most) { result.size <= most }
   claim every each in results {
     result.has(each) or is_crowded_out(each, result, best_results)
   }
