@@ -2,11 +2,11 @@ import keys
 import tasks
 import server/scenarios { Reply, becomes_true, wait }
 import server/test_db
-import ./onion_cup { onion_terms, publish_and_award, with_onion_cup }
 import ./scenes {
-  Club, add_cup, hold_show, is_conflict, record_win, redefine_cup, secretary, set_stage, winners_of,
-  with_club,
+  Club, accepting, add_cup, hold_show, is_conflict, record_win, redefine_cup, secretary, set_stage,
+  winners_of, with_club,
 }
+import ./summer_show { onion_terms, publish_and_award, with_onion_cup }
 
 with scenarios, Keys, keys.KeyChecks = scenes.server_keys()
 
@@ -69,12 +69,10 @@ test "years are awarded in order once their shows are published, and reopened in
     _ = set_stage(id, "published")
     expect scenes.award(2027).status() == 204
 
-    expect is_conflict(secretary().delete("/years/2026/awards"), "later_year_closed")
-    for year in [2027, 2026] {
-      expect secretary().delete("/years/{year}/awards").status() == 204
-    }
+    expect is_conflict(scenes.reopen(2026), "later_year_closed")
+    for year in [2027, 2026] { expect scenes.reopen(year).status() == 204 }
 
-    expect secretary().delete("/years/2026/awards").status() == 404
+    expect scenes.reopen(2026).status() == 404
     expect count_winners() == 0
   })
 }
@@ -83,7 +81,7 @@ test "an old win that comes to light can't be recorded until the novice cup is t
   with_cups(club => {
     _ = scenes.award(2026)
     expect record_win(club.ann, 2025).status() == 409
-    _ = secretary().delete("/years/2026/awards")
+    _ = scenes.reopen(2026)
     expect record_win(club.ann, 2025).status() == 201
     expect scenes.award(2026).status() == 204
     expect winners_of(2026) == "Ann | Bo"
@@ -127,8 +125,6 @@ test "only a secretary awards or reopens a year" {
 
 // ## Reopening
 
-const accepting: Str = "?accept_changes=true"
-
 // Whether the reply refuses to change the wins of just these cups.
 fn names_just(reply: Reply, cups: [Str]) -> Bool {
   is_conflict(reply, "wins_would_change")
@@ -147,7 +143,7 @@ fn owed() -> Text {
 
 test "reopening takes a cup away only if the secretary accepts that" {
   with_onion_cup(_ => {
-    publish_and_award()
+    publish_and_award(2025)
     expect secretary().delete("/cups/1").status() == 204
     _ = add_cup("Rose Bowl", `"class_ids":[2],"purse":20`)
     expect names_just(scenes.reopen(2025), ["Onion Cup", "Rose Bowl"])
@@ -172,7 +168,7 @@ fn redefine_onion_cup(name: Str, terms: Str) { expect redefine_cup(1, name, term
 fn with_summer_cup(scene: fn(Club)) {
   with_onion_cup(club => {
     redefine_onion_cup("Onion Cup", summer_terms)
-    publish_and_award()
+    publish_and_award(2025)
     scene(club)
   })
 }
@@ -202,7 +198,7 @@ test "reopening is refused after a change to a cup's purse, its name or its show
     redefine_onion_cup("Allium Cup", summer_terms)
     expect names_just(scenes.reopen(2025), ["Onion Cup", "Allium Cup"])
     redefine_onion_cup("Onion Cup", summer_terms)
-    onion_cup.rename_show("Gala")
+    scenes.rename_show(1, "Gala")
     expect names_just(scenes.reopen(2025), ["Onion Cup"])
   })
 }
@@ -239,7 +235,7 @@ test "any other refusal to reopen comes first, and can't be accepted" {
 
 test "a member who is renamed after an award has the old name in its tables until it's reopened" {
   with_onion_cup(club => {
-    publish_and_award()
+    publish_and_award(2025)
     expect secretary().put("/accounts/{club.ann.id}", `{"name":"Ann Lee"}`).status() == 204
     expect winners_of(2025) == "Ann"
     expect secretary().get("/years/2025/cups/1").text_at("winners.0.name") == "Ann"

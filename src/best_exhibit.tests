@@ -2,7 +2,7 @@ import json
 import keys
 import server/scenarios
 import ./scenes { Club, add_cup, is_conflict, redefine_cup, secretary, set_stage }
-import ./summer_show { best_in_show, onions, rename_show, roses, standings_of, with_summer_show }
+import ./summer_show { best_in_show, onions, roses, standings_of, with_summer_show }
 
 with scenarios, Keys, keys.KeyChecks = scenes.server_keys()
 
@@ -114,13 +114,13 @@ test "a list counts whenever it applies, and an awarded year keeps its tables" {
 
     paths = ["/years/2026/cups", "/years/2026/cups/1", "/years/2026/prize-money"]
     awarded = paths.map(path => secretary().get(path).body)
-    rename_show("Gala")
+    scenes.rename_show(1, "Gala")
     expect paths.map(path => secretary().get(path).body) == awarded
 
     expect is_conflict(scenes.reopen(2026), "wins_would_change")
-    expect scenes.reopen(2026, "?accept_changes=true").status() == 204
+    expect scenes.reopen(2026, scenes.accepting).status() == 204
     expect prizes() == "" and bars() == "[]" and summer_show.cups_without_show() == "[1]"
-    rename_show("Summer Show")
+    scenes.rename_show(1, "Summer Show")
     expect prizes() == "Cy 10.01"
 
     expect scenes.award(2026).status() == 204 and secretary().delete("/cups/1").status() == 204

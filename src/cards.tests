@@ -2,9 +2,8 @@ import json
 import keys
 import tasks
 import server/scenarios
-import ./onion_cup
 import ./scenes { Club, Person, add_cup, record_win, secretary, set_stage, winners_of }
-import ./summer_show { best_in_show, onions, roses, with_summer_show }
+import ./summer_show { best_in_show, onions, roses, with_onion_cup, with_summer_show }
 
 with scenarios, Keys, keys.KeyChecks = scenes.server_keys()
 
@@ -179,7 +178,7 @@ test "an awarded year keeps its card until it's reopened" {
     expect scenes.award(2026).status() == 204
     set_terms(best_in_show)
     expect cards() == "Roses 2"
-    expect scenes.reopen(2026, "?accept_changes=true").status() == 204 and cards() == "Onions 1"
+    expect scenes.reopen(2026, scenes.accepting).status() == 204 and cards() == "Onions 1"
   })
 }
 
@@ -206,15 +205,15 @@ test "a show that comes to match an awarded cup doesn't take another show's card
     send(club, full_list)
     send(club, [(onions, 2)], second)
     for show_id in [1, second] { scenes.publish(show_id) }
-    summer_show.rename_show("Gala")
+    scenes.rename_show(1, "Gala")
     expect scenes.award(2026).status() == 204
-    summer_show.rename_show("Summer Show")
+    scenes.rename_show(1, "Summer Show")
     expect cards() == "none" and cards(second) == "Onions 2"
   })
 }
 
 test "a list stands when its cup gains a class, and an awarded card goes by the show's name" {
-  onion_cup.with_onion_cup(club => {
+  with_onion_cup(club => {
     best = add_cup("Best in Show", best_in_show.replace("[1,2]", "[1]"))
     expect club.judge.choose(1, best, [(onions, 2)]).status() == 204
     expect scenes.redefine_cup(best, "Best in Show", best_in_show).status() == 204
@@ -222,11 +221,11 @@ test "a list stands when its cup gains a class, and an awarded card goes by the 
     expect cups.json_at("0.choices") == scenes.choices_json([(onions, 2)])
     expect cups.json_at("0.awaits_choice") == "false"
 
-    onion_cup.publish_and_award()
-    onion_cup.rename_show("Gala")
+    summer_show.publish_and_award(2025)
+    scenes.rename_show(1, "Gala")
     expect secretary().get("/shows/1/cups").body == "[]"
     expect secretary().get("/years/2025/cups/{best}").text_at("winners.0.name") == "Bo"
-    onion_cup.rename_show("summer show")
+    scenes.rename_show(1, "summer show")
     expect cards() == "Onions 2"
   })
 }
@@ -246,7 +245,7 @@ test "awarding a year moves the next year's card off its winner's exhibit" {
 }
 
 test "a secretary is warned that a card waits for an earlier year, and a judge isn't" {
-  onion_cup.with_onion_cup(club => {
+  with_onion_cup(club => {
     scenes.publish(1)
     spring =
       scenes.judge_show(club.judge, "2026-04-11", [(onions, [club.ann, club.bo])], "Spring Show")

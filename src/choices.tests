@@ -2,9 +2,8 @@ import keys
 import tasks
 import server/scenarios { Reply }
 import server/test_db
-import ./onion_cup { with_onion_cup }
 import ./scenes { add_cup, choices_json, is_conflict, redefine_cup, secretary, set_stage }
-import ./summer_show { best_in_show, onions, place, rename_show, roses, with_summer_show }
+import ./summer_show { best_in_show, onions, place, roses, with_onion_cup, with_summer_show }
 
 with scenarios, Keys, keys.KeyChecks = scenes.server_keys()
 
@@ -132,9 +131,9 @@ test "a show isn't published while one of its cups awaits a choice" {
 test "a year isn't awarded while a cup awaits a choice, and any other refusal comes first" {
   with_summer_show(club => {
     _ = add_cup("Best in Show", best_in_show)
-    rename_show("Gala")
+    scenes.rename_show(1, "Gala")
     scenes.publish(1)
-    rename_show("Summer Show")
+    scenes.rename_show(1, "Summer Show")
 
     for (held_on, code) in [("2026-09-12", "not_published"), ("2025-09-13", "earlier_year_open")] {
       show_id = scenes.add_show(held_on, [])
@@ -248,9 +247,9 @@ test "a list that doesn't apply for a while counts again, unless it was canceled
   with_summer_show(club => {
     _ = add_cup("Best in Show", best_in_show)
     _ = club.judge.choose(1, 1, [(onions, 2)])
-    rename_show("Gala")
+    scenes.rename_show(1, "Gala")
     expect secretary().get("/shows/1/cups").body == "[]"
-    rename_show("summer show")
+    scenes.rename_show(1, "summer show")
 
     for is_unplaced in [false, true] {
       expect redefine_cup(1, "Best in Show", changed).status() == 204

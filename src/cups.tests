@@ -1,7 +1,7 @@
 import keys
 import server/scenarios
-import ./onion_cup
 import ./scenes { add_class, add_person, is_conflict, secretary, with_server }
+import ./summer_show { with_onion_cup }
 
 with scenarios, Keys, keys.KeyChecks = scenes.server_keys()
 
@@ -105,7 +105,7 @@ test "a best-exhibit cup needs a show, and takes no terms about points, ties or 
 }
 
 test "a cup with several faults is refused for the first, and nothing is saved" {
-  onion_cup.with_onion_cup(_ => {
+  with_onion_cup(_ => {
     rose_bowl = scenes.add_cup("Rose Bowl", `"class_ids":[2]`)
     before = secretary().get("/cups").body
     refused: List<(Str, Str, Str, Int, Str)> = [

@@ -9,7 +9,7 @@ import ./scenes { secretary }
 
 with scenarios, Keys, keys.KeyChecks = scenes.server_keys()
 
-// What the last build without best-exhibit cups saved for the club of summer_show.tests. It takes
+// What the last build without best-exhibit cups saved for the club of `with_summer_show`. It takes
 // two transactions, since places can only be given at `judging`.
 const judged: Sql = """
   insert into account (name, name_key, role) values
@@ -68,7 +68,7 @@ test "a stored cup is a points cup for every show, and its awarded year keeps ev
 
     paths = ["/years/2026/cups", "/years/2026/cups/1", "/years/2026/prize-money"]
     saved = paths.map(path => secretary().get(path).body)
-    expect secretary().delete("/years/2026/awards").status() == 204
+    expect scenes.reopen(2026).status() == 204
     expect scenes.award(2026).status() == 204
     expect paths.map(path => secretary().get(path).body)
       == saved.map(body => body.replace("vegetables", "Vegetables").replace("flowers", "Flowers"))
@@ -76,7 +76,7 @@ test "a stored cup is a points cup for every show, and its awarded year keeps ev
 }
 
 // ## Before quotation marks and dashes were compared alike
-// What the last build that told them apart saved for the club of onion_cup.tests, with three more
+// What the last build that told them apart saved for the club of `with_onion_cup`, with three more
 // members.
 
 const onions_judged: Sql = """

@@ -1,8 +1,8 @@
 import keys
 import tasks
 import server/scenarios
-import ./onion_cup
 import ./scenes { Person, add_class, add_person, add_show, is_conflict, secretary, with_server }
+import ./summer_show { with_onion_cup }
 
 with scenarios, Keys, keys.KeyChecks = scenes.server_keys()
 
@@ -52,7 +52,7 @@ test "a class with exhibits can't be dropped, but its show can be canceled" {
 }
 
 test "a class's numbers carry on when its prizes change, and begin again once it's dropped" {
-  onion_cup.with_onion_cup(club => {
+  with_onion_cup(club => {
     leeks = add_class("Leeks")
     path = "/shows/1/classes/{leeks}"
     expect scenes.set_stage(1, "entries").status() == 204
@@ -69,7 +69,7 @@ test "a class's numbers carry on when its prizes change, and begin again once it
 }
 
 test "a show's exhibits come in pages, by class and then by number" {
-  onion_cup.with_onion_cup(_ => {
+  with_onion_cup(_ => {
     var query = "?limit=2", pages = List<Text>()
     loop {
       page = json.parse(secretary().get("/shows/1/exhibits{query}").body)

@@ -61,7 +61,7 @@ fn set_up(name: Str) -> Customer {
   best = scenes.add_cup("{name}'s best", terms)
   _ = scenes.redefine_cup(best, "{name}'s best", terms + `,"novices_only":true`)
   _ = (judge.choose(judged, best, [(class_id, 1)]), judge.client.get("/shows/{judged}/cups"))
-  _ = (scenes.award(2026), secretary().delete("/years/2026/awards"))
+  _ = (scenes.award(2026), scenes.reopen(2026))
 
   others: List<TestClient> = [member.client, judge.client]
   Customer {
@@ -134,9 +134,7 @@ fn award_and_reopen(name: Str) -> Customer {
   expect scenes.award(2026).status() == 204
   expect secretary().delete("/winners/{scenes.record_win(member, 2020).int_at("id")}").status()
     == 204
-  for year in [2026, 2025] {
-    expect secretary().delete("/years/{year}/awards").status() == 204
-  }
+  for year in [2026, 2025] { expect scenes.reopen(year).status() == 204 }
 
   // This shows the search how to unpublish a show, which it can then try on an awarded year's.
   show_id = secretary().get("/years/2025/shows").int_at("0.id")

@@ -5,11 +5,11 @@ import sql
 import tasks
 import server/scenarios { Reply }
 import server/test_db
-import ./onion_cup
 import ./scenes {
   add_class, add_cup, is_conflict, record_win, secretary, with_club, with_old_rows, with_server,
 }
 import ./spellings { respell }
+import ./summer_show { with_onion_cup }
 
 with scenarios, Keys, keys.KeyChecks = scenes.server_keys()
 
@@ -96,10 +96,10 @@ test "a curly apostrophe, a curly quotation mark or a dash doesn't make a new na
 }
 
 test "a cup counts its show, whichever apostrophe that was typed with" {
-  onion_cup.with_onion_cup(club => {
-    onion_cup.rename_show("Members' Evening")
+  with_onion_cup(club => {
+    scenes.rename_show(1, "Members' Evening")
     scenes.publish(1)
-    terms = onion_cup.onion_terms + `,"show":"Members' Evening"`
+    terms = summer_show.onion_terms + `,"show":"Members' Evening"`
     expect scenes.redefine_cup(1, "Onion Cup", terms).status() == 204
     scenes.publish(
       scenes.judge_show(club.judge, "2025-10-07", [(1, [club.bo])], "Members\u{2019} Evening")

@@ -564,11 +564,7 @@ fn Model.make_show_cup(edit self, edit rng: Rng) {
 
 fn Model.rename_show(edit self, edit rng: Rng, show: Int) {
   name = show_names[rng.below(3)]
-  body = json.object()
-    .put("name", respell(edit rng, name))
-    .put("held_on", "{@shows[show].year}-08-15")
-    .finish()
-  expect secretary().put("/shows/{show + 1}", body).status() == 204
+  scenes.rename_show(show + 1, respell(edit rng, name))
   @shows[show].name = name
 }
 
@@ -677,7 +673,7 @@ fn Model.reopen(edit self, edit rng: Rng, year: Int) {
     }
 
     if rng.below(2) == 0 { return }
-    expect scenes.reopen(year, "?accept_changes=true").status() == 204
+    expect scenes.reopen(year, scenes.accepting).status() == 204
   }
 
   self = reopened

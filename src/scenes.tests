@@ -62,6 +62,13 @@ pub fn add_show(held_on: Str, class_ids: [Int], name: Str = "Summer Show") -> In
   id
 }
 
+// The show keeps its date.
+pub fn rename_show(id: Int, name: Str) {
+  held_on = test_db.rows("select held_on from show where id = {id}")[0][0]
+  body = json.object().put("name", name).put("held_on", held_on).finish()
+  expect secretary().put("/shows/{id}", body).status() == 204
+}
+
 pub fn Person.enter(self, show_id: Int, class_id: Int) -> Reply {
   @client.post("/shows/{show_id}/classes/{class_id}/exhibits", "\{}")
 }
@@ -161,6 +168,9 @@ pub fn winners_of(year: Int) -> Text {
 }
 
 pub fn award(year: Int) -> Reply { secretary().post("/years/{year}/awards", "") }
+
+// A query for `reopen`.
+pub const accepting: Str = "?accept_changes=true"
 
 pub fn reopen(year: Int, query: Str = "") -> Reply {
   secretary().delete("/years/{year}/awards{query}")

@@ -1,8 +1,8 @@
 import keys
 import tasks
 import server/scenarios
-import ./onion_cup
 import ./scenes { add_person, is_conflict, record_win, secretary, with_server }
+import ./summer_show { with_onion_cup }
 
 with scenarios, Keys, keys.KeyChecks = scenes.server_keys()
 
@@ -24,7 +24,7 @@ test "the secretary records and removes past winners" {
 }
 
 test "the roll has the latest year first, and within a year the latest to be recorded" {
-  onion_cup.with_onion_cup(club => {
+  with_onion_cup(club => {
     for (member, year) in [(club.ann, 1901), (club.bo, 1903), (club.cy, 1901)] {
       expect record_win(member, year).status() == 201
     }

@@ -1,11 +1,10 @@
 import keys
 import server/scenarios
-import ./onion_cup
 import ./ranking { Ranked }
 import ./scenes {
   Club, add_cup, hold_show, is_conflict, secretary, set_stage, winners_of, with_club,
 }
-import ./summer_show { roses, standings_of, with_summer_show }
+import ./summer_show { roses, standings_of, with_onion_cup, with_summer_show }
 
 with scenarios, Keys, keys.KeyChecks = scenes.server_keys()
 
@@ -111,7 +110,7 @@ test "a class that's moved counts toward variety in its new section, and not its
 }
 
 test "the counted results are a member's best, whatever their variety, and best first" {
-  onion_cup.with_onion_cup(club => {
+  with_onion_cup(club => {
     Club { judge, ann, bo, cy } = club
     scenes.publish(1)
     scenes.publish(
@@ -138,7 +137,7 @@ test "the counted results are a member's best, whatever their variety, and best 
 }
 
 test "each result shows its own class's section as it was typed, or as it was when awarded" {
-  onion_cup.with_onion_cup(club => {
+  with_onion_cup(club => {
     sections: List<Text> = ["WI Preserves", "wi  preserves", "Sträuße"]
     _ = set_stage(1, "entries")
     for at, name in ["Jam", "Chutney", "Posy"] {
@@ -224,7 +223,7 @@ test "a year's tables say which earlier years they're waiting for" {
     check_waiting(2026, [])
     expect winners_of(2026) == "Bo"
 
-    expect secretary().delete("/years/2025/awards").status() == 204
+    expect scenes.reopen(2025).status() == 204
     check_waiting(2026, [2025])
     _ = (scenes.add_show("2023-06-10", []), scenes.add_show("2023-08-12", []))
     check_waiting(2026, [2023, 2025])
@@ -310,7 +309,7 @@ test "a cup is without a show unless that year has one of its name, at any stage
     }
 
     expect summer_show.cups_without_show(2027) == "[1,3]"
-    summer_show.rename_show(" GA\u{ad}LA")
+    scenes.rename_show(1, " GA\u{ad}LA")
     expect winners_of(2026) == " | Bo | Bo" and summer_show.cups_without_show() == "[1]"
   })
 }
