@@ -3,8 +3,8 @@ import tasks
 import server/scenarios { Reply, becomes_true, wait }
 import server/test_db
 import ./scenes {
-  Club, accepting, add_cup, hold_show, is_conflict, record_win, redefine_cup, secretary, set_stage,
-  winners_of, with_club,
+  Club, CupPoints, CupTerms, accepting, add_cup, hold_show, is_conflict, record_win, redefine_cup,
+  secretary, set_stage, winners_of, with_club,
 }
 import ./summer_show { onion_terms, publish_and_award, with_onion_cup }
 
@@ -13,8 +13,8 @@ with scenarios, Keys, keys.KeyChecks = scenes.server_keys()
 // Cup 1 is open and cup 2 is for novices. At show 1, in 2026, Ann beats Bo.
 fn with_cups(scene: fn(Club)) {
   with_club(club => {
-    _ = add_cup("Open Cup", `"class_ids":[1,2],"purse":5`)
-    _ = add_cup("Novice Cup", `"class_ids":[1],"novices_only":true`)
+    _ = add_cup("Open Cup", CupTerms { class_ids: [1, 2], purse: 5 })
+    _ = add_cup("Novice Cup", CupTerms { class_ids: [1], novices_only: true })
     _ = hold_show(club.judge, "2026-08-15", [(1, [club.ann, club.bo])])
     scene(club)
   })
@@ -50,7 +50,7 @@ test "an awarded year doesn't change" {
 
     expect secretary().put("/cups/1", `{"name":"Leek Cup","class_ids":[2]}`).status() == 204
     expect secretary().delete("/cups/2").status() == 204
-    _ = add_cup("New Cup", `"class_ids":[1]`)
+    _ = add_cup("New Cup", CupTerms { class_ids: [1] })
     expect paths.map(path => club.bo.client.get(path).body)
       == before.map(body => body.replace(`"is_final":false`, `"is_final":true`))
     expect secretary().get("/years/2026/cups/3").status() == 404
@@ -90,7 +90,7 @@ test "an old win that comes to light can't be recorded until the novice cup is t
 
 test "an awarded cup can't be given another winner by hand, even if nobody won it" {
   with_cups(club => {
-    unwon = add_cup("Coupe d'Été", `"class_ids":[3]`)
+    unwon = add_cup("Coupe d'Été", CupTerms { class_ids: [3] })
     _ = scenes.award(2026)
     expect secretary().delete("/cups/{unwon}").status() == 204
     for cup in ["Open Cup", " novice CUP", "COUPE D'ÉTÉ"] {
@@ -145,7 +145,7 @@ test "reopening takes a cup away only if the secretary accepts that" {
   with_onion_cup(_ => {
     publish_and_award(2025)
     expect secretary().delete("/cups/1").status() == 204
-    _ = add_cup("Rose Bowl", `"class_ids":[2],"purse":20`)
+    _ = add_cup("Rose Bowl", CupTerms { class_ids: [2], purse: 20 })
     expect names_just(scenes.reopen(2025), ["Onion Cup", "Rose Bowl"])
     expect secretary().get("/years/2025/cups").json_at("is_final") == "true"
     expect secretary().get("/winners").text_at("items.0.name") == "Ann"
@@ -160,9 +160,11 @@ test "reopening takes a cup away only if the secretary accepts that" {
   })
 }
 
-const summer_terms: Text = onion_terms + `,"show":"Summer Show"`
+const summer_terms = CupTerms { ..onion_terms, show: "Summer Show" }
 
-fn redefine_onion_cup(name: Str, terms: Str) { expect redefine_cup(1, name, terms).status() == 204 }
+fn redefine_onion_cup(name: Str, terms: CupTerms) {
+  expect redefine_cup(1, name, terms).status() == 204
+}
 
 // 2025 is awarded, and the Onion Cup is for the Summer Show alone.
 fn with_summer_cup(scene: fn(Club)) {
@@ -182,9 +184,11 @@ test "reopening goes ahead after a change that leaves the wins as they were" {
       :nothing => {}
       :member_name =>
         expect secretary().put("/accounts/{club.ann.id}", `{"name":"Ann Lee"}`).status() == 204
-      :points =>
-        redefine_onion_cup("Onion Cup", summer_terms + `,"points":{"first":5,"second":3,"third":1}`)
-      :unwon_cup => _ = add_cup("Junior Cup", `"class_ids":[1],"max_age":16`)
+      :points => redefine_onion_cup("Onion Cup", CupTerms {
+        ..summer_terms,
+        points: CupPoints { first: 5, second: 3, third: 1 },
+      })
+      :unwon_cup => _ = add_cup("Junior Cup", CupTerms { class_ids: [1], max_age: 16 })
     }
 
     expect scenes.reopen(2025).status() == 204
@@ -193,7 +197,7 @@ test "reopening goes ahead after a change that leaves the wins as they were" {
 
 test "reopening is refused after a change to a cup's purse, its name or its show's name" {
   with_summer_cup(_ => {
-    redefine_onion_cup("Onion Cup", summer_terms.replace("10", "12"))
+    redefine_onion_cup("Onion Cup", CupTerms { ..summer_terms, purse: 12 })
     expect names_just(scenes.reopen(2025), ["Onion Cup"])
     redefine_onion_cup("Allium Cup", summer_terms)
     expect names_just(scenes.reopen(2025), ["Onion Cup", "Allium Cup"])
@@ -223,7 +227,7 @@ test "reopening counts each win of two stored cups whose names match" {
 
 test "any other refusal to reopen comes first, and can't be accepted" {
   with_summer_cup(club => {
-    redefine_onion_cup("Onion Cup", summer_terms.replace("10", "12"))
+    redefine_onion_cup("Onion Cup", CupTerms { ..summer_terms, purse: 12 })
     _ = hold_show(club.judge, "2026-08-15", [(1, [club.bo])])
     expect scenes.award(2026).status() == 204
     for query in ["", accepting] {

@@ -1,8 +1,8 @@
 import json
 import keys
 import server/scenarios
-import ./scenes { Club, add_cup, is_conflict, redefine_cup, secretary, set_stage }
-import ./summer_show { best_in_show, onions, roses, standings_of, with_summer_show }
+import ./scenes { Club, CupTerms, add_cup, is_conflict, redefine_cup, secretary, set_stage }
+import ./summer_show { best_in_show, best_novice, onions, roses, standings_of, with_summer_show }
 
 with scenarios, Keys, keys.KeyChecks = scenes.server_keys()
 
@@ -46,7 +46,7 @@ test "the judge's first choice wins once its show is published, and it's a win l
     expect scenes.award(2026).status() == 204
     expect secretary().get("/winners").json_at("items.0")
       == `{"id":2,"year":2026,"cup":"Best in Show","member_id":4,"name":"Cy"}`
-    _ = add_cup("Novice Cup", `"class_ids":[1,2],"novices_only":true`)
+    _ = add_cup("Novice Cup", CupTerms { class_ids: [1, 2], novices_only: true })
     later = scenes.judge_show(club.judge, "2027-08-14", [(onions, [club.cy, club.bo])])
     publish_with(club, later, [(onions, 2)])
     novices = secretary().get("/years/2027/cups/2")
@@ -58,7 +58,6 @@ test "the judge's first choice wins once its show is published, and it's a win l
 
 test "a choice whose owner is barred is passed over, with every reason" {
   with_summer_show(club => {
-    best_novice = best_in_show + `,"novices_only":true`
     _ = add_cup("Best Novice", best_novice)
     three = [(onions, 1), (roses, 2), (roses, 1)]
     publish_with(club, 1, three)
@@ -70,7 +69,7 @@ test "a choice whose owner is barred is passed over, with every reason" {
       expect secretary().get("/years/2026/prize-money").json_at("total") == "0.00"
     }
 
-    expect redefine_cup(1, "Best Novice", best_novice + `,"max_age":16`).status() == 204
+    expect redefine_cup(1, "Best Novice", CupTerms { ..best_novice, max_age: 16 }).status() == 204
     publish_with(club, 1, three)
     expect prizes() == ""
     expect bars() == `[["not_a_novice","age_unknown"],["age_unknown"],["age_unknown"]]`
@@ -101,9 +100,9 @@ test "a list counts whenever it applies, and an awarded year keeps its tables" {
   with_summer_show(club => {
     _ = add_cup("Best in Show", best_in_show)
     publish_with(club, 1, [(roses, 1), (onions, 1)])
-    _ = redefine_cup(1, "Best in Show", best_in_show.replace("[1,2]", "[1]"))
+    _ = redefine_cup(1, "Best in Show", CupTerms { ..best_in_show, class_ids: [onions] })
     expect prizes() == "Ann 10.01" and bars() == `[["not_in_cup"],[]]`
-    _ = redefine_cup(1, "Best in Show", best_in_show.replace("best_exhibit", "points"))
+    _ = redefine_cup(1, "Best in Show", CupTerms { ..best_in_show, awarded_for: "points" })
     expect prizes() == "Bo 10.01" and bars() == "[]"
     _ = redefine_cup(1, "Best in Show", best_in_show)
     expect prizes() == "Cy 10.01"

@@ -2,12 +2,10 @@ import json
 import keys
 import tasks
 import server/scenarios
-import ./scenes { Club, Person, add_cup, record_win, secretary, set_stage, winners_of }
-import ./summer_show { best_in_show, onions, roses, with_onion_cup, with_summer_show }
+import ./scenes { Club, CupTerms, Person, add_cup, record_win, secretary, set_stage, winners_of }
+import ./summer_show { best_in_show, best_novice, onions, roses, with_onion_cup, with_summer_show }
 
 with scenarios, Keys, keys.KeyChecks = scenes.server_keys()
-
-const best_novice: Text = best_in_show + `,"novices_only":true`
 
 // These are Ann's, Bo's, Cy's and Bo's.
 const full_list: List<(Int, Int)> = [(onions, 1), (roses, 2), (roses, 1), (onions, 2)]
@@ -24,7 +22,7 @@ fn send(club: Club, exhibits: [(Int, Int)], show_id: Int = 1) {
   expect club.judge.choose(show_id, 1, exhibits).status() == 204
 }
 
-fn set_terms(terms: Str) {
+fn set_terms(terms: CupTerms) {
   expect scenes.redefine_cup(1, "Best Novice", terms).status() == 204
 }
 
@@ -102,7 +100,7 @@ test "the card follows a new list, and goes when the list is canceled" {
 test "the card follows the cup's terms" {
   with_best_novice(club => {
     send(club, full_list)
-    set_terms(best_novice.replace("[1,2]", "[1]"))
+    set_terms(CupTerms { ..best_novice, class_ids: [onions] })
     expect cards() == "Onions 2"
     set_terms(best_in_show)
     expect cards() == "Onions 1"
@@ -112,7 +110,7 @@ test "the card follows the cup's terms" {
 test "the card follows years of birth, by the age in the show's year" {
   with_best_novice(club => {
     send(club, full_list)
-    set_terms(best_novice + `,"max_age":16`)
+    set_terms(CupTerms { ..best_novice, max_age: 16 })
     expect cards() == "none"
     set_birth(club.bo, "Bo", 2009)
     set_birth(club.cy, "Cy", 2010)
@@ -184,9 +182,9 @@ test "an awarded year keeps its card until it's reopened" {
 
 test "an awarded year has no card where the cup's standings had no winning choice" {
   as_awarded = each(
-    best_novice + `,"max_age":16`,
-    best_novice.replace("best_exhibit", "points"),
-    best_novice.replace("Summer", "Spring"),
+    CupTerms { ..best_novice, max_age: 16 },
+    CupTerms { ..best_novice, awarded_for: "points" },
+    CupTerms { ..best_novice, show: "Spring Show" },
   )
   with_best_novice(club => {
     send(club, full_list)
@@ -214,7 +212,7 @@ test "a show that comes to match an awarded cup doesn't take another show's card
 
 test "a list stands when its cup gains a class, and an awarded card goes by the show's name" {
   with_onion_cup(club => {
-    best = add_cup("Best in Show", best_in_show.replace("[1,2]", "[1]"))
+    best = add_cup("Best in Show", CupTerms { ..best_in_show, class_ids: [onions] })
     expect club.judge.choose(1, best, [(onions, 2)]).status() == 204
     expect scenes.redefine_cup(best, "Best in Show", best_in_show).status() == 204
     cups = secretary().get("/shows/1/cups")
@@ -249,7 +247,8 @@ test "a secretary is warned that a card waits for an earlier year, and a judge i
     scenes.publish(1)
     spring =
       scenes.judge_show(club.judge, "2026-04-11", [(onions, [club.ann, club.bo])], "Spring Show")
-    cup_id = add_cup("Best Novice", best_novice.replace("[1,2]", "[1]").replace("Summer", "Spring"))
+    cup_id =
+      add_cup("Best Novice", CupTerms { ..best_novice, class_ids: [onions], show: "Spring Show" })
     path = "/shows/{spring}/cups"
     expect secretary().get(path).json_at("0.waiting_for_years") == "[2025]"
 

@@ -2,8 +2,10 @@ import keys
 import tasks
 import server/scenarios { Reply }
 import server/test_db
-import ./scenes { add_cup, choices_json, is_conflict, redefine_cup, secretary, set_stage }
-import ./summer_show { best_in_show, onions, place, roses, with_onion_cup, with_summer_show }
+import ./scenes { CupTerms, add_cup, choices_json, is_conflict, redefine_cup, secretary, set_stage }
+import ./summer_show {
+  best_in_show, best_novice, onions, place, roses, with_onion_cup, with_summer_show,
+}
 
 with scenarios, Keys, keys.KeyChecks = scenes.server_keys()
 
@@ -25,9 +27,9 @@ fn is_bad_choice(reply: Reply) -> Bool {
 test "a judge sees the show's best-exhibit cups, and each one's list as it was last sent" {
   with_summer_show(club => {
     _ = add_cup("Best in Show", best_in_show)
-    _ = add_cup("Summer Points", `"class_ids":[1,2],"show":"Summer Show"`)
-    _ = add_cup("Best of Spring", best_in_show.replace("Summer", "Spring"))
-    _ = add_cup("Best Novice", best_in_show.replace("Summer", " SUMMER ") + `,"novices_only":true`)
+    _ = add_cup("Summer Points", CupTerms { class_ids: [1, 2], show: "Summer Show" })
+    _ = add_cup("Best of Spring", CupTerms { ..best_in_show, show: "Spring Show" })
+    _ = add_cup("Best Novice", CupTerms { ..best_novice, show: " SUMMER  Show" })
     for other in [2, 3, 99] {
       expect club.judge.choose(1, other, [(onions, 1)]).status() == 404
     }
@@ -49,7 +51,7 @@ test "a judge sees the show's best-exhibit cups, and each one's list as it was l
 test "a list has only different exhibits that are placed at that show in the cup's classes" {
   with_summer_show(club => {
     _ = scenes.hold_show(club.judge, "2026-09-12", [(onions, [club.ann, club.bo, club.cy])])
-    _ = add_cup("Best Onion", best_in_show.replace("[1,2]", "[1]") + `,"min_classes":1`)
+    _ = add_cup("Best Onion", CupTerms { ..best_in_show, class_ids: [onions], min_classes: 1 })
     expect club.judge.choose(1, 1, [(onions, 2)]).status() == 204
     refused: List<List<(Int, Int)>> = [
       [(onions, 3)],
@@ -74,7 +76,7 @@ test "a list may have 20 exhibits, and no more" {
     (jo, ann) = (scenes.add_person("Jo", "judge"), scenes.add_person("Ann"))
     classes = List.filled_by(7, at => (scenes.add_class("Class {at}"), List.filled(3, ann)))
     _ = scenes.judge_show(jo, "2026-08-15", classes)
-    _ = add_cup("Best in Show", best_in_show.replace("[1,2]", "[1,2,3,4,5,6,7]"))
+    _ = add_cup("Best in Show", CupTerms { ..best_in_show, class_ids: [1, 2, 3, 4, 5, 6, 7] })
     placed = List.filled_by(21, at => (7 - at % 7, 1 + at / 7))
     expect is_bad_choice(jo.choose(1, 1, placed)) and awaits_list()
     expect jo.choose(1, 1, placed[..20]).status() == 204 and has_list(placed[..20])
@@ -102,7 +104,7 @@ test "only a judge chooses, at judging, and a secretary can read the lists at an
 test "a cup awaits a choice only while an exhibit is placed in its classes" {
   with_summer_show(club => {
     _ = scenes.hold_show(club.judge, "2026-09-12", [(roses, [club.ann])])
-    _ = add_cup("Best Rose", best_in_show.replace("[1,2]", "[2]"))
+    _ = add_cup("Best Rose", CupTerms { ..best_in_show, class_ids: [roses] })
     expect awaits_list()
     place(club, roses, "\{}")
     expect not awaits_list()
@@ -114,8 +116,8 @@ test "a cup awaits a choice only while an exhibit is placed in its classes" {
 test "a show isn't published while one of its cups awaits a choice" {
   with_summer_show(club => {
     _ = add_cup("Best in Show", best_in_show)
-    _ = add_cup("Best of Spring", best_in_show.replace("Summer", "Spring"))
-    _ = add_cup("Best Leek", best_in_show.replace("[1,2]", "[{scenes.add_class("Leeks")}]"))
+    _ = add_cup("Best of Spring", CupTerms { ..best_in_show, show: "Spring Show" })
+    _ = add_cup("Best Leek", CupTerms { ..best_in_show, class_ids: [scenes.add_class("Leeks")] })
     expect set_stage(1, "entries").status() == 204
     _ = club.ann.enter(1, roses)
     expect is_conflict(set_stage(1, "published"), "not_judged")
@@ -160,7 +162,7 @@ test "a year isn't awarded while a cup awaits a choice, and any other refusal co
 test "new placings cancel the lists of the cups that have the class, and the same ones don't" {
   with_onion_cup(club => {
     best = add_cup("Best in Show", best_in_show)
-    best_rose = add_cup("Best Rose", best_in_show.replace("[1,2]", "[2]"))
+    best_rose = add_cup("Best Rose", CupTerms { ..best_in_show, class_ids: [roses] })
     rose_list = choices_json([(roses, 1)])
     expect club.judge.choose(1, best, [(onions, 1)]).status() == 204
     expect club.judge.choose(1, best_rose, [(roses, 1)]).status() == 204
@@ -189,7 +191,8 @@ test "new placings cancel an empty list, and one with an exhibit in a class that
     expect awaits_list()
 
     expect club.judge.choose(1, best, [(roses, 1), (onions, 4)]).status() == 204
-    expect redefine_cup(best, "Best in Show", best_in_show.replace("[1,2]", "[1]")).status() == 204
+    without_roses = CupTerms { ..best_in_show, class_ids: [onions] }
+    expect redefine_cup(best, "Best in Show", without_roses).status() == 204
     place(club, roses, `{"first":2,"second":1}`)
     expect awaits_list()
 
@@ -204,7 +207,7 @@ test "a class's first placings cancel a list, but withholding every place doesn'
     leeks = scenes.add_class("Leeks")
     _ = (set_stage(1, "entries"), secretary().put("/shows/1/classes/{leeks}", "\{}"))
     _ = (club.bo.enter(1, leeks), set_stage(1, "judging"))
-    best = add_cup("Best in Show", best_in_show.replace("[1,2]", "[1,{leeks}]"))
+    best = add_cup("Best in Show", CupTerms { ..best_in_show, class_ids: [onions, leeks] })
     expect club.judge.choose(1, best, [(onions, 1)]).status() == 204
     place(club, leeks, "\{}")
     expect has_list([(onions, 1)])
@@ -228,7 +231,7 @@ test "a list is canceled whole, and doesn't come back with the old placings" {
 test "judging a class again leaves the lists of cups without it, and those of other shows" {
   with_summer_show(club => {
     other = scenes.judge_show(club.judge, "2026-09-12", [(onions, [club.ann])])
-    _ = add_cup("Best Rose", best_in_show.replace("[1,2]", "[2]"))
+    _ = add_cup("Best Rose", CupTerms { ..best_in_show, class_ids: [roses] })
     _ = add_cup("Reserve", best_in_show)
     for (show_id, cup_id, class_id) in [(1, 1, roses), (1, 2, onions), (other, 2, onions)] {
       expect club.judge.choose(show_id, cup_id, [(class_id, 1)]).status() == 204
@@ -242,8 +245,10 @@ test "judging a class again leaves the lists of cups without it, and those of ot
 }
 
 test "a list that doesn't apply for a while counts again, unless it was canceled meanwhile" {
-  changed =
-    each(best_in_show.replace("best_exhibit", "points"), best_in_show.replace("Summer", "Spring"))
+  changed = each(
+    CupTerms { ..best_in_show, awarded_for: "points" },
+    CupTerms { ..best_in_show, show: "Spring Show" },
+  )
   with_summer_show(club => {
     _ = add_cup("Best in Show", best_in_show)
     _ = club.judge.choose(1, 1, [(onions, 2)])
@@ -262,8 +267,10 @@ test "a list that doesn't apply for a while counts again, unless it was canceled
 }
 
 test "an empty list is canceled even while it doesn't apply" {
-  changed =
-    each(best_in_show.replace("best_exhibit", "points"), best_in_show.replace("Summer", "Spring"))
+  changed = each(
+    CupTerms { ..best_in_show, awarded_for: "points" },
+    CupTerms { ..best_in_show, show: "Spring Show" },
+  )
   with_summer_show(club => {
     _ = add_cup("Best in Show", best_in_show)
     expect club.judge.choose(1, 1, []).status() == 204

@@ -1,7 +1,7 @@
 import keys
 import tasks
 import server/scenarios { Reply }
-import ./scenes { add_cup, add_person, is_conflict, secretary, with_server }
+import ./scenes { CupTerms, add_cup, add_person, is_conflict, secretary, with_server }
 
 with scenarios, Keys, keys.KeyChecks = scenes.server_keys()
 
@@ -24,7 +24,9 @@ test "a class can't be changed if that leaves a cup impossible to win" {
   with_server(() => {
     (_, leeks) = (scenes.add_class("Onions", "Vegetables"), scenes.add_class("Leeks", "Vegtables"))
     titles: List<Str> = ["All-Round Cup", "Founders' Cup"]
-    for name in titles { _ = add_cup(name, `"class_ids":[1,2],"min_sections":2`) }
+    for name in titles {
+      _ = add_cup(name, CupTerms { class_ids: [1, 2], min_sections: 2 })
+    }
 
     refusal = correct(leeks, "Pot leeks", "Vegetables")
     expect is_conflict(refusal, "unwinnable")
@@ -34,8 +36,8 @@ test "a class can't be changed if that leaves a cup impossible to win" {
     expect correct(leeks, "Leeks", "Alliums").status() == 204
 
     for at, name in titles {
-      body = "\{\"name\":{json.quote(name)},\"class_ids\":[1,2],\"min_sections\":1}"
-      expect secretary().put("/cups/{at + 1}", body).status() == 204
+      relaxed = CupTerms { class_ids: [1, 2], min_sections: 1 }
+      expect scenes.redefine_cup(at + 1, name, relaxed).status() == 204
     }
 
     expect correct(leeks, "Leeks", "Vegetables").status() == 204
@@ -69,7 +71,7 @@ test "two changes that are each safe can't together leave a cup impossible" {
       scenes.add_class("Leeks", "Alliums"),
       scenes.add_class("Peas", "Legumes"),
     )
-    _ = add_cup("All-Round Cup", `"class_ids":[1,2,3],"min_sections":2`)
+    _ = add_cup("All-Round Cup", CupTerms { class_ids: [1, 2, 3], min_sections: 2 })
     stricter = `{"name":"Triple Crown","class_ids":[1,2,3],"min_sections":3}`
     replies = tasks.map_index(2, at => {
       if at == 0 { return correct(2, "Leeks", "Vegetables") }

@@ -1,6 +1,6 @@
 import keys
 import server/scenarios
-import ./scenes { add_class, add_person, is_conflict, secretary, with_server }
+import ./scenes { CupPoints, CupTerms, add_class, add_person, is_conflict, secretary, with_server }
 import ./summer_show { with_onion_cup }
 
 with scenarios, Keys, keys.KeyChecks = scenes.server_keys()
@@ -64,18 +64,30 @@ test "terms that make no sense are refused" {
   })
 }
 
-const best_onion: Str = `"class_ids":[1],"show":"Summer Show","awarded_for":"best_exhibit"`
+const best_onion = CupTerms { class_ids: [1], show: "Summer Show", awarded_for: "best_exhibit" }
 
 test "a best-exhibit cup may spell out the default terms, and have limits and a purse" {
   with_classes(() => {
-    id = scenes.add_cup("Best Onion", best_onion + `,"min_classes":1`)
+    id = scenes.add_cup("Best Onion", CupTerms { ..best_onion, min_classes: 1 })
     expect secretary().get("/cups").text_at("0.awarded_for") == "best_exhibit"
 
-    whole = best_onion
-      + `,"points":{"first":3,"second":2,"third":1},"ties_on":"counted_results",`
-      + `"min_classes":1,"min_sections":1,"novices_only":true,"max_age":16,"purse":12.50`
+    whole = CupTerms {
+      ..best_onion,
+      points: CupPoints { first: 3, second: 2, third: 1 },
+      ties_on: "counted_results",
+      min_classes: 1,
+      min_sections: 1,
+      novices_only: true,
+      max_age: 16,
+      purse: 12.50,
+    }
+
     expect scenes.redefine_cup(id, "Best Onion", whole).status() == 204
-    expect secretary().get("/cups").body == `[{"id":1,"name":"Best Onion",` + whole + "}]"
+    expect secretary().get("/cups").body
+      == `[{"id":1,"name":"Best Onion","class_ids":[1],"show":"Summer Show",`
+        + `"awarded_for":"best_exhibit","points":{"first":3,"second":2,"third":1},`
+        + `"ties_on":"counted_results","min_classes":1,"min_sections":1,"novices_only":true,`
+        + `"max_age":16,"purse":12.50}]`
   })
 }
 
@@ -83,18 +95,18 @@ test "a best-exhibit cup needs a show, and takes no terms about points, ties or 
   with_classes(() => {
     _ = secretary().post("/cups", plain)
     before = secretary().get("/cups").body
-    any_class: Str = `"class_ids":[1,2,3],"show":"Summer Show","awarded_for":"best_exhibit"`
-    refused: List<Text> = [
-      `"class_ids":[1,2,3],"awarded_for":"best_exhibit"`,
-      any_class + `,"points":{"first":4,"second":2,"third":1}`,
-      any_class + `,"best_results":3`,
-      any_class + `,"ties_on":"all_results"`,
-      any_class + `,"min_classes":2`,
-      any_class + `,"min_sections":2`,
-      best_onion + `,"min_classes":2`,
+    any_class = CupTerms { ..best_onion, class_ids: [1, 2, 3] }
+    refused = [
+      CupTerms { ..any_class, show: none },
+      CupTerms { ..any_class, points: CupPoints { first: 4, second: 2, third: 1 } },
+      CupTerms { ..any_class, best_results: 3 },
+      CupTerms { ..any_class, ties_on: "all_results" },
+      CupTerms { ..any_class, min_classes: 2 },
+      CupTerms { ..any_class, min_sections: 2 },
+      CupTerms { ..best_onion, min_classes: 2 },
     ]
     for terms in refused {
-      body = "\{\"name\":\"Cup\",{terms}}"
+      body = scenes.cup_json("Cup", terms)
       for reply in [secretary().post("/cups", body), secretary().put("/cups/1", body)] {
         expect reply.status() == 400 and reply.text_at("code") == "bad_terms"
       }
@@ -106,17 +118,18 @@ test "a best-exhibit cup needs a show, and takes no terms about points, ties or 
 
 test "a cup with several faults is refused for the first, and nothing is saved" {
   with_onion_cup(_ => {
-    rose_bowl = scenes.add_cup("Rose Bowl", `"class_ids":[2]`)
+    rose_bowl = scenes.add_cup("Rose Bowl", CupTerms { class_ids: [2] })
     before = secretary().get("/cups").body
-    refused: List<(Str, Str, Str, Int, Str)> = [
-      ("onion cup", "best_exhibit", "[1,1]", 409, "name_taken"),
-      ("Leek Cup", "best_exhibit", "[1,1]", 400, "bad_terms"),
-      ("Leek Cup", "points", "[1,1]", 400, "bad_classes"),
-      ("Leek Cup", "points", "[1]", 400, "unwinnable"),
+    faulty = CupTerms { class_ids: [1, 1], awarded_for: "best_exhibit", min_sections: 2 }
+    for_points = CupTerms { ..faulty, awarded_for: "points" }
+    refused: List<(Str, CupTerms, Int, Str)> = [
+      ("onion cup", faulty, 409, "name_taken"),
+      ("Leek Cup", faulty, 400, "bad_terms"),
+      ("Leek Cup", for_points, 400, "bad_classes"),
+      ("Leek Cup", CupTerms { ..for_points, class_ids: [1] }, 400, "unwinnable"),
     ]
-    for (name, kind, classes, status, code) in refused {
-      body = "\{\"name\":\"{name}\",\"awarded_for\":\"{kind}\",\"class_ids\":{classes},"
-        + `"min_sections":2}`
+    for (name, terms, status, code) in refused {
+      body = scenes.cup_json(name, terms)
       expect secretary().put("/cups/99", body).status() == 404
       for reply in [secretary().post("/cups", body), secretary().put("/cups/{rose_bowl}", body)] {
         expect reply.status() == status and reply.text_at("code") == code

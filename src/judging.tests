@@ -3,8 +3,9 @@ import tasks
 import server/scenarios { TestClient }
 import server/two_worlds
 import ./scenes {
-  Person, add_class, add_person, add_show, is_conflict, secretary, set_stage, with_server,
+  CupTerms, Person, add_class, add_person, add_show, is_conflict, secretary, set_stage, with_server,
 }
+import ./summer_show
 
 with scenarios, Keys, keys.KeyChecks = scenes.server_keys()
 
@@ -84,8 +85,7 @@ test "when two judges place a class at once, one's placings stand whole" {
   })
 }
 
-const best_novice: Str =
-  `"class_ids":[1],"show":"Summer Show","awarded_for":"best_exhibit","novices_only":true`
+const best_novice_onion = CupTerms { ..summer_show.best_novice, class_ids: [1] }
 
 // The scene is played twice, once for each entrant. The judge then calls every route, including any
 // that's added later, and has to get the same replies both times. Only Bo is eligible for cup 2.
@@ -96,8 +96,8 @@ test "a judge can't tell whose an exhibit is" {
     (jo, ann, bo) = (add_person("Jo", "judge"), add_person("Ann"), add_person("Bo"))
     judge = jo.client
     _ = add_show("2027-08-14", [add_class("Onions")])
-    _ = scenes.add_cup("Onion Cup", `"class_ids":[1],"purse":5`)
-    _ = (scenes.add_cup("Best Novice", best_novice), scenes.record_win(ann, 2020))
+    _ = scenes.add_cup("Onion Cup", CupTerms { class_ids: [1], purse: 5 })
+    _ = (scenes.add_cup("Best Novice", best_novice_onion), scenes.record_win(ann, 2020))
     _ = ann.enter(1, 1)
     _ = worlds.secretly_either(
       owner: secretary(),
@@ -126,7 +126,7 @@ test "a judge can't tell when an entry is made" {
   two_worlds.run(with_server, worlds => {
     (judge, ann) = (add_person("Jo", "judge").client, add_person("Ann"))
     _ = add_show("2027-08-14", [add_class("Onions")])
-    _ = scenes.add_cup("Best Novice", best_novice)
+    _ = scenes.add_cup("Best Novice", best_novice_onion)
     _ = worlds.secretly(owner: secretary(), outsiders: [judge], () => ann.enter(1, 1))
     expect judge.delete("/shows/1/classes/1/exhibits/1").status() == 403
     expect is_conflict(judge.put(onions, `{"first":1}`), "wrong_stage")
@@ -143,7 +143,7 @@ test "a judge can't tell whether an exhibit's owner is eligible" {
     (jo, ann) = (add_person("Jo", "judge"), add_person("Ann"))
     _ = secretary().put("/accounts/{ann.id}", `{"name":"Ann","born":2015}`)
     _ = scenes.judge_show(jo, "2027-08-14", [(add_class("Onions"), [ann])])
-    _ = scenes.add_cup("Best Young Novice", best_novice + `,"max_age":16`)
+    _ = scenes.add_cup("Best Young Novice", CupTerms { ..best_novice_onion, max_age: 16 })
     _ = worlds.secretly(owner: secretary(), outsiders: [jo.client], () => {
       _ = secretary().put("/accounts/{ann.id}", `{"name":"Ann","born":1950}`)
       scenes.record_win(ann, 2020)

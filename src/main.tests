@@ -7,7 +7,7 @@ import server/access_test { Customer }
 import server/request_search
 import server/scenarios { TestClient }
 import server/test_db
-import ./scenes { Person, add_class, add_show, secretary, set_stage, with_server }
+import ./scenes { CupTerms, Person, add_class, add_show, secretary, set_stage, with_server }
 
 with scenarios, Keys, keys.KeyChecks = scenes.server_keys()
 
@@ -41,7 +41,7 @@ fn add_person(name: Str, role: Str = "member") -> Person {
 fn set_up(name: Str) -> Customer {
   (judge, member) = (add_person("{name} the judge", "judge"), add_person("{name} the member"))
   (rival, class_id) = (add_person("{name} the rival"), add_class("{name}'s onions"))
-  _ = scenes.add_cup("{name}'s cup", "\"class_ids\":[{class_id}],\"novices_only\":true")
+  _ = scenes.add_cup("{name}'s cup", CupTerms { class_ids: [class_id], novices_only: true })
   _ = scenes.record_win(rival, 2020)
   _ = scenes.hold_show(judge, "2026-08-15", [(class_id, [rival, member])])
 
@@ -57,9 +57,9 @@ fn set_up(name: Str) -> Customer {
   _ = set_stage(judged, "judging")
   _ = judge.client.put("/shows/{judged}/classes/{class_id}/judging", `{"first":1}`)
   _ = judge.client.get("/shows/{judged}/classes/{class_id}/judging")
-  terms = "\"class_ids\":[{class_id}]," + `"show":"Gala","awarded_for":"best_exhibit"`
+  terms = CupTerms { class_ids: [class_id], show: "Gala", awarded_for: "best_exhibit" }
   best = scenes.add_cup("{name}'s best", terms)
-  _ = scenes.redefine_cup(best, "{name}'s best", terms + `,"novices_only":true`)
+  _ = scenes.redefine_cup(best, "{name}'s best", CupTerms { ..terms, novices_only: true })
   _ = (judge.choose(judged, best, [(class_id, 1)]), judge.client.get("/shows/{judged}/cups"))
   _ = (scenes.award(2026), scenes.reopen(2026))
 
@@ -119,7 +119,7 @@ fn with_two_years(scene: fn()) {
     spread_ids()
     (judge, ann, bo) = (add_person("Jo", "judge"), add_person("Ann"), add_person("Bo"))
     onions = add_class("Onions")
-    _ = scenes.add_cup("Novice Cup", "\"class_ids\":[{onions}],\"novices_only\":true")
+    _ = scenes.add_cup("Novice Cup", CupTerms { class_ids: [onions], novices_only: true })
     for year in [2025, 2026] {
       _ = scenes.hold_show(judge, "{year}-08-15", [(onions, [ann, bo])])
     }
@@ -149,7 +149,7 @@ fn award_and_reopen(name: Str) -> Customer {
 
   judge = add_person("{name} the judge", "judge")
   gala = scenes.judge_show(judge, "2027-06-12", [(onions, [member])], "Gala")
-  terms = "\"class_ids\":[{onions}]," + `"show":"Gala","awarded_for":"best_exhibit"`
+  terms = CupTerms { class_ids: [onions], show: "Gala", awarded_for: "best_exhibit" }
   expect judge.choose(gala, scenes.add_cup("{name}'s best", terms), [(onions, 1)]).status() == 204
   Customer { people: [secretary(), member.client, judge.client] }
 }

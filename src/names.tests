@@ -6,7 +6,8 @@ import tasks
 import server/scenarios { Reply }
 import server/test_db
 import ./scenes {
-  add_class, add_cup, is_conflict, record_win, secretary, with_club, with_old_rows, with_server,
+  CupTerms, add_class, add_cup, is_conflict, record_win, secretary, with_club, with_old_rows,
+  with_server,
 }
 import ./spellings { respell }
 import ./summer_show { with_onion_cup }
@@ -70,7 +71,7 @@ test "sections that differ only in their spaces are one section" {
 
 test "a stray space doesn't give an awarded cup a second winner" {
   with_club(club => {
-    _ = add_cup("Novice Cup", `"class_ids":[1],"novices_only":true`)
+    _ = add_cup("Novice Cup", CupTerms { class_ids: [1], novices_only: true })
     _ = scenes.hold_show(club.judge, "2025-08-16", [(1, [club.ann, club.bo])])
     expect scenes.award(2025).status() == 204
     expect is_conflict(record_win(club.bo, 2025, "Novice  Cup"), "year_closed")
@@ -99,7 +100,7 @@ test "a cup counts its show, whichever apostrophe that was typed with" {
   with_onion_cup(club => {
     scenes.rename_show(1, "Members' Evening")
     scenes.publish(1)
-    terms = summer_show.onion_terms + `,"show":"Members' Evening"`
+    terms = CupTerms { ..summer_show.onion_terms, show: "Members' Evening" }
     expect scenes.redefine_cup(1, "Onion Cup", terms).status() == 204
     scenes.publish(
       scenes.judge_show(club.judge, "2025-10-07", [(1, [club.bo])], "Members\u{2019} Evening")
@@ -195,7 +196,7 @@ const named_in: List<(Str, Str, Str)> = [
 test "no route takes a new name that shows nothing" {
   var rng = random.new(0)
   with_club(_ => {
-    _ = (add_cup("Onion Cup", `"class_ids":[1]`), scenes.add_show("2026-08-15", []))
+    _ = (add_cup("Onion Cup", CupTerms { class_ids: [1] }), scenes.add_show("2026-08-15", []))
     for at, (method, path, body) in named_in {
       for _ in 0..8 {
         blank = json.quote(spellings.padding(edit rng))
@@ -246,7 +247,7 @@ test "stored sections are compared in the new way" {
     reply = secretary().post("/cups", `{"name":"Flower Cup","class_ids":[1,2],"min_sections":2}`)
     expect reply.status() == 400 and reply.text_at("code") == "unwinnable"
 
-    _ = add_cup("All-Round Cup", `"class_ids":[1,2,3],"min_sections":2`)
+    _ = add_cup("All-Round Cup", CupTerms { class_ids: [1, 2, 3], min_sections: 2 })
     (jo, bo, di) =
       (scenes.add_person("Jo", "judge"), scenes.add_person("Bo"), scenes.add_person("Di"))
     _ = scenes.hold_show(jo, "2026-08-15", [(1, [bo, di]), (2, [bo]), (3, [di])])

@@ -1,14 +1,14 @@
 import keys
 import server/scenarios
-import ./scenes { Club, add_cup, hold_show, secretary, with_club }
+import ./scenes { Club, CupTerms, add_cup, hold_show, secretary, with_club }
 
 with scenarios, Keys, keys.KeyChecks = scenes.server_keys()
 
 test "each placed exhibit is paid, and joint winners share a cup's purse" {
   with_club(club => {
     Club { judge, ann, bo, cy } = club
-    _ = add_cup("Shared Cup", `"class_ids":[1,2],"purse":10.01`)
-    _ = add_cup("Unwon Cup", `"class_ids":[3],"purse":50`)
+    _ = add_cup("Shared Cup", CupTerms { class_ids: [1, 2], purse: 10.01 })
+    _ = add_cup("Unwon Cup", CupTerms { class_ids: [3], purse: 50 })
     _ = hold_show(judge, "2027-08-14", [(1, [ann, bo, ann]), (2, [bo, ann, cy])])
     _ = hold_show(judge, "2028-08-12", [(1, [cy])])
 
@@ -21,8 +21,8 @@ test "each placed exhibit is paid, and joint winners share a cup's purse" {
 
     // Next year's purse doesn't change what's owed for this one.
     _ = scenes.award(2027)
-    bigger = `{"name":"Shared Cup","class_ids":[1,2],"purse":99}`
-    expect secretary().put("/cups/1", bigger).status() == 204
+    bigger = CupTerms { class_ids: [1, 2], purse: 99 }
+    expect scenes.redefine_cup(1, "Shared Cup", bigger).status() == 204
     expect cy.client.get(path).body == "\{\"is_final\":true,{rest}}"
   })
 }

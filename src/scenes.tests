@@ -1,5 +1,6 @@
 // Steps for the tests that run the real server beside an empty database.
-import json
+import format { Flat }
+import json { Json }
 import keys { FakeKeys }
 import sql
 import server/db { Schema }
@@ -132,13 +133,36 @@ pub fn with_club(scene: fn(Club)) {
   })
 }
 
-// `terms` are more of the JSON object's fields.
-pub fn add_cup(name: Str, terms: Str) -> Int {
-  secretary().post("/cups", "\{\"name\":{json.quote(name)},{terms}}").int_at("id")
+pub type Amount = Decimal(2)
+pub data CupPoints { first: Int, second: Int, third: Int }
+
+// A term that's none isn't sent, so it gets the server's default.
+pub data CupTerms {
+  class_ids: List<Int>,
+  show: Text? = none,
+  awarded_for: Text? = none,
+  points: CupPoints? = none,
+  best_results: Int? = none,
+  ties_on: Text? = none,
+  min_classes: Int? = none,
+  min_sections: Int? = none,
+  novices_only: Bool? = none,
+  max_age: Int? = none,
+  purse: Amount? = none,
 }
 
-pub fn redefine_cup(id: Int, name: Str, terms: Str) -> Reply {
-  secretary().put("/cups/{id}", "\{\"name\":{json.quote(name)},{terms}}")
+data NamedCup is Json { name: Text, terms: Flat<CupTerms> }
+
+pub fn cup_json(name: Str, terms: CupTerms) -> Text {
+  json.encode(NamedCup { name, terms: Flat(terms) })
+}
+
+pub fn add_cup(name: Str, terms: CupTerms) -> Int {
+  secretary().post("/cups", cup_json(name, terms)).int_at("id")
+}
+
+pub fn redefine_cup(id: Int, name: Str, terms: CupTerms) -> Reply {
+  secretary().put("/cups/{id}", cup_json(name, terms))
 }
 
 // Each exhibit is a class's id and a number.

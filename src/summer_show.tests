@@ -1,15 +1,21 @@
 // Two clubs that tests begin with. In each, show 1 is the "Summer Show", which is at `judging`, and
 // whose two classes pay no prizes. Ann, Bo and Cy have onions 1, 2 and 3.
 import server/scenarios { Reply }
-import ./scenes { Club, Person, add_class, add_person, secretary }
+import ./scenes { Club, CupTerms, Person, add_class, add_person, secretary }
 
 pub const onions = 1
 pub const roses = 2
 
-pub const best_in_show: Str =
-  `"class_ids":[1,2],"show":"Summer Show","awarded_for":"best_exhibit","purse":10.01`
+pub const onion_terms = CupTerms { class_ids: [onions], purse: 10 }
 
-pub const onion_terms: Str = `"class_ids":[1],"purse":10`
+pub const best_in_show = CupTerms {
+  class_ids: [onions, roses],
+  show: "Summer Show",
+  awarded_for: "best_exhibit",
+  purse: 10.01,
+}
+
+pub const best_novice = CupTerms { ..best_in_show, novices_only: true }
 
 // The show is in 2025, and cup 1 is the "Onion Cup". In onions, Ann is first, Bo second and Cy
 // third. In roses, Bo's 1 is first and Cy's 2 is unplaced.

@@ -2,7 +2,8 @@ import keys
 import server/scenarios
 import ./ranking { Ranked }
 import ./scenes {
-  Club, add_cup, hold_show, is_conflict, secretary, set_stage, winners_of, with_club,
+  Club, CupPoints, CupTerms, add_cup, hold_show, is_conflict, secretary, set_stage, winners_of,
+  with_club,
 }
 import ./summer_show { roses, standings_of, with_onion_cup, with_summer_show }
 
@@ -19,7 +20,7 @@ fn hold_two_shows(club: Club) {
 test "a cup's table has everyone's points, and explains each tie" {
   with_club(club => {
     hold_two_shows(club)
-    id = add_cup("Banksian", `"class_ids":[1,2,3],"purse":20`)
+    id = add_cup("Banksian", CupTerms { class_ids: [1, 2, 3], purse: 20 })
     table = club.bo.client.get("/years/2027/cups/{id}")
     expect table.json_at("winners") == `[{"member_id":3,"name":"Ann","points":7,"prize":20.00}]`
     expect table.text_at("tie_breaks.0.explanation")
@@ -42,16 +43,17 @@ test "the same placings give each cup to someone else, by its own terms" {
     hold_two_shows(club)
     _ = scenes.record_win(club.ann, 2026)
     _ = secretary().put("/accounts/{club.bo.id}", `{"name":"Bo","born":2011}`)
+    open = CupTerms { class_ids: [1, 2, 3] }
     cups = [
-      (`"class_ids":[2]`, "Bo"),
-      (`"class_ids":[1,2,3],"points":{"first":3,"second":3,"third":3}`, "Bo"),
-      (`"class_ids":[1,2,3],"best_results":1`, "Ann & Bo & Cy"),
-      (`"class_ids":[1,2,3],"best_results":1,"ties_on":"all_results"`, "Ann"),
-      (`"class_ids":[1,2,3],"min_classes":3`, "Cy"),
-      (`"class_ids":[1,3],"min_sections":2`, "Cy"),
-      (`"class_ids":[1,2,3],"novices_only":true`, "Cy"),
-      (`"class_ids":[1,2,3],"max_age":16`, "Bo"),
-      (`"class_ids":[1,2,3],"max_age":15`, ""),
+      (CupTerms { class_ids: [2] }, "Bo"),
+      (CupTerms { ..open, points: CupPoints { first: 3, second: 3, third: 3 } }, "Bo"),
+      (CupTerms { ..open, best_results: 1 }, "Ann & Bo & Cy"),
+      (CupTerms { ..open, best_results: 1, ties_on: "all_results" }, "Ann"),
+      (CupTerms { ..open, min_classes: 3 }, "Cy"),
+      (CupTerms { class_ids: [1, 3], min_sections: 2 }, "Cy"),
+      (CupTerms { ..open, novices_only: true }, "Cy"),
+      (CupTerms { ..open, max_age: 16 }, "Bo"),
+      (CupTerms { ..open, max_age: 15 }, ""),
     ]
     for at, (terms, _) in cups { _ = add_cup("Cup {at}", terms) }
     expect winners_of(2027) == cups.map(cup => cup.1).join(" | ")
@@ -61,7 +63,7 @@ test "the same placings give each cup to someone else, by its own terms" {
 
 test "only the year's published shows count" {
   with_club(club => {
-    _ = add_cup("Onion Cup", `"class_ids":[1]`)
+    _ = add_cup("Onion Cup", CupTerms { class_ids: [1] })
     _ = hold_show(club.judge, "2026-12-31", [(1, [club.cy])])
     _ = hold_show(club.judge, "2027-01-01", [(1, [club.ann, club.bo])])
     late = hold_show(club.judge, "2027-12-31", [(1, [club.bo])])
@@ -73,7 +75,7 @@ test "only the year's published shows count" {
 
 test "the trophy table leaves out a tie that didn't decide the cup" {
   with_club(club => {
-    id = add_cup("Onion Cup", `"class_ids":[1,2]`)
+    id = add_cup("Onion Cup", CupTerms { class_ids: [1, 2] })
     _ = hold_show(club.judge, "2027-06-12", [(1, [club.ann, club.bo]), (2, [club.ann, club.cy])])
     expect secretary().get("/years/2027/cups").json_at("cups.0.tie_breaks") == "[]"
     expect secretary().get("/years/2027/cups/{id}").text_at("tie_breaks.0.decided_by") == "shared"
@@ -83,7 +85,7 @@ test "the trophy table leaves out a tie that didn't decide the cup" {
 test "an earlier win bars a member from a novice cup, whatever they have won since" {
   with_club(club => {
     Club { judge, ann, bo, cy } = club
-    _ = add_cup("Novice Cup", `"class_ids":[1],"novices_only":true`)
+    _ = add_cup("Novice Cup", CupTerms { class_ids: [1], novices_only: true })
     _ = hold_show(judge, "2026-08-15", [(1, [ann, bo, cy])])
     wins = [(ann, 2025), (ann, 2026), (bo, 2027), (bo, 1999), (cy, 2026), (cy, 2027)]
     for (member, year) in wins { expect scenes.record_win(member, year).status() == 201 }
@@ -97,7 +99,7 @@ test "an earlier win bars a member from a novice cup, whatever they have won sin
 test "a class that's moved counts toward variety in its new section, and not its old one" {
   with_club(club => {
     Club { judge, ann, bo, .. } = club
-    _ = add_cup("All-round Cup", `"class_ids":[1,2,3],"min_sections":2`)
+    _ = add_cup("All-round Cup", CupTerms { class_ids: [1, 2, 3], min_sections: 2 })
     _ = hold_show(judge, "2027-08-14", [(1, [ann]), (2, [ann, bo]), (3, [bo])])
     expect winners_of(2027) == "Bo"
 
@@ -116,7 +118,7 @@ test "the counted results are a member's best, whatever their variety, and best 
     scenes.publish(
       scenes.judge_show(judge, "2025-09-13", [(1, [ann]), (2, [cy, bo, ann])], "Autumn Show")
     )
-    id = add_cup("All-round Cup", `"class_ids":[1,2],"best_results":2,"min_sections":2`)
+    id = add_cup("All-round Cup", CupTerms { class_ids: [1, 2], best_results: 2, min_sections: 2 })
     table = secretary().get("/years/2025/cups/{id}")
     expect table.json_at("winners") == `[{"member_id":2,"name":"Ann","points":6,"prize":0.00}]`
 
@@ -149,7 +151,8 @@ test "each result shows its own class's section as it was typed, or as it was wh
     _ = set_stage(1, "judging")
     for class_id in [3, 4] { summer_show.place(club, class_id, `{"first":1,"second":2}`) }
     summer_show.place(club, 5, `{"first":1}`)
-    path = "/years/2025/cups/{add_cup("Home Cup", `"class_ids":[3,4,5],"min_sections":2`)}"
+    cup_id = add_cup("Home Cup", CupTerms { class_ids: [3, 4, 5], min_sections: 2 })
+    path = "/years/2025/cups/{cup_id}"
     scenes.publish(1)
 
     table = secretary().get(path)
@@ -171,7 +174,7 @@ test "each result shows its own class's section as it was typed, or as it was wh
 test "the trophy table explains both a shared cup and why a third leader missed it" {
   with_club(club => {
     Club { judge, ann, bo, cy } = club
-    _ = add_cup("Banksian", `"class_ids":[1,2]`)
+    _ = add_cup("Banksian", CupTerms { class_ids: [1, 2] })
     _ = hold_show(judge, "2027-06-12", [(1, [bo, ann]), (2, [cy, cy, ann])])
     expect secretary().get("/years/2027/cups").json_at("cups.0.tie_breaks")
       == `[{"above":4,"below":5,"decided_by":"shared","explanation":`
@@ -184,7 +187,7 @@ test "the trophy table explains both a shared cup and why a third leader missed 
 test "a year of birth that's after the show doesn't make a member a junior" {
   with_club(club => {
     Club { judge, ann, bo, cy } = club
-    _ = add_cup("Junior Cup", `"class_ids":[1],"max_age":16`)
+    _ = add_cup("Junior Cup", CupTerms { class_ids: [1], max_age: 16 })
     _ = hold_show(judge, "2026-08-15", [(1, [ann, bo, cy])])
 
     // Ann was born in 1927.
@@ -207,7 +210,7 @@ fn check_waiting(year: Int, earlier: [Int]) {
 
 test "a year's tables say which earlier years they're waiting for" {
   with_club(club => {
-    _ = add_cup("Novice Cup", `"class_ids":[1],"novices_only":true,"purse":5`)
+    _ = add_cup("Novice Cup", CupTerms { class_ids: [1], novices_only: true, purse: 5 })
     for year in [2025, 2026] {
       _ = hold_show(club.judge, "{year}-08-15", [(1, [club.ann, club.bo])])
     }
@@ -234,7 +237,7 @@ test "the tables name just the years that have to be awarded first" {
   stages: List<Str?> = [none, "entries", "judging", "published"]
   earlier = [(2025, each(stages)), (1999, each(stages))]
   with_club(_ => {
-    _ = add_cup("Onion Cup", `"class_ids":[1]`)
+    _ = add_cup("Onion Cup", CupTerms { class_ids: [1] })
     _ = (
       set_stage(scenes.add_show("2026-01-01", []), "published"),
       scenes.add_show("2027-01-01", []),
@@ -268,11 +271,11 @@ test "a cup for one show counts only the shows of that name" {
       scenes.judge_show(club.judge, "2026-04-11", [(roses, [club.ann])], "Spring Show")
     )
     scenes.publish(1)
-    cups: List<Str> = [
-      `"class_ids":[1,2]`,
-      `"class_ids":[1,2],"show":"summer  SHOW"`,
-      `"class_ids":[1,2],"show":"Spring Show"`,
-      `"class_ids":[1,2],"show":"Sumer Show"`,
+    cups = [
+      CupTerms { class_ids: [1, 2] },
+      CupTerms { class_ids: [1, 2], show: "summer  SHOW" },
+      CupTerms { class_ids: [1, 2], show: "Spring Show" },
+      CupTerms { class_ids: [1, 2], show: "Sumer Show" },
     ]
     for at, terms in cups { _ = add_cup("Cup {at + 1}", terms) }
     expect winners_of(2026) == "Ann | Bo | Ann | "
@@ -286,14 +289,15 @@ test "a cup for one show counts only the shows of that name" {
       expect summer.int_at("ranked.{at}.tally.score.points") == 3
     }
 
-    expect scenes.redefine_cup(2, "Cup 2", cups[1] + `,"min_classes":2`).status() == 204
+    expect scenes.redefine_cup(2, "Cup 2", CupTerms { ..cups[1], min_classes: 2 }).status() == 204
     varied = standings_of(2)
     for (at, name) in [(0, "Ann"), (1, "Cy")] {
       expect varied.text_at("ineligible.{at}.tally.name") == name
       expect varied.json_at("ineligible.{at}.bars") == `["too_few_classes"]`
     }
 
-    expect scenes.redefine_cup(2, "Cup 2", `"class_ids":[1,2],"show":"\u200b"`).status() == 400
+    blank_show = CupTerms { class_ids: [1, 2], show: "\u{200b}" }
+    expect scenes.redefine_cup(2, "Cup 2", blank_show).status() == 400
     expect scenes.award(2026).status() == 204
     expect winners_of(2026) == "Ann | Bo | Ann | " and summer_show.cups_without_show() == "[]"
   })
@@ -301,9 +305,9 @@ test "a cup for one show counts only the shows of that name" {
 
 test "a cup is without a show unless that year has one of its name, at any stage" {
   with_summer_show(_ => {
-    _ = add_cup("Summer Cup", `"class_ids":[1,2],"show":"Summer Show"`)
-    _ = add_cup("Open Cup", `"class_ids":[1,2]`)
-    _ = add_cup("Gala Cup", `"class_ids":[1,2],"show":"Gala"`)
+    _ = add_cup("Summer Cup", CupTerms { class_ids: [1, 2], show: "Summer Show" })
+    _ = add_cup("Open Cup", CupTerms { class_ids: [1, 2] })
+    _ = add_cup("Gala Cup", CupTerms { class_ids: [1, 2], show: "Gala" })
     for stage in ["entries", "judging", "published"] {
       expect set_stage(1, stage).status() == 204 and summer_show.cups_without_show() == "[3]"
     }
