@@ -2,6 +2,7 @@ import keys
 import tasks
 import server/scenarios { Reply, becomes_true, wait }
 import server/test_db
+import ./old_builds { old_cup, with_old_rows }
 import ./scenes {
   Club, CupPoints, CupTerms, accepting, add_cup, hold_show, is_conflict, record_win, redefine_cup,
   secretary, set_stage, winners_of, with_club,
@@ -208,15 +209,12 @@ test "reopening is refused after a change to a cup's purse, its name or its show
 }
 
 test "reopening counts each win of two stored cups whose names match" {
-  twins: Sql = """
-    insert into class values (1, 'Onions', 'onions', 'Vegetables', 'vegetables');
-    insert into cup (name, name_key, first_points, second_points, third_points, ties_on,
-        min_classes, min_sections, novices_only, purse)
-      select name, lower(name), 3, 2, 1, 'counted_results', 1, 1, false, 10
-      from unnest(array['Onion Cup', 'Onion  Cup']) name;
-    insert into cup_class select id, 1 from cup
-    """
-  scenes.with_old_rows(twins, () => {
+  twins: List<Sql> = [
+    "insert into class values (1, 'Onions', 'onions', 'Vegetables', 'vegetables')",
+    old_cup("Onion Cup", [1], purse: 10),
+    old_cup("Onion  Cup", [1], purse: 10),
+  ]
+  with_old_rows(:before_ignoring_spaces, twins, () => {
     (jo, ann) = (scenes.add_person("Jo", "judge"), scenes.add_person("Ann"))
     _ = hold_show(jo, "2025-08-16", [(1, [ann])])
     expect scenes.award(2025).status() == 204 and scenes.reopen(2025).status() == 204

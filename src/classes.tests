@@ -1,6 +1,7 @@
 import keys
 import tasks
 import server/scenarios { Reply }
+import ./old_builds { old_cup, with_old_rows }
 import ./scenes { CupTerms, add_cup, add_person, is_conflict, secretary, with_server }
 
 with scenarios, Keys, keys.KeyChecks = scenes.server_keys()
@@ -44,19 +45,16 @@ test "a class can't be changed if that leaves a cup impossible to win" {
   })
 }
 
-const impossible_cup: sql.Sql = """
+const two_sections: sql.Sql = """
   insert into class (name, name_key, section, section_key) values
     ('Onions', 'onions', 'Vegetables', 'vegetables'),
     ('Leeks', 'leeks', 'Vegetables', 'vegetables'),
-    ('Roses', 'roses', 'Flowers', 'flowers');
-  insert into cup (name, name_key, first_points, second_points, third_points, ties_on,
-      min_classes, min_sections, novices_only, purse)
-    values ('Triple Crown', 'triple crown', 3, 2, 1, 'counted_results', 1, 3, false, 0);
-  insert into cup_class select 1, id from class
+    ('Roses', 'roses', 'Flowers', 'flowers')
   """
 
 test "a cup that's already impossible doesn't block a change, until it's mended" {
-  scenes.with_old_rows(impossible_cup, () => {
+  impossible = old_cup("Triple Crown", [1, 2, 3], min_sections: 3)
+  with_old_rows(:before_ignoring_spaces, [two_sections, impossible], () => {
     for section in ["Vegetables", "Flowers"] { expect correct(3, "Roses", section).status() == 204 }
     expect correct(2, "Leeks", "Alliums").status() == 204
     expect is_conflict(correct(2, "Leeks", "Vegetables"), "unwinnable")

@@ -1,10 +1,8 @@
 import json
 import keys
 import sql { Sql }
-import server/db { Schema }
 import server/scenarios
-import server/test_db
-import ./main
+import ./old_builds { old_cup, with_old_rows }
 import ./scenes { secretary }
 
 with scenarios, Keys, keys.KeyChecks = scenes.server_keys()
@@ -17,10 +15,6 @@ const judged: Sql = """
   insert into winner (year, cup, member_id) values (2020, 'Old Cup', 2);
   insert into class (name, name_key, section, section_key) values
     ('Onions', 'onions', 'Vegetables', 'vegetables'), ('Roses', 'roses', 'Flowers', 'flowers');
-  insert into cup (name, name_key, first_points, second_points, third_points, ties_on,
-      min_classes, min_sections, novices_only, purse)
-    values ('Open Cup', 'open cup', 3, 2, 1, 'counted_results', 1, 1, false, 10.01);
-  insert into cup_class values (1, 1), (1, 2);
   insert into show (name, held_on, stage) values ('Summer Show', '2026-08-15', 'judging');
   insert into show_class values (1, 1, 0, 0, 0, 3, true), (1, 2, 0, 0, 0, 2, true);
   insert into exhibit values (1, 1, 1, 2), (1, 1, 2, 3), (1, 1, 3, 4), (1, 2, 1, 4), (1, 2, 2, 3);
@@ -57,7 +51,8 @@ const awarded: Sql = """
   """
 
 test "a stored cup is a points cup for every show, and its awarded year keeps every value" {
-  test_db.run(main.main, Migrations.steps[..34], inserts: [judged, awarded], () => {
+  open_cup = old_cup("Open Cup", [1, 2], purse: 10.01)
+  with_old_rows(:before_cups_for_a_show, [judged, open_cup, awarded], () => {
     cups = secretary().get("/cups")
     expect cups.text_at("0.awarded_for") == "points" and not cups.body.contains(`"show"`)
     table = secretary().get("/years/2026/cups/1")
@@ -86,10 +81,6 @@ const onions_judged: Sql = """
     ('Di D’Arcy', 'di d’arcy', 'member');
   insert into class (name, name_key, section, section_key) values
     ('Onions', 'onions', 'Vegetables', 'vegetables'), ('Roses', 'roses', 'Flowers', 'flowers');
-  insert into cup (name, name_key, first_points, second_points, third_points, ties_on,
-      min_classes, min_sections, novices_only, purse)
-    values ('Onion Cup', 'onion cup', 3, 2, 1, 'counted_results', 1, 1, false, 10);
-  insert into cup_class values (1, 1);
   insert into show (name, held_on, stage) values ('Summer Show', '2025-08-16', 'judging');
   insert into show_class values (1, 1, 0, 0, 0, 3, true), (1, 2, 0, 0, 0, 2, true);
   insert into exhibit values (1, 1, 1, 2), (1, 1, 2, 3), (1, 1, 3, 4), (1, 2, 1, 3), (1, 2, 2, 4);
@@ -122,7 +113,8 @@ const onions_awarded: Sql = """
   """
 
 fn with_old_onion_cup(scene: fn()) {
-  test_db.run(main.main, Migrations.steps[..37], inserts: [onions_judged, onions_awarded], scene)
+  onion_cup = old_cup("Onion Cup", [1], purse: 10)
+  with_old_rows(:before_ignoring_styles, [onions_judged, onion_cup, onions_awarded], scene)
 }
 
 test "stored names that differ in their apostrophes are both kept, and match new ones" {

@@ -5,9 +5,9 @@ import sql
 import tasks
 import server/scenarios { Reply }
 import server/test_db
+import ./old_builds { old_cup, with_old_rows }
 import ./scenes {
-  CupTerms, add_class, add_cup, is_conflict, record_win, secretary, with_club, with_old_rows,
-  with_server,
+  CupTerms, add_class, add_cup, is_conflict, record_win, secretary, with_club, with_server,
 }
 import ./spellings { respell }
 import ./summer_show { with_onion_cup }
@@ -210,7 +210,6 @@ test "no route takes a new name that shows nothing" {
 
 // ## What was already stored
 
-// Rows 2 and 3 of each table match.
 const twins: Sql = """
   insert into class (name, name_key, section, section_key) values
     ('Roses', 'roses', 'Cut Flowers', 'cut flowers'),
@@ -218,16 +217,18 @@ const twins: Sql = """
     ('Ann  Lee', 'ann  lee', 'Vegetables', 'vegetables'),
     ('Cy  Day', 'cy  day', 'Vegetables', 'vegetables');
   insert into account (name, name_key, role)
-    select name, name_key, 'member' from class where id > 1 order by id;
-  insert into cup (name, name_key, first_points, second_points, third_points, ties_on,
-      min_classes, min_sections, novices_only, purse)
-    select name, name_key, 3, 2, 1, 'counted_results', 1, 1, false, 0 from class order by id;
-  insert into cup_class select id, 1 from cup
+    select name, name_key, 'member' from class where id > 1 order by id
   """
+
+// Rows 2 and 3 of the classes, the accounts and the cups match.
+fn with_twins(scene: fn()) {
+  cups = ["Roses", "Ann Lee", "Ann  Lee", "Cy  Day"].map(name => old_cup(name, [1]))
+  with_old_rows(:before_ignoring_spaces, [twins] + cups, scene)
+}
 
 test "stored names that now match are kept, and are compared in the new way" {
   kind = each(Kind.member, Kind.class, Kind.cup)
-  with_old_rows(twins, () => {
+  with_twins(() => {
     listed = secretary().get(kind.path)
     expect [1, 2, 3].map(at => listed.text_at("{at}.name")) == ["Ann Lee", "Ann  Lee", "Cy  Day"]
     expect kind.correct(2, "Ann Lee").status() == 204
@@ -243,7 +244,7 @@ test "stored names that now match are kept, and are compared in the new way" {
 }
 
 test "stored sections are compared in the new way" {
-  with_old_rows(twins, () => {
+  with_twins(() => {
     reply = secretary().post("/cups", `{"name":"Flower Cup","class_ids":[1,2],"min_sections":2}`)
     expect reply.status() == 400 and reply.text_at("code") == "unwinnable"
 
@@ -256,7 +257,7 @@ test "stored sections are compared in the new way" {
 }
 
 test "the database itself refuses a new name that matches another" {
-  with_old_rows(twins, () => {
+  with_twins(() => {
     with db.Pool = db.new_pool(), db.Db = test_db.of_scene() {
       refused: List<sql.Statement> = [
         "insert into account (name, name_key, role) values ('Cy Day', 'cy day', 'member')",
@@ -278,15 +279,11 @@ const blanks: Sql = """
     values (chr(8203), chr(8203), 'member'), (chr(173), chr(173), 'member');
   insert into class (name, name_key, section, section_key)
     values (chr(8203), chr(8203), 'Fruit', 'fruit'), ('Leeks', 'leeks', chr(8203), chr(8203));
-  insert into cup (name, name_key, first_points, second_points, third_points, ties_on,
-      min_classes, min_sections, novices_only, purse)
-    values (chr(8203), chr(8203), 3, 2, 1, 'counted_results', 1, 1, false, 0);
-  insert into cup_class values (1, 1);
   insert into show (name, held_on) values (chr(8203), '2026-06-13')
   """
 
 test "a stored name that's now blank can be kept, and its cup awarded" {
-  with_old_rows(blanks, () => {
+  with_old_rows(:before_ignoring_spaces, [blanks, old_cup("\u{200b}", [1])], () => {
     for (method, path, body) in named_in {
       if method != "PUT" { continue }
       expect secretary().put(path, body.replace("?", json.quote("\u{200b}"))).status() == 204

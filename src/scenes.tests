@@ -2,7 +2,6 @@
 import format { Flat }
 import json { Json }
 import keys { FakeKeys }
-import sql
 import server/db { Schema }
 import server/scenarios { Reply, TestClient, as_user }
 import server/test_db
@@ -17,11 +16,6 @@ pub fn server_keys() -> FakeKeys {
 }
 
 pub fn with_server(scene: fn()) { test_db.run(main.main, database.Migrations.steps, scene) }
-
-// Starts on `rows` that were written when names were compared only by case and outer spaces.
-pub fn with_old_rows(rows: Sql, scene: fn()) {
-  test_db.run(main.main, database.Migrations.steps[..25], inserts: [rows], scene)
-}
 
 pub fn with_token(name: Str, token: Str) -> TestClient {
   as_user(name).with_header("authorization", "Bearer {token}")
