@@ -1,25 +1,14 @@
 #!/usr/bin/env python3
 """Fills the quotas, with the longest names and every member tied for every cup."""
 import sys
-import time
 from pathlib import Path
 
 sys.path.append(str(Path(__file__).resolve().parents[1] / "test"))
 from support import club
+from support.club import long_name
 
 MEMBERS, CLASSES, CUPS = 1998, 1000, 50
 PRIZES = {"first_prize": 1_000_000, "second_prize": 1_000_000, "third_prize": 1_000_000}
-
-
-def long_name(number):
-    return f"{number:04}" + "🌻" * 96
-
-
-def timed(server, method, path, status=None):
-    began = time.monotonic()
-    reply = server.call(method, path, status=status)
-    print(f"{method} {path}: {time.monotonic() - began:.1f} s", flush=True)
-    return reply
 
 
 def check_is_full(server, method, path, body):
@@ -49,36 +38,36 @@ with club.running() as server:
 
     for is_final in [False, True]:
         if is_final:
-            timed(server, "POST", "/years/2026/awards")
-        table = timed(server, "GET", "/years/2026/cups")
+            server.timed("POST", "/years/2026/awards")
+        table = server.timed("GET", "/years/2026/cups")
         assert table["is_final"] == is_final
         assert [len(cup["winners"]) for cup in table["cups"]] == [MEMBERS] * CUPS
-        cup = timed(server, "GET", f"/years/2026/cups/{cups[0]}")
+        cup = server.timed("GET", f"/years/2026/cups/{cups[0]}")
         assert len(cup["tie_breaks"]) == MEMBERS - 1
-        owed = timed(server, "GET", "/years/2026/prize-money")["members"]
+        owed = server.timed("GET", "/years/2026/prize-money")["members"]
         assert [member["total"] for member in owed] == [3_000_000 + CUPS * 500.50] * MEMBERS
 
     for path in ["/accounts", "/classes", "/cups", "/winners"]:
-        timed(server, "GET", path)
+        server.timed("GET", path)
     for part in ["classes", "exhibits", "results"]:
-        timed(server, "GET", f"/shows/1/{part}")
+        server.timed("GET", f"/shows/1/{part}")
     another = {"year": 2026, "cup": long_name(CUPS - 1), "member_id": members[0]}
     assert server.call("POST", "/winners", another, status=409)["code"] == "year_closed"
 
-    timed(server, "DELETE", "/years/2026/awards")
-    timed(server, "POST", "/years/2026/awards")
+    server.timed("DELETE", "/years/2026/awards")
+    server.timed("POST", "/years/2026/awards")
 
     # Renaming every cup gives the most changed wins, and the most cups to name.
     for n, cup_id in enumerate(cups, CUPS):
         server.call("PUT", f"/cups/{cup_id}", {"name": long_name(n), "class_ids": classes})
-    refusal = timed(server, "DELETE", "/years/2026/awards", status=409)
+    refusal = server.timed("DELETE", "/years/2026/awards", status=409)
     assert all(long_name(n) in refusal["error"] for n in range(2 * CUPS))
 
     # Once these are best-exhibit cups, their cards are looked for in the largest saved tables.
     for n, cup_id in enumerate(cups):
         terms = {"class_ids": classes, "show": "Show", "awarded_for": "best_exhibit"}
         server.call("PUT", f"/cups/{cup_id}", {"name": long_name(n), **terms})
-    at_show = timed(server, "GET", "/shows/1/cups")
+    at_show = server.timed("GET", "/shows/1/cups")
     assert [cup.get("winning_choice") for cup in at_show] == [None] * CUPS
 
-    timed(server, "DELETE", "/years/2026/awards?accept_changes=true")
+    server.timed("DELETE", "/years/2026/awards?accept_changes=true")

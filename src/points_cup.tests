@@ -83,17 +83,17 @@ test "the results that are shown are only those that earned the points" {
 // are common: three members, and two shows with four classes in two sections.
 
 // For each show, class and place, whose exhibit took it. The place was withheld if that's 3.
-type Card = [[[Int; 3]; 4]; 2]
+type Takers = [[[Int; 3]; 4]; 2]
 
-fn random_card() -> Card {
-  var card: Card = [[[3; 3]; 4]; 2]
-  for edit show in card {
+fn random_takers() -> Takers {
+  var takers: Takers = [[[3; 3]; 4]; 2]
+  for edit show in takers {
     for edit class in show {
       for edit taker in class { taker = Sim.below(4) }
     }
   }
 
-  card
+  takers
 }
 
 fn random_terms() -> Terms {
@@ -118,10 +118,10 @@ fn random_terms() -> Terms {
 
 const births: [Year?; 3] = [2011, 2010, none]
 
-fn contenders_of(card: Card) -> Contenders {
+fn contenders_of(takers: Takers) -> Contenders {
   var exhibitors =
     List.filled_by(3, id => Exhibitor { id, name: "{id}", born: births[id], placings: [] })
-  for show_id, show in card {
+  for show_id, show in takers {
     for class_id, class in show {
       for at, taker in reverse class {
         if taker == 3 { continue }
@@ -135,11 +135,11 @@ fn contenders_of(card: Card) -> Contenders {
 }
 
 // Returns the member's points, firsts, seconds and thirds, or none if they can't take the cup.
-fn plain_score(terms: Terms, card: Card, wins: [Win], member: Int) -> List<Int>? {
+fn plain_score(terms: Terms, takers: Takers, wins: [Win], member: Int) -> List<Int>? {
   var places = List<Int>(), classes = Set<Int>(), sections = Set<Int>()
   for show_id in terms.show_ids {
     for class_id in terms.class_ids {
-      places.push(card[show_id][class_id].find(member) else continue)
+      places.push(takers[show_id][class_id].find(member) else continue)
       classes.add(class_id)
       sections.add(class_id / 2)
     }
@@ -162,14 +162,14 @@ fn plain_score(terms: Terms, card: Card, wins: [Win], member: Int) -> List<Int>?
 
 test "the standings agree with a plain model" (_seed: u64) {
   for _ in 0..20 {
-    (terms, card) = (random_terms(), random_card())
+    (terms, takers) = (random_terms(), random_takers())
     wins = List.filled_by(2, _ => Win { member_id: Sim.below(3), year: 2025 + Sim.below(4) })
-    scores = [0, 1, 2].filter_map(member => (member, try plain_score(terms, card, wins, member)))
+    scores = [0, 1, 2].filter_map(member => (member, try plain_score(terms, takers, wins, member)))
     expected = scores.map(((member, score)) => {
       (1 + scores.count(other => other.1 > score), member, score)
     })
 
-    found = in_2027(terms, contenders_of(card), wins)
+    found = in_2027(terms, contenders_of(takers), wins)
     expect expected.sorted() == found.ranked.map(line => {
       score = line.tally.score
       numbers: List<Int> = [score.points, score.firsts, score.seconds, score.thirds]
@@ -184,8 +184,8 @@ test "the standings agree with a plain model" (_seed: u64) {
 
 test "no placing at another show changes the standings of a cup for one show" (_seed: u64) {
   for _ in 0..20 {
-    (terms, card) = (Terms { ..random_terms(), show_ids: Set.of([0]) }, random_card())
-    expect in_2027(terms, contenders_of(card))
-      == in_2027(terms, contenders_of([card[0], random_card()[1]]))
+    (terms, takers) = (Terms { ..random_terms(), show_ids: Set.of([0]) }, random_takers())
+    expect in_2027(terms, contenders_of(takers))
+      == in_2027(terms, contenders_of([takers[0], random_takers()[1]]))
   }
 }

@@ -3,7 +3,7 @@
 from support import club
 
 CLASSES, CUPS = 1000, 50
-NAMES = [f"{number:04}" + "🌻" * 96 for number in range(CLASSES)]
+NAMES = [club.long_name(number) for number in range(CLASSES)]
 
 with club.running() as server:
     classes = [server.add("/classes", name=name, section=name) for name in NAMES]

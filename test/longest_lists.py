@@ -3,7 +3,7 @@
 from support import club
 
 CLASSES, CUPS, CHOICES = 1000, 50, 20
-NAMES = [f"{number:04}" + "🌻" * 96 for number in range(CLASSES)]
+NAMES = [club.long_name(number) for number in range(CLASSES)]
 
 with club.running() as server:
     judge = server.token_of(server.add("/accounts", name="Jo", role="judge"))

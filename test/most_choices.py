@@ -1,19 +1,9 @@
 #!/usr/bin/env python3
 """Awards a year with the most shows and best-exhibit cups, and the longest list for each pair."""
-import time
-
 from support import club
 
 SHOWS, CLASSES, CUPS, CHOICES = 100, 1000, 50, 20
-NAMES = [f"{number:04}" + "🌻" * 96 for number in range(CLASSES)]
-
-
-def timed(server, method, path):
-    began = time.monotonic()
-    reply = server.call(method, path)
-    print(f"{method} {path}: {time.monotonic() - began:.1f} s", flush=True)
-    return reply
-
+NAMES = [club.long_name(number) for number in range(CLASSES)]
 
 with club.running() as server:
     judge = server.token_of(server.add("/accounts", name="Jo", role="judge"))
@@ -34,14 +24,14 @@ with club.running() as server:
 
     for is_final in [False, True]:
         if is_final:
-            timed(server, "POST", "/years/2026/awards")
-        table = timed(server, "GET", "/years/2026/cups")
+            server.timed("POST", "/years/2026/awards")
+        table = server.timed("GET", "/years/2026/cups")
         assert [len(cup["winners"]) for cup in table["cups"]] == [SHOWS] * CUPS
-        assert len(timed(server, "GET", "/years/2026/cups/1")["choices"]) == SHOWS * CHOICES
-        owed = timed(server, "GET", "/years/2026/prize-money")["members"]
+        assert len(server.timed("GET", "/years/2026/cups/1")["choices"]) == SHOWS * CHOICES
+        owed = server.timed("GET", "/years/2026/prize-money")["members"]
         assert [member["total"] for member in owed] == [CUPS * 1_000_000 / SHOWS] * SHOWS
-        at_last_show = timed(server, "GET", f"{show}/cups")
+        at_last_show = server.timed("GET", f"{show}/cups")
         assert [cup["winning_choice"] for cup in at_last_show] == [choices[0]] * CUPS
 
-    timed(server, "DELETE", "/years/2026/awards")
-    timed(server, "DELETE", "/cups/1")
+    server.timed("DELETE", "/years/2026/awards")
+    server.timed("DELETE", "/cups/1")

@@ -9,6 +9,11 @@ import time
 SECRETARY = "the-secretarys-token-for-scripts"
 
 
+def long_name(number):
+    """A name of the most characters, nearly all of which take four bytes."""
+    return f"{number:04}" + "🌻" * 96
+
+
 class Server:
     def __init__(self, port):
         self.connection = http.client.HTTPConnection("127.0.0.1", port, timeout=120)
@@ -22,6 +27,13 @@ class Server:
         is_expected = reply.status == status if status else reply.status < 300
         assert is_expected, (method, path, reply.status, text[:300])
         return json.loads(text) if text else None
+
+    def timed(self, method, path, status=None):
+        """Calls it, and prints how long that took."""
+        began = time.monotonic()
+        reply = self.call(method, path, status=status)
+        print(f"{method} {path}: {time.monotonic() - began:.1f} s", flush=True)
+        return reply
 
     def add(self, path, **fields):
         return self.call("POST", path, fields)["id"]
