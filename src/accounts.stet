@@ -52,8 +52,8 @@ data Correction is Json { name: Name, born: Year? }
 fn correct_account(secretary: Secretary, edit tx: Tx, id: Int, new: Correction) {
   if new.born is some(year) { calendar.require_begun(edit tx, year) }
   accounts = access.accounts(secretary)
-  role = error.found(tx.one<Role>("select role from {accounts} where id = {id}"))
-  names.check_correction(edit tx, in_role(secretary, role), id, new.name)
+  current = error.found(tx.find<Account>(accounts, id))
+  names.check_correction(edit tx, in_role(secretary, current.role), id, current.name, new.name)
   tx.must_change("""
     update {accounts} set name = {new.name}, name_key = {names.key(new.name)}, born = {new.born}
     where id = {id}

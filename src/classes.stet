@@ -46,7 +46,7 @@ fn add_class(secretary: Secretary, edit tx: Tx, new: NewClass) -> Created<Class>
 
 fn correct_class(secretary: Secretary, edit tx: Tx, id: Int, new: NewClass) {
   current = error.found(tx.find<Class>(access.classes(), id))
-  names.check_correction(edit tx, class_names(), id, new.name)
+  names.check_correction(edit tx, class_names(), id, current.name, new.name)
   if new.section != current.section {
     names.require_not_blank("section", new.section)
     spoiled = spoiled_by_move(access.as_insider(secretary), edit tx, id, new.section)

@@ -108,17 +108,20 @@ fn add_cup(secretary: Secretary, edit tx: Tx, cup: Definition) -> Created<Added>
   id = row.required(tx.execute_one<Int>("select nextval('cup_id_seq')"))
   cup.check_classes(edit tx)
   tx.insert(cups, cup.as_row(id))
-  set_classes(secretary, edit tx, id, cup.class_ids)
+  add_classes(secretary, edit tx, id, cup.class_ids)
   Created(Added { id })
 }
 
 fn redefine_cup(secretary: Secretary, edit tx: Tx, id: Int, cup: Definition) {
-  names.check_correction(edit tx, cup_names(secretary), id, cup.name)
+  cups = access.editable_cups(secretary)
+  current = error.found(tx.find<CupRow>(cups, id))
+  names.check_correction(edit tx, cup_names(secretary), id, current.name, cup.name)
   cup.check_terms()
   cup.check_classes(edit tx)
-  cups = access.editable_cups(secretary)
-  tx.save(cups, error.found(tx.find<CupRow>(cups, id)), cup.as_row(id))
-  set_classes(secretary, edit tx, id, cup.class_ids)
+
+  tx.save(cups, current, cup.as_row(id))
+  tx.execute("delete from {access.editable_cup_classes(secretary)} where cup_id = {id}")
+  add_classes(secretary, edit tx, id, cup.class_ids)
 }
 
 fn remove_cup(secretary: Secretary, edit tx: Tx, id: Int) {
@@ -206,8 +209,7 @@ fn Definition.as_row(self, id: Int) -> CupRow {
 
 data CupClass is Row { cup_id: Int, class_id: Int }
 
-fn set_classes(secretary: Secretary, edit tx: Tx, cup_id: Int, class_ids: [Int]) {
-  classes = access.editable_cup_classes(secretary)
-  tx.execute("delete from {classes} where cup_id = {cup_id}")
-  _ = tx.insert_all(classes, class_ids.map(class_id => CupClass { cup_id, class_id }))
+fn add_classes(secretary: Secretary, edit tx: Tx, cup_id: Int, class_ids: [Int]) {
+  rows = class_ids.map(class_id => CupClass { cup_id, class_id })
+  _ = tx.insert_all(access.editable_cup_classes(secretary), rows)
 }

@@ -49,8 +49,7 @@ pub fn check_new(edit tx: Tx, group: Rows<Named>, name: Str) {
 }
 
 // A record can always keep its name, even if that's blank or matches another's.
-pub fn check_correction(edit tx: Tx, group: Rows<Named>, id: Int, name: Str) {
-  current = error.found(tx.one<Text>("select name from {group} where id = {id}"))
+pub fn check_correction(edit tx: Tx, group: Rows<Named>, id: Int, current: Str, name: Str) {
   if name != current { check_new(edit tx, group.where("id <> {id}"), name) }
 }
 
