@@ -48,7 +48,7 @@ It prints the trophy table and the prize money, each on one line. Bo wins the cu
 For a real club, run tmp/main with ADMIN_TOKEN set, and with DATABASE_URL naming a database on Postgres 14 or later, as in `postgres://club@localhost/club`. It creates its own tables in an empty one. It listens on 127.0.0.1:8080, unless you set HOST and PORT.
 
 ## Routes
-"Club" means members and secretaries, but not judges.
+Each caller sends their account's token as `Authorization: Bearer …`. "Club" means members and secretaries, but not judges.
 
 | Route | Who | What |
 |-|-|-|
@@ -88,7 +88,7 @@ A year's trophy table, standings and prize money each have `is_final`, which is 
 | `points` | For `first`, `second` and `third`. No place earns more than the one above it | 3, 2 and 1 |
 | `best_results` | How many of a member's best results earn points | all |
 | `ties_on` | Whether ties look at `counted_results` or `all_results` | `counted_results` |
-| `min_classes`, `min_sections` | How many different ones a member has to be placed in | 1 |
+| `min_classes`, `min_sections` | The cup's variety: how many different ones a member has to be placed in | 1 |
 | `novices_only` | Bars anyone who won a cup in an earlier year | false |
 | `max_age` | The oldest that a member may become in that year | none |
 | `purse` | The prize money that goes with it | 0 |
